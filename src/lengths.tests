@@ -1,0 +1,20 @@
+fn converted(number: Str, unit: Str) -> Length? {
+  length_of(try Amount.read(number), try unit_named(unit))
+}
+
+test "a quarter of a mile is the same in every unit" {
+  (number, unit) = each(("20", "chains"), ("80", "rods"), ("80", "poles"), ("2000", "links"))
+  expect converted(number, unit) == 1320 * foot
+  expect converted("1,320", "feet") == 1320 * foot
+}
+
+test "parts of a unit are exact" {
+  expect converted("0.0001", "link") == 66
+  expect converted("100/3", "rods") == 550 * foot
+}
+
+test "a length over a billion feet is refused" {
+  expect converted("1000000000", "ft") == max_length
+  expect converted("1000000000.000001", "ft") is none
+  expect converted("9223372036854775807", "chains") is none
+}
