@@ -1,0 +1,51 @@
+// Quadrant bearings, such as north 45 degrees east. Angles are in millionths of a second of arc.
+import ./amounts { Amount }
+
+const second = 1_000_000
+const minute = 60 * second
+pub const degree = 60 * minute
+
+pub type Angle = Int where 0 <= it <= 90 * degree
+pub type Meridian = north | south
+pub type Side = east | west
+pub data Bearing { meridian: Meridian, angle: Angle, side: Side }
+
+// Returns none if the angle is over 90 degrees, or has 60 or more minutes or seconds.
+pub fn angle_of(degrees: Amount, minutes: Amount, seconds: Amount) -> Angle? {
+  spec total = degrees.in_parts(degree) + minutes.in_parts(minute) + seconds.in_parts(second)
+  claim (result is not none)
+    == (is_under_60(minutes) and is_under_60(seconds) and total <= 90 * degree)
+  claim if result is some(angle) { angle == total }
+
+  // No rounding lets an angle in that's written as more than 90 degrees, however slightly.
+  claim if degrees.numerator > 90 * degrees.denominator { result is none }
+  claim if degrees.numerator == 90 * degrees.denominator
+      and minutes.numerator + seconds.numerator > 0 {
+    result is none
+  }
+
+  if minutes.numerator / minutes.denominator >= 60 { return none }
+  if seconds.numerator / seconds.denominator >= 60 { return none }
+  Angle.of(
+    try Int.of(degrees.in_parts(degree) + minutes.in_parts(minute) + seconds.in_parts(second))
+  )
+}
+
+spec fn is_under_60(amount: Amount) -> Bool { amount.numerator < 60 * amount.denominator }
+
+// The direction in degrees, clockwise from north.
+pub fn Bearing.azimuth(self) -> F64 {
+  degrees = F64(@angle) / F64(degree)
+  match (@meridian, @side) {
+    (:north, :east) => degrees
+    (:south, :east) => 180.0 - degrees
+    (:south, :west) => 180.0 + degrees
+    (:north, :west) => 360.0 - degrees
+  }
+}
+
+// The shorter turn from this bearing to an azimuth, in degrees. Clockwise is positive.
+pub fn Bearing.turn_to(self, azimuth: F64) -> F64 {
+  clockwise = (azimuth - @azimuth()).floor_mod(360.0)
+  if clockwise > 180.0 { clockwise - 360.0 } else { clockwise }
+}
