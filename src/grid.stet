@@ -1,0 +1,45 @@
+// Points on the county's plane grid, and the courses that run between them.
+import ./bearings { Bearing }
+import ./lengths { Length, max_length }
+
+// In millionths of a foot, as lengths are.
+pub type Coordinate = Int where -max_length <= it <= max_length
+pub data Point { east: Coordinate, north: Coordinate }
+
+// What a call says about the way to the next corner.
+pub data Course { bearing: Bearing, distance: Length }
+
+// How the line to a monument differs from a course: the feet by which it's longer, and the degrees
+// by which it's clockwise. A line of no length has no bearing.
+pub data Misfit { feet: F64, degrees: F64? }
+
+pub fn to_feet(length: Int) -> F64 { F64(length) / F64(lengths.foot) }
+
+// Where the course ends, or none if that's off the grid.
+pub fn Course.end(self, from: Point) -> Point? {
+  (east, north) = @offset()
+  Point {
+    east: try (F64(from.east) + east).round().to_int(-max_length, max_length),
+    north: try (F64(from.north) + north).round().to_int(-max_length, max_length),
+  }
+}
+
+// How far `to` is from where the course ends.
+pub fn Course.gap(self, from: Point, to: Point) -> F64 {
+  (east, north) = @offset()
+  (F64(to.east - from.east) - east).hypot(F64(to.north - from.north) - north)
+}
+
+pub fn Course.misfit(self, from: Point, to: Point) -> Misfit {
+  east = to_feet(to.east - from.east)
+  north = to_feet(to.north - from.north)
+  Misfit {
+    feet: east.hypot(north) - to_feet(@distance),
+    degrees: if from == to { none } else { @bearing.turn_to(east.atan2(north).to_degrees()) },
+  }
+}
+
+fn Course.offset(self) -> (F64, F64) {
+  azimuth = @bearing.azimuth().to_radians()
+  (F64(@distance) * azimuth.sin(), F64(@distance) * azimuth.cos())
+}
