@@ -1,0 +1,118 @@
+// Reads a deed's call, such as "thence north 45 degrees east 20 chains to the old stone pile".
+// Whatever it doesn't know is refused, since a word that's skipped could change the course.
+import ./amounts { Amount }
+import ./bearings { Bearing, Meridian, Side, angle_of, degree }
+import ./grid { Course }
+import ./lengths { Length, Unit, length_of, unit_named }
+import ./tokens { Tokens, split_at_to }
+
+// What a call runs to.
+pub type Target = phrase(Text) | beginning | unmarked
+
+pub data Call { course: Course, target: Target }
+
+pub table Unreadable | reason: Str {
+  not_utf8           | "the line isn't UTF-8"
+  bad_bearing        | "expected a bearing, such as north 45 degrees east"
+  bad_angle          | "the angle has to be from 0 to 90 degrees, with minutes and seconds under 60"
+  bad_distance       | "expected a distance in chains, rods, feet or links, largest unit first"
+  too_long           | "the distance is over a billion feet"
+  bad_target         | "expected \"to\" and a monument after the distance"
+  two_calls          | "each call needs a line of its own"
+}
+
+pub fn read_call(line: [u8]) -> Call {
+  var (tokens, phrase) = split_at_to(line.utf8() else fail Unreadable.not_utf8)
+  _ = tokens.eat("thence")
+  bearing = read_bearing(edit tokens)
+  _ = tokens.eat("a distance of")
+  distance = read_distance(edit tokens)
+  _ = tokens.eat("more or less")
+  if not tokens.is_at_end() { fail Unreadable.bad_target }
+  target = if phrase is some(text) { read_target(text) } else { Target.unmarked }
+  Call { course: Course { bearing, distance }, target }
+}
+
+// Reads a length by itself, such as "2 links".
+pub fn read_length(text: Str) -> Length? {
+  var (tokens, rest) = split_at_to(text)
+  length = read_distance(edit tokens) catch _ { return none }
+  if tokens.is_at_end() and rest is none { length } else { none }
+}
+
+table meridian_named(word: Str) -> Meridian? {
+  "north" or "n" => :north
+  "south" or "s" => :south
+  else           => none
+}
+
+table side_named(word: Str) -> Side? {
+  "east" or "e" => :east
+  "west" or "w" => :west
+  else          => none
+}
+
+type AngleUnit = degrees | minutes | seconds
+
+table angle_unit_named(word: Str) -> AngleUnit? {
+  "degrees" or "degree" or "deg" or "°" or "º" => :degrees
+  "minutes" or "minute" or "min" or "'" or "′" or "’" => :minutes
+  "seconds" or "second" or "sec" or "\"" or "''" or "\u{2033}" or "”" => :seconds
+  else                                         => none
+}
+
+fn read_bearing(edit tokens: Tokens) -> Bearing {
+  _ = tokens.eat("due")
+  if tokens.word(side_named) is some(side) {
+    return Bearing { meridian: :north, angle: 90 * degree, side }
+  }
+
+  meridian = tokens.word(meridian_named) else fail Unreadable.bad_bearing
+  if is_distance_next(tokens) { return Bearing { meridian, angle: 0, side: :east } }
+
+  degrees = angle_part(edit tokens, :degrees) else tokens.amount() else fail Unreadable.bad_bearing
+  zero = Amount { numerator: 0, denominator: 1 }
+  minutes = angle_part(edit tokens, :minutes) else zero
+  seconds = angle_part(edit tokens, :seconds) else zero
+  side = tokens.word(side_named) else fail Unreadable.bad_bearing
+  angle = angle_of(degrees, minutes, seconds) else fail Unreadable.bad_angle
+  Bearing { meridian, angle, side }
+}
+
+fn is_distance_next(tokens: Tokens) -> Bool {
+  var ahead = copy tokens
+  ahead.eat("a distance of") or ahead.measure(unit_named) is not none
+}
+
+fn angle_part(edit tokens: Tokens, unit: AngleUnit) -> Amount? {
+  (amount, _) = try tokens.measure(word => if angle_unit_named(word) == unit { unit } else { none })
+  amount
+}
+
+// Reads "20 chains", or a sum such as "20 chains and 15 links".
+fn read_distance(edit tokens: Tokens) -> Length {
+  var total: Length = 0, previous: Unit? = none
+  loop {
+    is_promised = previous is none or tokens.eat("and")
+    (amount, unit) = tokens.measure(unit_named) else {
+      if is_promised { fail Unreadable.bad_distance }
+      return total
+    }
+
+    if previous is some(larger) and unit.length >= larger.length { fail Unreadable.bad_distance }
+    part = length_of(amount, unit) else fail Unreadable.too_long
+    total = Length.of(total + part) else fail Unreadable.too_long
+    previous = unit
+  }
+}
+
+fn read_target(text: Str) -> Target {
+  phrase = text.trim_chars(ascii_set(" \t,;."))
+  if phrase.contains("thence") { fail Unreadable.two_calls }
+  match phrase.words().list().join(" ").trim_prefix("the ") {
+    "" => fail Unreadable.bad_target
+    "point of beginning" | "place of beginning" | "beginning" => :beginning
+    "a point" => :unmarked
+    else => :phrase(phrase)
+  }
+}

@@ -1,0 +1,113 @@
+import ./lengths { foot }
+
+fn bearing_in(words: Str) -> Bearing { read_call("{words} 1 rod").course.bearing }
+
+test "the spec's call is read" {
+  bearing = Bearing { meridian: :north, angle: 45 * degree, side: :east }
+  expect read_call("thence north 45 degrees east 20 chains to the old stone pile.") == Call {
+    course: Course { bearing, distance: 1320 * foot },
+    target: :phrase("the old stone pile"),
+  }
+}
+
+test "a bearing can be written in many ways" {
+  words = each(
+    "South 12 degrees 30 minutes West,",
+    "S 12°30'00\" W",
+    "S.12.5W.",
+    "s 12 1/2 deg. w",
+    "S 12½° W",
+    "S 12° 30′ 0\u{2033} W",
+    "S 12 deg 30 min 0'' W",
+  )
+  expect bearing_in(words) == Bearing { meridian: :south, angle: 25 * degree / 2, side: :west }
+}
+
+test "a call may run due north, east, south or west" {
+  expect bearing_in(each("north", "due north", "north a distance of")).azimuth() == 0.0
+  expect bearing_in("east").azimuth() == 90.0
+  expect bearing_in("due south").azimuth() == 180.0
+  expect bearing_in("W.").azimuth() == 270.0
+}
+
+test "an angle outside 0 to 90 degrees is refused" {
+  expect bearing_in(each("N 91 E", "N 90° 0' 1\" E", "N 90 1/2 E", "N 10° 60' E")) fails :bad_angle
+  expect bearing_in(each("N -5 E", "N −5 E")) fails :bad_bearing
+}
+
+test "a bearing that's incomplete or unknown is refused" {
+  expect bearing_in(
+    each("", "northeast", "north east", "N 45", "N 45 S", "N 45 30 E", "up the creek")
+  ) fails :bad_bearing
+}
+
+test "a distance can be written in many ways" {
+  distance = each(
+    "20.5 chains",
+    "20 1/2 ch.",
+    "20 chains 50 links",
+    "20 chains, and 2 rods",
+    "1,353 feet",
+    "a distance of 82 poles, more or less,",
+  )
+  expect read_call("N 1 E {distance} to a stone").course.distance == 1353 * foot
+}
+
+test "a distance that can't be read for sure is refused" {
+  distance = each(
+    "20",
+    "20 meters",
+    "-20 feet",
+    "twenty rods",
+    "20,5 feet",
+    "20 5 feet",
+    "20 chains and",
+    "5 links 2 chains",
+    "2 rods 2 rods",
+  )
+  expect read_call("N 1 E {distance} to a stone") fails :bad_distance
+  expect read_call("N 1 E 20 feet 6 inches to a stone") fails :bad_target
+  expect read_call("N 1 E 1 chain 999999999 feet") fails :too_long
+}
+
+test "a call may run to no monument, or back to the beginning" {
+  expect read_call(each("N 1 E 2 rods;", "N 1 E 2 rods to a point.")).target == :unmarked
+  expect read_call("N 1 E 2 rods to the Place of Beginning.").target == :beginning
+  expect read_call("N 1 E 2 rods to .") fails :bad_target
+}
+
+test "a second call on the line isn't taken for part of a phrase" {
+  expect read_call("N 1 E 2 rods to a stone; thence S 1 W 2 rods to an oak") fails :two_calls
+}
+
+test "a length is read by itself" {
+  expect read_length("2 links") == 1_320_000
+  expect read_length(".5ft") == foot / 2
+  expect read_length(each("2", "", "2 links to go", "2 links or so")) is none
+}
+
+test "a call reads back as it was written" (
+  meridian: Meridian,
+  side: Side,
+  degrees: u8,
+  minutes: u8,
+  chains: u16,
+  links: u8,
+) {
+  line = "{meridian} {degrees}° {minutes}' {side} {chains} chains {links} links"
+  in_minutes = Int(degrees) * 60 + minutes
+  if minutes >= 60 or in_minutes > 90 * 60 {
+    expect read_call(line) fails :bad_angle
+    return
+  }
+
+  bearing = Bearing { meridian, angle: in_minutes * degree / 60, side }
+  distance = (Int(chains) * 100 + links) * 66 * foot / 100
+  expect read_call(line).course == Course { bearing, distance }
+}
+
+test "a damaged call is read or refused, and never panics" (position: u8, damage: List<u8>) {
+  line = "thence N. 45° 30' 1.5\" E 1,020 1/2 chains and .5 links to a stone".bytes
+  at = Int(position) % line.size
+  _ = read_call(concat([line[..at], damage, line[at + 1..]])) catch _ { return }
+}
