@@ -1,0 +1,32 @@
+// The county's catalog of monuments, held in memory. A catalog never changes once it's loaded, so
+// any number of threads may read it.
+#ifndef COUNTY_H
+#define COUNTY_H
+
+#include <stddef.h>
+#include <stdint.h>
+
+// Coordinates are in millionths of a foot, and within a billion feet of the grid's origin.
+typedef struct { int64_t east, north; } county_point;
+
+// Its strings are UTF-8, and last as long as its catalog.
+typedef struct {
+  const char *id, *description;
+  county_point at;
+  size_t line;
+} county_monument;
+
+typedef struct county_catalog county_catalog;
+
+// `line` is 0 if the fault isn't in any one line.
+typedef struct { size_t line; const char *reason; } county_error;
+
+// Loads a CSV file whose columns are id, easting, northing and description. If any of it is
+// malformed, this returns NULL and fills in `error`.
+county_catalog *county_load(const char *path, county_error *error);
+void county_free(county_catalog *catalog);
+
+// Returns NULL if no monument has this id.
+const county_monument *county_find(const county_catalog *catalog, const char *id, size_t id_size);
+
+#endif

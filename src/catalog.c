@@ -1,0 +1,31 @@
+// Answers catalog.stet's port with the county library.
+// files: county
+// cc: -Icounty county/county.c county/rows.c
+#include "county.h"
+#include "stet.h"
+
+// A Catalog is the library's own pointer, under the name that Stet knows it by.
+static county_catalog *library(Catalog *self) { return (county_catalog *)self; }
+
+static Monument to_monument(const county_monument *monument) {
+  return (Monument){
+    .id = stet_string(monument->id),
+    .description = stet_string(monument->description),
+    .at = {.east = monument->at.east, .north = monument->at.north},
+  };
+}
+
+static StetOutcome catalog_Catalog_open(Text file, StetOutcome ok(Catalog *result)) {
+  county_error error;
+  county_catalog *catalog = county_load(file.data, &error);
+  if (catalog) return ok((Catalog *)catalog);
+  return error.line ? stet_fail("line %zu: %s", error.line, error.reason) : stet_fail("%s", error.reason);
+}
+
+static void catalog_free_Catalog(Catalog *self) { county_free(library(self)); }
+
+static MonumentOrNone catalog_Catalog_find(Catalog *self, Text id) {
+  const county_monument *monument = county_find(library(self), id.data, id.size);
+  if (!monument) return (MonumentOrNone){.is_some = false};
+  return (MonumentOrNone){.is_some = true, .value = to_monument(monument)};
+}

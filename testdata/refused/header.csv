@@ -1,0 +1,1 @@
+id,northing,easting,description

@@ -1,0 +1,2 @@
+id,easting,northing,description
+,1,2,stone
