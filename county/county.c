@@ -1,17 +1,17 @@
 #include "county.h"
 
 #include <errno.h>
-#include <stdbool.h>
 #include <stdio.h>
 #include <stdlib.h>
 #include <string.h>
 
 #include "rows.h"
+#include "words.h"
 
 struct county_catalog {
   char *text;  // The file's bytes, which the monuments point into.
   size_t text_size;
-  county_monument *monuments;
+  county_monument *monuments;  // From west to east.
   size_t count;
 };
 
@@ -67,6 +67,11 @@ static int by_id(const void *left, const void *right) {
   return order ? order : (a->line > b->line) - (a->line < b->line);
 }
 
+static int by_easting(const void *left, const void *right) {
+  const county_monument *a = left, *b = right;
+  return a->at.east == b->at.east ? by_id(a, b) : a->at.east < b->at.east ? -1 : 1;
+}
+
 static bool check_ids(county_catalog *catalog, county_error *error) {
   county_monument *monuments = catalog->monuments;
   qsort(monuments, catalog->count, sizeof *monuments, by_id);
@@ -87,6 +92,7 @@ county_catalog *county_load(const char *path, county_error *error) {
     county_free(catalog);
     return NULL;
   }
+  qsort(catalog->monuments, catalog->count, sizeof *catalog->monuments, by_easting);
   return catalog;
 }
 
@@ -103,4 +109,34 @@ const county_monument *county_find(const county_catalog *catalog, const char *id
     if (strlen(monument->id) == id_size && memcmp(monument->id, id, id_size) == 0) return monument;
   }
   return NULL;
+}
+
+static size_t count_west_of(const county_catalog *catalog, int64_t east) {
+  size_t low = 0, high = catalog->count;
+  while (low < high) {
+    size_t middle = low + (high - low) / 2;
+    if (catalog->monuments[middle].at.east < east) low = middle + 1; else high = middle;
+  }
+  return low;
+}
+
+static __int128 square(int64_t n) { return (__int128)n * n; }
+
+bool county_search(const county_catalog *catalog, const char *phrase, size_t phrase_size,
+                   county_point near, int64_t radius, county_visitor *visit, void *context) {
+  county_words wanted = {0}, described = {0};
+  bool has_memory = county_split(&wanted, phrase, phrase_size);
+  size_t end = count_west_of(catalog, near.east + radius + 1);
+  for (size_t i = count_west_of(catalog, near.east - radius); has_memory && i < end; i++) {
+    const county_monument *monument = &catalog->monuments[i];
+    county_point at = monument->at;
+    if (square(at.east - near.east) + square(at.north - near.north) > square(radius)) continue;
+
+    has_memory = county_split(&described, monument->description, strlen(monument->description));
+    int score = has_memory ? county_score(&wanted, &described) : 0;
+    if (score > 0) visit(monument, score, context);
+  }
+  free(wanted.items);
+  free(described.items);
+  return has_memory;
 }

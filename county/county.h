@@ -3,6 +3,7 @@
 #ifndef COUNTY_H
 #define COUNTY_H
 
+#include <stdbool.h>
 #include <stddef.h>
 #include <stdint.h>
 
@@ -28,5 +29,13 @@ void county_free(county_catalog *catalog);
 
 // Returns NULL if no monument has this id.
 const county_monument *county_find(const county_catalog *catalog, const char *id, size_t id_size);
+
+typedef void county_visitor(const county_monument *monument, int score, void *context);
+
+// Calls `visit` with every monument within `radius` of `near` whose description fits the phrase,
+// from west to east, and with a score from 1 to 100. The radius is in millionths of a foot, from 0
+// to 2^60. Returns false if memory ran out, in which case some may have been missed.
+bool county_search(const county_catalog *catalog, const char *phrase, size_t phrase_size,
+                   county_point near, int64_t radius, county_visitor *visit, void *context);
 
 #endif

@@ -1,6 +1,7 @@
 // Answers catalog.stet's port with the county library.
 // files: county
-// cc: -Icounty county/county.c county/rows.c
+// cc: -Icounty county/county.c county/rows.c county/words.c
+#include <stdlib.h>
 #include "county.h"
 #include "stet.h"
 
@@ -28,4 +29,18 @@ static MonumentOrNone catalog_Catalog_find(Catalog *self, Text id) {
   const county_monument *monument = county_find(library(self), id.data, id.size);
   if (!monument) return (MonumentOrNone){.is_some = false};
   return (MonumentOrNone){.is_some = true, .value = to_monument(monument)};
+}
+
+static void add_candidate(const county_monument *monument, int score, void *context) {
+  CandidateList *candidates = context;
+  stet_push(candidates, (Candidate){.monument = to_monument(monument), .score = score});
+}
+
+static CandidateList catalog_Catalog_search(Catalog *self, Text phrase, Point near, int64_t radius) {
+  CandidateList candidates = {0};
+  county_point center = {.east = near.east, .north = near.north};
+
+  // A partial list could hide a rival, so running out of memory is a crash.
+  if (!county_search(library(self), phrase.data, phrase.size, center, radius, add_candidate, &candidates)) abort();
+  return candidates;
 }

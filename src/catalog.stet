@@ -1,11 +1,15 @@
 // The county catalog, which the C library in county/ holds. catalog.c answers the port.
 import glue
 import grants
-import ./matching { Monument }
+import ./grid { Point }
+import ./matching { Candidate, Monument }
 
 pub foreign type Catalog
 
 pub port Catalogs {
   Catalog.open(file: grants.Readable) -> Catalog fails glue.LibraryError
   Catalog.find(self, id: Str) readonly -> Monument?
+
+  // Every monument within `radius` of `near` whose description fits the phrase, from west to east.
+  Catalog.search(self, phrase: Str, near: Point, radius: Size) readonly -> List<Candidate>
 }

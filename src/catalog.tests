@@ -1,5 +1,4 @@
 // These tests call the real C library.
-import ./grid { Point }
 import ./lengths { foot, max_length }
 
 test "a monument is found by its exact id" {
@@ -39,3 +38,53 @@ test "a catalog with a fault is refused whole, and the line is named" {
   expect refusal(grants.readable("testdata/refused/same_id.csv"))
     == "line 4: an earlier line has the same id"
 }
+
+const origin = Point { east: 0, north: 0 }
+
+fn scores(phrase: Str) -> Text {
+  catalog = Catalog.open(grants.readable("testdata/county.csv"))
+  found = catalog.search(phrase, origin, max_length)
+  found.map(each => "{each.monument.id}:{each.score}").join(" ")
+}
+
+test "a phrase fits whatever its order, case, plurals and synonyms" {
+  expect scores(each("the old stone pile", "A Heap of Rocks", "a “stone-pile”"))
+    == "M-103:80 M-102:100"
+  expect scores("a cairn") == "M-103:50 M-102:67"
+}
+
+test "one word in common isn't enough, unless it's the whole name" {
+  expect scores("a large white oak") == "M-104:80"
+  expect scores(each("an oak", "an oak tree")) == "M-104:50 M-105:67"
+  expect scores("an iron pipe") == "M-106:100 M-107:80"
+}
+
+test "where a monument stands adds to its score, but doesn't make it a candidate" {
+  expect scores("a stone pile near the spring") == "M-103:100 M-102:80"
+  expect scores("a hickory at the fork of Mill Road") == ""
+}
+
+test "a phrase that names nothing has no candidates" {
+  expect scores(each("", "the old", "\0", ", ,")) == ""
+}
+
+test "a search reaches exactly as far as its radius" {
+  catalog = Catalog.open(grants.readable("testdata/county.csv"))
+  (east, north) = each((5, 0), (-5, 0), (0, 5), (3, -4))
+  near = Point { east: (5071 + east) * foot, north: (4778 + north) * foot }
+  expect catalog.search("post", near, 5 * foot).size == 1
+  expect catalog.search("post", near, 5 * foot - 1).is_empty()
+}
+
+test "a search finds what a look at every monument does" (east: u8, north: u8, reach: u8) {
+  catalog = Catalog.open(grants.readable("testdata/county.csv"))
+  near = Point { east: (4800 + 8 * Int(east)) * foot, north: (4500 + 8 * Int(north)) * foot }
+  radius = 8 * Int(reach) * foot
+  expected = ["M-109", "M-103", "M-102"].filter_map(id => catalog.find(id)).filter(stone => {
+    F64(stone.at.east - near.east).hypot(F64(stone.at.north - near.north)) <= F64(radius)
+  })
+
+  expect catalog.search("stone", near, radius).map(each => each.monument) == expected
+}
+
+test "no phrase crashes the library" (phrase: Text) { _ = scores(phrase) }

@@ -1,0 +1,142 @@
+#include "words.h"
+
+#include <ctype.h>
+#include <stdlib.h>
+#include <string.h>
+#include <strings.h>
+
+// These tell nothing apart, since what's small and new in a deed may be large and old by now. The
+// "s" is what's left of "Miller's".
+static const char *const fillers[] = {
+  "a", "an", "the", "of", "and", "s", "said", "certain", "old", "ancient", "new", "large", "big",
+  "small", "little", NULL,
+};
+
+// Each of these ends a name.
+static const char *const links[] = {
+  "at", "on", "in", "by", "near", "beside", "along", "under", "from", "with", "being", "standing",
+  "which", "where", NULL,
+};
+
+static const char *const synonyms[][2] = {
+  {"rock", "stone"}, {"heap", "pile"}, {"cairn", "pile"}, {"mound", "pile"}, {"rod", "pin"},
+};
+
+static bool is(county_word word, const char *text) {
+  return word.size == strlen(text) && strncasecmp(word.start, text, word.size) == 0;
+}
+
+static bool is_one_of(county_word word, const char *const *list) {
+  while (*list && !is(word, *list)) list++;
+  return *list != NULL;
+}
+
+static bool ends_with(county_word word, const char *end) {
+  size_t size = strlen(end);
+  return word.size > size && strncasecmp(word.start + word.size - size, end, size) == 0;
+}
+
+// Makes "Rocks" and "stone" the same word.
+static county_word usual_form(county_word word) {
+  if (ends_with(word, "ches") || ends_with(word, "shes") || ends_with(word, "sses")) {
+    word.size -= 2;
+  } else if (ends_with(word, "s") && !ends_with(word, "ss")) {
+    word.size -= 1;
+  }
+
+  for (size_t i = 0; i < sizeof synonyms / sizeof *synonyms; i++) {
+    if (is(word, synonyms[i][0])) return (county_word){synonyms[i][1], strlen(synonyms[i][1]), false};
+  }
+  return word;
+}
+
+// Returns how many bytes at `at` come between words, which is 0 for a letter or a digit. Outside
+// ASCII, all is a letter but the no-break space and the block of dashes and curly quotes.
+static size_t gap_size(const char *at, const char *end) {
+  if (end - at >= 2 && memcmp(at, "\xc2\xa0", 2) == 0) return 2;
+  if (end - at >= 3 && memcmp(at, "\xe2\x80", 2) == 0) return 3;
+  unsigned char byte = *at;
+  return byte < 0x80 && !isalnum(byte);
+}
+
+static int by_spelling(const void *left, const void *right) {
+  const county_word *a = left, *b = right;
+  if (a->size != b->size) return a->size < b->size ? -1 : 1;
+  return strncasecmp(a->start, b->start, a->size);
+}
+
+static bool add(county_words *words, county_word word) {
+  if (words->count == words->room) {
+    size_t room = words->room * 2 + 16;
+    county_word *larger = realloc(words->items, room * sizeof *larger);
+    if (!larger) return false;
+    words->items = larger;
+    words->room = room;
+  }
+  words->items[words->count++] = word;
+  return true;
+}
+
+static void sort_and_merge(county_words *words) {
+  if (words->count == 0) return;
+  qsort(words->items, words->count, sizeof *words->items, by_spelling);
+  county_word *last = words->items;
+  for (size_t i = 1; i < words->count; i++) {
+    if (by_spelling(last, &words->items[i]) == 0) {
+      last->is_in_name |= words->items[i].is_in_name;
+    } else {
+      *++last = words->items[i];
+    }
+  }
+  words->count = last - words->items + 1;
+}
+
+bool county_split(county_words *words, const char *text, size_t size) {
+  words->count = 0;
+  bool is_in_name = true;
+  for (const char *at = text, *end = text + size; at < end;) {
+    county_word word = {at, 0, false};
+    while (at < end && gap_size(at, end) == 0) at++;
+    word.size = at - word.start;
+
+    // A name can't end before it has a word.
+    bool has_begun = words->count > 0;
+    if (word.size == 0) {
+      if (has_begun && (*at == ',' || *at == ';' || *at == '(')) is_in_name = false;
+      at += gap_size(at, end);
+    } else if (is_one_of(word, links)) {
+      if (has_begun) is_in_name = false;
+    } else if (!is_one_of(word, fillers)) {
+      word = usual_form(word);
+      word.is_in_name = is_in_name;
+      bool is_implied = has_begun && is(word, "tree");  // An oak tree is an oak.
+      if (!is_implied && !add(words, word)) return false;
+    }
+  }
+  sort_and_merge(words);
+  return true;
+}
+
+static size_t name_size(const county_words *words) {
+  size_t size = 0;
+  for (size_t i = 0; i < words->count; i++) size += words->items[i].is_in_name;
+  return size;
+}
+
+int county_score(const county_words *a, const county_words *b) {
+  size_t shared = 0, shared_by_names = 0;
+  for (size_t i = 0, j = 0; i < a->count && j < b->count;) {
+    int order = by_spelling(&a->items[i], &b->items[j]);
+    if (order == 0) {
+      shared++;
+      shared_by_names += a->items[i].is_in_name && b->items[j].is_in_name;
+    }
+    i += order <= 0;
+    j += order >= 0;
+  }
+
+  size_t shorter_name = name_size(a) < name_size(b) ? name_size(a) : name_size(b);
+  if (2 * shared_by_names <= shorter_name) return 0;
+  size_t total = a->count + b->count;
+  return (200 * shared + total - 1) / total;
+}

@@ -1,0 +1,22 @@
+// Compares a phrase with a monument's description. This is private to the library.
+#ifndef COUNTY_WORDS_H
+#define COUNTY_WORDS_H
+
+#include <stdbool.h>
+#include <stddef.h>
+
+// A text's name is its first words, which say what the monument is: "white oak" in "a white oak on
+// the bank". The rest only say where or how it stands.
+typedef struct { const char *start; size_t size; bool is_in_name; } county_word;
+
+// The words that matter in a text, sorted, and each one once. Start with {0}, and free `items`.
+typedef struct { county_word *items; size_t count, room; } county_words;
+
+// Replaces the words with those of `text`, which they point into. Returns false if memory runs out.
+bool county_split(county_words *words, const char *text, size_t size);
+
+// Returns 0 unless the two names share more than half of the shorter one's words. Otherwise it's
+// the percentage of all their words that the two texts share, rounded up.
+int county_score(const county_words *a, const county_words *b);
+
+#endif
