@@ -1,0 +1,85 @@
+// Follows a deed's calls from corner to corner.
+import ./calls { Unreadable, read_call }
+import ./grid { Course, Point }
+import ./lengths { Length }
+import ./matching { Candidate, Monument, Ring, choose, is_within_tolerance }
+
+// What was found at the end of a course.
+pub type Finding =
+  | accepted(Candidate)
+  | ambiguous(List<Candidate>)
+  | no_match(nearest: Candidate?)
+  | unmarked  // The call names no monument.
+
+pub data Leg { from: Point, course: Course, finding: Finding }
+
+// What became of one call.
+pub type Step = ran(Leg) | unreadable(Unreadable) | no_corner
+
+pub fn Step.is_resolved(self) -> Bool {
+  self is :ran(Leg { finding: :accepted(_) | :unmarked, .. })
+}
+
+// `corner` is where the next call starts. It's none once a call's end can't be placed.
+pub type Chain { beginning: Monument, tolerance: Length, pub readonly corner: Point? }
+
+pub fn Chain.new(take beginning: Monument, tolerance: Length) -> Chain {
+  claim result.corner == old beginning.at and result.tolerance == tolerance
+
+  Chain { corner: beginning.at, beginning, tolerance }
+}
+
+// `search` gives the candidates for a phrase that are within a radius of a point.
+pub fn Chain.follow(
+  edit self,
+  line: [u8],
+  search: fn(Str, Point, Size) -> List<Candidate>,
+) -> Step {
+  claim @tolerance == old @tolerance and @beginning == old @beginning
+  claim if result is :no_corner { old @corner is none }
+
+  // Each call starts where the last one ended. It ends on a monument only if that's within the
+  // tolerance, and otherwise where its own bearing and distance lead.
+  claim if result is :ran(leg) {
+    old @corner == leg.from
+      and if leg.finding is :accepted(chosen) {
+        spec ring = Ring { corner: leg.from, distance: leg.course.distance, tolerance: @tolerance }
+        is_within_tolerance(ring, chosen.monument.at) and @corner == chosen.monument.at
+      } else {
+        @corner == leg.course.end(leg.from)
+      }
+  } else {
+    @corner is none
+  }
+
+  call = read_call(line) catch why {
+    @corner = none
+    return :unreadable(why)
+  }
+
+  from = @corner else return :no_corner
+  course = call.course
+  finding = match call.target {
+    :unmarked => Finding.unmarked
+    :beginning => @judge([Candidate { monument: @beginning, score: 100 }], from, course)
+    // The search is around the corner, and not the course's end, so that it misses no rival on
+    // another bearing. It reaches past the tolerance, so that a near miss can be shown.
+    :phrase(phrase) =>
+      @judge(search(phrase, from, 2 * (course.distance + @tolerance)), from, course)
+  }
+
+  @corner = if finding is :accepted(chosen) { chosen.monument.at } else { course.end(from) }
+  :ran(Leg { from, course, finding })
+}
+
+fn Chain.judge(self, candidates: [Candidate], from: Point, course: Course) -> Finding {
+  match choose(candidates, Ring {
+    corner: from,
+    distance: course.distance,
+    tolerance: @tolerance,
+  }) {
+    :accepted(chosen) => :accepted(chosen)
+    :ambiguous(rivals) => :ambiguous(rivals)
+    :no_match => :no_match(candidates.min_by(each => course.gap(from, each.monument.at)))
+  }
+}

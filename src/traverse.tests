@@ -1,0 +1,97 @@
+import ./lengths { foot }
+
+fn point(east: Int, north: Int) -> Point { Point { east: east * foot, north: north * foot } }
+
+fn stone(east: Int, north: Int) -> Candidate {
+  at = point(east, north)
+  Candidate { monument: Monument { id: "{east},{north}", description: "stone", at }, score: 100 }
+}
+
+fn new_chain() -> Chain { Chain.new(stone(0, 0).monument, foot) }
+
+// Follows a call, with a catalog in which these stones fit every phrase.
+fn Chain.follow_among(edit self, line: Str, stones: [Candidate]) -> Step {
+  @follow(line, (_, near, radius) => stones.filter(each => {
+    at = each.monument.at
+    F64(at.east - near.east).hypot(F64(at.north - near.north)) <= F64(radius)
+  }))
+}
+
+fn Step.finding(self) -> Finding? {
+  if self is :ran(leg) { leg.finding } else { none }
+}
+
+test "the next call is measured from the accepted monument" {
+  var chain = new_chain()
+  stones = [stone(0, 101), stone(0, 302), stone(0, 299)]
+  expect chain.follow_among("north 100 feet to a stone", stones).finding() == :accepted(stones[0])
+  expect chain.follow_among("north 200 feet to a stone", stones).finding() == :accepted(stones[1])
+  expect chain.corner == point(0, 302)
+}
+
+test "a rival on the opposite bearing makes a call ambiguous, and neither becomes the corner" {
+  var chain = new_chain()
+  stones = [stone(1, 100), stone(0, -101)]
+  step = chain.follow_among("north 100 feet to a stone", stones)
+  expect step.finding() == :ambiguous(copy stones[..]) and not step.is_resolved()
+  expect chain.corner == point(0, 100)
+}
+
+test "a call with no match shows the candidate nearest its end, and the chain goes on" {
+  var chain = new_chain()
+  stones = [stone(0, -102), stone(0, 105), stone(200, 100)]
+  step = chain.follow_among("north 100 feet to a stone", stones)
+  expect step.finding() == :no_match(stones[1]) and not step.is_resolved()
+  expect chain.follow_among("east 200 feet to a stone", stones[2..]).finding()
+    == :accepted(stones[2])
+}
+
+test "a call back to the beginning has to agree like any other" {
+  var chain = new_chain()
+  expect chain.follow_among("north 100 feet", []).is_resolved()
+  (feet, finding) = each((101, Finding.accepted(stone(0, 0))), (102, Finding.no_match(stone(0, 0))))
+  expect chain.follow_among("south {feet} feet to the beginning", []).finding() == finding
+}
+
+test "nothing is accepted after a call that can't be read" {
+  var chain = new_chain()
+  stones = [stone(0, 100)]
+  expect chain.follow_among("N 95 E 100 feet to a stone", stones) == :unreadable(:bad_angle)
+  expect chain.follow_among("north 100 feet to a stone", stones) == :no_corner
+  expect chain.follow_among("north 100 cubits", stones) == :unreadable(:bad_bearing)
+}
+
+type Spot = Int where -6 <= it <= 6
+type Feet = Int where 0 <= it <= 8
+
+table Heading | eastward: Int | northward: Int {
+  north       | 0             | 1
+  east        | 1             | 0
+  south       | 0             | -1
+  west        | -1            | 0
+}
+
+test "a chain agrees with a plain model" (spots: List<(Spot, Spot)>, deed: List<(Heading, Feet)>) {
+  stones = spots.map(((east, north)) => stone(east, north))
+  var chain = new_chain(), here = (0, 0)
+  for (heading, feet) in deed {
+    agreeing = spots.filter(((east, north)) => {
+      squared = (east - here.0).pow(2) + (north - here.1).pow(2)
+      (F64(squared).sqrt() - F64(feet)).abs() <= 1.0
+    })
+
+    finding = chain.follow_among("{heading} {feet} feet to a stone", stones).finding()
+    here = if agreeing is [only] {
+      only
+    } else {
+      (here.0 + heading.eastward * feet, here.1 + heading.northward * feet)
+    }
+
+    expect chain.corner == point(here.0, here.1)
+    match agreeing.size {
+      0 => expect finding is some(:no_match(_))
+      1 => expect finding == :accepted(stone(here.0, here.1))
+      else => expect finding == :ambiguous(agreeing.map(((east, north)) => stone(east, north)))
+    }
+  }
+}
