@@ -1,0 +1,89 @@
+// Words what became of each call.
+import printf { replace_control_chars }
+import ./grid { Misfit, Point, to_feet }
+import ./matching { Candidate, Monument }
+import ./traverse { Leg, Step }
+
+pub fn opening(beginning: Monument) -> Text {
+  "Beginning at {name(beginning)}\n  corner: {coordinates(beginning.at)}\n"
+}
+
+// `corner` is where the chain stands after this call.
+pub fn entry(line_number: Int, line: [u8], step: Step, corner: Point?) -> Text {
+  details = match step {
+    :ran(leg) => findings(leg) + [corner_line(leg, corner)]
+    :unreadable(why) => ["unreadable: {why.reason}"]
+    :no_corner => ["not looked up: there's no previous corner to measure from"]
+  }
+
+  call = replace_control_chars(line.utf8_lossy().trim().replace("\t", " "))
+  "\nLine {line_number}: {call}\n  {details.join("\n  ")}\n"
+}
+
+pub fn closing(call_count: Int, unresolved_lines: [Int]) -> Text {
+  calls = call_count.with_noun("call", "calls")
+  if unresolved_lines.is_empty() { return "\n{calls}, none unresolved\n" }
+  lines = unresolved_lines.map(line_number => "line {line_number}").join(", ")
+  "\n{calls}, {unresolved_lines.size} unresolved: {lines}\n"
+}
+
+fn findings(leg: Leg) -> List<Text> {
+  match leg.finding {
+    :accepted(chosen) => ["accepted: {measured(chosen, leg)}"]
+    :ambiguous(rivals) => {
+      var lines: List<Text> = ["ambiguous: {rivals.size} candidates agree with the distance"]
+      for rival in rivals { lines.push("  {measured(rival, leg)}") }
+      lines
+    }
+    :no_match(some(nearest)) => [
+      "no match: no candidate agrees with the distance",
+      "  nearest: {measured(nearest, leg)}",
+    ]
+    :no_match(none) => ["no match: no monument nearby fits the phrase"]
+    :unmarked => ["the call names no monument"]
+  }
+}
+
+fn corner_line(leg: Leg, corner: Point?) -> Text {
+  at = corner else return "corner: none, since the course runs off the grid"
+  source = if leg.finding is :accepted(_) { "" } else { " (computed from the call)" }
+  "corner: {coordinates(at)}{source}"
+}
+
+fn measured(candidate: Candidate, leg: Leg) -> Text {
+  misfit = leg.course.misfit(leg.from, candidate.monument.at)
+  "{name(candidate.monument)}, score {candidate.score}, misfit {misfit_text(misfit)}"
+}
+
+fn name(monument: Monument) -> Text {
+  replace_control_chars("{monument.id} ({monument.description})")
+}
+
+fn coordinates(at: Point) -> Text {
+  "E {in_hundredths(to_feet(at.east))} N {in_hundredths(to_feet(at.north))}"
+}
+
+fn misfit_text(misfit: Misfit) -> Text {
+  feet = in_hundredths(misfit.feet)
+  length = "{sign(feet.units)}{feet.abs()} ft"
+  degrees = misfit.degrees else return "{length}, with no bearing"
+  "{length} and {angle_text(rounded(degrees * 3600.0))}"
+}
+
+type Feet = Decimal(2)
+
+fn in_hundredths(feet: F64) -> Feet { Feet.units(rounded(feet * 100.0)) }
+
+fn angle_text(signed_seconds: Int) -> Text {
+  seconds = signed_seconds.abs()
+  minutes = seconds / 60
+  "{sign(signed_seconds)}{minutes / 60}°{(minutes % 60).zero_pad(2)}'{(seconds % 60).zero_pad(2)}\""
+}
+
+fn rounded(number: F64) -> Int {
+  number.round().to_int() else panic("nothing on the grid is that large")
+}
+
+fn sign(number: Int) -> Str {
+  if number < 0 { "-" } else { "+" }
+}

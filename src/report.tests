@@ -1,0 +1,31 @@
+import ./calls { read_call }
+
+const origin = Point { east: 0, north: 0 }
+
+test "a misfit is rounded to a hundredth of a foot and a second of arc" {
+  expect misfit_text(Misfit { feet: 0.416, degrees: -0.0195 }) == `+0.42 ft and -0°01'10"`
+  expect misfit_text(Misfit { feet: -12.049, degrees: 179.99999 }) == `-12.05 ft and +180°00'00"`
+  expect misfit_text(Misfit { feet: -0.001, degrees: -0.00001 }) == `+0.00 ft and +0°00'00"`
+  expect misfit_text(Misfit { feet: -1.0, degrees: none }) == "-1.00 ft, with no bearing"
+}
+
+test "a coordinate that rounds to zero has no sign" {
+  expect coordinates(Point { east: -1, north: -1_506_000 }) == "E 0.00 N -1.51"
+}
+
+test "a corner that isn't a monument says so" {
+  step = Step.ran(Leg { from: origin, course: read_call("east 0 feet").course, finding: :unmarked })
+  expect entry(3, " east 0 feet", step, origin)
+    == "\nLine 3: east 0 feet\n  the call names no monument\n  corner: E 0.00 N 0.00 (computed from the call)\n"
+  expect entry(3, "", step, none).ends_with("corner: none, since the course runs off the grid\n")
+}
+
+test "a deed or a catalog can't put control characters in the report" {
+  expect entry(1, "\u{1b}[2J", :no_corner, none).starts_with("\nLine 1: \u{fffd}[2J\n")
+  expect name(Monument { id: "A\r", description: "oak", at: origin }) == "A\u{fffd} (oak)"
+}
+
+test "the closing line lists the unresolved calls" {
+  expect closing(1, []) == "\n1 call, none unresolved\n"
+  expect closing(9, [2, 7]) == "\n9 calls, 2 unresolved: line 2, line 7\n"
+}
