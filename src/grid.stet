@@ -6,6 +6,18 @@ import ./lengths { Length, max_length }
 pub type Coordinate = Int where -max_length <= it <= max_length
 pub data Point { east: Coordinate, north: Coordinate }
 
+// Reads an easting and a northing in feet, such as "5000.25,-120".
+pub fn Point.read(text: Str) -> Point? {
+  (east, north) = text.cut(',')
+  Point { east: try read_coordinate(east), north: try read_coordinate(try north) }
+}
+
+type ExactFeet = Decimal(6)
+
+fn read_coordinate(text: Str) -> Coordinate? {
+  Coordinate.of((try ExactFeet.read(text.trim())).units)
+}
+
 // What a call says about the way to the next corner.
 pub data Course { bearing: Bearing, distance: Length }
 

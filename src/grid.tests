@@ -37,3 +37,8 @@ test "the end of a course fits that course" (bearing: Bearing, feet: u16) {
   expect misfit.feet.abs() < 0.000001 and misfit.degrees is some(turn) and turn.abs() < 0.0001
   expect run.gap(origin, end) < 1.0
 }
+
+test "a point is read in feet" {
+  expect Point.read("5000.25, -120") == Point { east: 5_000_250_000, north: -120 * foot }
+  expect Point.read(each("M-101", "5000", "1,2,3", "1000000001,0")) is none
+}
