@@ -1,7 +1,9 @@
 // Answers catalog.stet's port with the county library.
 // files: county
 // cc: -Icounty county/county.c county/rows.c county/words.c
+#include <errno.h>
 #include <stdlib.h>
+#include <unistd.h>
 #include "county.h"
 #include "stet.h"
 
@@ -17,6 +19,10 @@ static Monument to_monument(const county_monument *monument) {
 }
 
 static StetOutcome catalog_Catalog_open(Text file, StetOutcome ok(Catalog *result)) {
+  // Main has seen the file, so if it's missing, this is a reload after a crash. A process that
+  // starts without its file isn't allowed to read it later, so end this one to get a new one.
+  if (access(file.data, F_OK) != 0 && errno == ENOENT) _exit(1);
+
   county_error error;
   county_catalog *catalog = county_load(file.data, &error);
   if (catalog) return ok((Catalog *)catalog);

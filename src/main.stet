@@ -7,9 +7,9 @@ import grants
 import io
 import system
 import ./calls { read_length }
-import ./catalog { Catalog }
 import ./grid { Point }
 import ./lengths { Length }
+import ./lookup { Lookup }
 import ./matching { Monument }
 import ./report
 import ./traverse { Chain }
@@ -36,22 +36,20 @@ fn run(options: Options) -> Bool {
   tolerance = read_length(options.tolerance)
     else fail Failure.bad_input("--tolerance has to be a length with its unit, such as \"2 links\"")
   check_catalog_file(options.catalog)
-  catalog = Catalog.open(grants.readable(options.catalog.path())) catch e {
+  catalog = Lookup.open(grants.readable(options.catalog.path())) catch e {
     fail Failure.bad_input("{options.catalog}: {e.message}")
   }
 
   beginning = known_corner(catalog, options.from)
-  retrace(
-    io.reader_or_stdin(options.deed?.path()),
-    catalog,
-    beginning,
-    tolerance,
-  ) catch io.Error(e) {
+  {
+    deed = io.reader_or_stdin(options.deed?.path())
+    retrace(deed, catalog, beginning, tolerance)
+  } catch io.Error(e) {
     fail Failure.bad_input("{e}")
   }
 }
 
-// The library opens the catalog by name in its own process, where a pipe wouldn't work.
+// A pipe couldn't be read again after a crash of the library.
 fn check_catalog_file(file: cli.File) {
   found = io.stat(file.path()) catch e { fail Failure.bad_input("{e}") }
   stat = found else fail Failure.bad_input("{file}: no such file")
@@ -60,17 +58,17 @@ fn check_catalog_file(file: cli.File) {
   }
 }
 
-fn known_corner(catalog: Catalog, corner: Str) -> Monument {
+fn known_corner(catalog: Lookup, corner: Str) -> Monument {
   if Point.read(corner) is some(at) {
     return Monument { id: corner, description: "the known corner", at }
   }
 
-  catalog.find(corner) else fail Failure.bad_input(
-    "--from {corner} is neither an id in the catalog nor EASTING,NORTHING"
-  )
+  found = catalog.find(corner) catch trouble { fail Failure.bad_input(trouble.reason) }
+  found
+    else fail Failure.bad_input("--from {corner} isn't an id in the catalog, or EASTING,NORTHING")
 }
 
-fn retrace(take deed: io.Reader, catalog: Catalog, beginning: Monument, tolerance: Length) -> Bool {
+fn retrace(take deed: io.Reader, catalog: Lookup, beginning: Monument, tolerance: Length) -> Bool {
   write(report.opening(beginning))
   var chain = Chain.new(beginning, tolerance)
   var line_number = 0, call_count = 0, unresolved_lines = List<Int>()

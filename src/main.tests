@@ -76,7 +76,7 @@ test "an unreadable call and those after it are all reported" with scenarios {
 test "a run that can't start says why, and exits with 2" with scenarios {
   (arguments, message) = each(
     ("--tolerance 2", "--tolerance has to be a length with its unit, such as \"2 links\""),
-    ("--from M-1", "--from M-1 is neither an id in the catalog nor EASTING,NORTHING"),
+    ("--from M-1", "--from M-1 isn't an id in the catalog, or EASTING,NORTHING"),
     (
       "--catalog testdata/refused/cells.csv",
       "testdata/refused/cells.csv: line 2: expected four cells",

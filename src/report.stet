@@ -40,6 +40,7 @@ fn findings(leg: Leg) -> List<Text> {
       "  nearest: {measured(nearest, leg)}",
     ]
     :no_match(none) => ["no match: no monument nearby fits the phrase"]
+    :unanswered(trouble) => ["not looked up: {trouble.reason}"]
     :unmarked => ["the call names no monument"]
   }
 }

@@ -2,6 +2,7 @@
 import ./calls { Unreadable, read_call }
 import ./grid { Course, Point }
 import ./lengths { Length }
+import ./lookup { Trouble }
 import ./matching { Candidate, Monument, Ring, choose, is_within_tolerance }
 
 // What was found at the end of a course.
@@ -9,6 +10,7 @@ pub type Finding =
   | accepted(Candidate)
   | ambiguous(List<Candidate>)
   | no_match(nearest: Candidate?)
+  | unanswered(Trouble)
   | unmarked  // The call names no monument.
 
 pub data Leg { from: Point, course: Course, finding: Finding }
@@ -33,10 +35,14 @@ pub fn Chain.new(take beginning: Monument, tolerance: Length) -> Chain {
 pub fn Chain.follow(
   edit self,
   line: [u8],
-  search: fn(Str, Point, Size) -> List<Candidate>,
+  search: fn(Str, Point, Size) -> List<Candidate> fails Trouble,
 ) -> Step {
   claim @tolerance == old @tolerance and @beginning == old @beginning
+
+  // Whatever the library does, a call that can be read is run from the corner, if there is one.
+  claim (result is :unreadable(_)) == (read_call(line) fails)
   claim if result is :no_corner { old @corner is none }
+  claim if result is :ran(leg) { leg.course == read_call(line).course }
 
   // Each call starts where the last one ended. It ends on a monument only if that's within the
   // tolerance, and otherwise where its own bearing and distance lead.
@@ -62,10 +68,12 @@ pub fn Chain.follow(
   finding = match call.target {
     :unmarked => Finding.unmarked
     :beginning => @judge([Candidate { monument: @beginning, score: 100 }], from, course)
-    // The search is around the corner, and not the course's end, so that it misses no rival on
-    // another bearing. It reaches past the tolerance, so that a near miss can be shown.
-    :phrase(phrase) =>
-      @judge(search(phrase, from, 2 * (course.distance + @tolerance)), from, course)
+    :phrase(phrase) => {
+      // The search is around the corner, and not the course's end, so that it misses no rival on
+      // another bearing. It reaches past the tolerance, so that a near miss can be shown.
+      radius = 2 * (course.distance + @tolerance)
+      @judge(search(phrase, from, radius), from, course) catch trouble { :unanswered(trouble) }
+    }
   }
 
   @corner = if finding is :accepted(chosen) { chosen.monument.at } else { course.end(from) }
@@ -73,11 +81,8 @@ pub fn Chain.follow(
 }
 
 fn Chain.judge(self, candidates: [Candidate], from: Point, course: Course) -> Finding {
-  match choose(candidates, Ring {
-    corner: from,
-    distance: course.distance,
-    tolerance: @tolerance,
-  }) {
+  ring = Ring { corner: from, distance: course.distance, tolerance: @tolerance }
+  match choose(candidates, ring) {
     :accepted(chosen) => :accepted(chosen)
     :ambiguous(rivals) => :ambiguous(rivals)
     :no_match => :no_match(candidates.min_by(each => course.gap(from, each.monument.at)))

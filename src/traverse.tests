@@ -61,6 +61,13 @@ test "nothing is accepted after a call that can't be read" {
   expect chain.follow_among("north 100 cubits", stones) == :unreadable(:bad_bearing)
 }
 
+test "the chain goes on past a call that the library couldn't answer" {
+  var chain = new_chain()
+  step = chain.follow("north 100 feet to a stone", (_, _, _) => fail Trouble.crashed)
+  expect step.finding() == :unanswered(:crashed) and not step.is_resolved()
+  expect chain.follow_among("east 50 feet to a stone", [stone(50, 100)]).is_resolved()
+}
+
 type Spot = Int where -6 <= it <= 6
 type Feet = Int where 0 <= it <= 8
 

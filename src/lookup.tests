@@ -1,0 +1,50 @@
+// Here a crash is a panic in front of the real library. test/crash.sh kills its process.
+import sim
+import ./catalog { Catalogs }
+import ./lengths { max_length }
+
+port Fate {
+  is_crash_next() -> Bool
+}
+
+shared type Crashes { left: Int }
+
+Crashes is Fate {
+  fn is_crash_next(edit self) -> Bool {
+    @left -= 1
+    @left >= 0
+  }
+}
+
+type Flaky {}
+
+Flaky is Catalogs {
+  forward open, find
+
+  fn search(self, catalog: Catalog, phrase: Str, near: Point, radius: Size) -> List<Candidate> {
+    if Fate.is_crash_next() { panic("the library crashed") }
+    catalog.search(phrase, near, radius)
+  }
+}
+
+fn Lookup.oaks(self) -> List<Text> {
+  @search("an oak", Point { east: 0, north: 0 }, max_length).map(each => each.monument.id)
+}
+
+test "a search that crashes is asked again" {
+  crash_count = each(0, 1, 2)
+  sim.allow_panics(crash_count)
+  lookup = Lookup.open(grants.readable("testdata/county.csv"))
+  with Fate = Crashes { left: crash_count }, Catalogs = Flaky {} {
+    expect lookup.oaks() == ["M-104", "M-105"]
+  }
+}
+
+test "a search that keeps crashing fails, and the next one still works" {
+  sim.allow_panics(3)
+  lookup = Lookup.open(grants.readable("testdata/county.csv"))
+  with Fate = Crashes { left: 3 }, Catalogs = Flaky {} {
+    expect lookup.oaks() fails :crashed
+    expect lookup.oaks() == ["M-104", "M-105"]
+  }
+}
