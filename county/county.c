@@ -11,6 +11,7 @@
 struct county_catalog {
   char *text;  // The file's bytes, which the monuments point into.
   size_t text_size;
+  uint64_t checksum;
   county_monument *monuments;  // From west to east.
   size_t count;
 };
@@ -31,6 +32,12 @@ static bool read_text(county_catalog *catalog, FILE *file, county_error *error) 
     if (ferror(file)) return refuse(error, 0, strerror(errno));
     if (feof(file)) return true;
   }
+}
+
+static uint64_t fnv1a(const char *bytes, size_t size) {
+  uint64_t hash = 0xcbf29ce484222325;
+  for (size_t i = 0; i < size; i++) hash = (hash ^ (unsigned char)bytes[i]) * 0x100000001b3;
+  return hash;
 }
 
 static bool read_rows(county_catalog *catalog, county_error *error) {
@@ -88,6 +95,7 @@ county_catalog *county_load(const char *path, county_error *error) {
   FILE *file = catalog ? fopen(path, "rb") : NULL;
   bool is_read = file ? read_text(catalog, file, error) : refuse(error, 0, strerror(errno));
   if (file) fclose(file);
+  if (is_read) catalog->checksum = fnv1a(catalog->text, catalog->text_size);
   if (!is_read || !read_rows(catalog, error) || !check_ids(catalog, error)) {
     county_free(catalog);
     return NULL;
@@ -102,6 +110,8 @@ void county_free(county_catalog *catalog) {
   free(catalog->text);
   free(catalog);
 }
+
+uint64_t county_checksum(const county_catalog *catalog) { return catalog->checksum; }
 
 const county_monument *county_find(const county_catalog *catalog, const char *id, size_t id_size) {
   for (size_t i = 0; i < catalog->count; i++) {

@@ -27,6 +27,9 @@ typedef struct { size_t line; const char *reason; } county_error;
 county_catalog *county_load(const char *path, county_error *error);
 void county_free(county_catalog *catalog);
 
+// A checksum of the file as it was loaded, to tell whether two loads read the same catalog.
+uint64_t county_checksum(const county_catalog *catalog);
+
 // Returns NULL if no monument has this id.
 const county_monument *county_find(const county_catalog *catalog, const char *id, size_t id_size);
 

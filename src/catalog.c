@@ -31,6 +31,8 @@ static StetOutcome catalog_Catalog_open(Text file, StetOutcome ok(Catalog *resul
 
 static void catalog_free_Catalog(Catalog *self) { county_free(library(self)); }
 
+static uint64_t catalog_Catalog_checksum(Catalog *self) { return county_checksum(library(self)); }
+
 static MonumentOrNone catalog_Catalog_find(Catalog *self, Text id) {
   const county_monument *monument = county_find(library(self), id.data, id.size);
   if (!monument) return (MonumentOrNone){.is_some = false};

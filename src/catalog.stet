@@ -8,6 +8,7 @@ pub foreign type Catalog
 
 pub port Catalogs {
   Catalog.open(file: grants.Readable) -> Catalog fails glue.LibraryError
+  Catalog.checksum(self) readonly -> u64
   Catalog.find(self, id: Str) readonly -> Monument?
 
   // Every monument within `radius` of `near` whose description fits the phrase, from west to east.

@@ -12,19 +12,31 @@ const max_attempts = 3
 
 pub table Trouble | reason: Str {
   crashed         | "the catalog library kept failing, or couldn't reload the catalog"
+  changed         | "the catalog's file had changed when it was reloaded after a crash"
 }
 
-pub type Lookup { catalog: Catalog }
+Trouble is Shown {
+  fn text(self) -> Text { @reason }
+}
+
+pub type Lookup { catalog: Catalog, checksum: u64 }
 
 // After a crash, the catalog is loaded from its file again when it's next asked.
 pub fn Lookup.open(file: grants.Readable) -> Lookup {
-  Lookup { catalog: reopen.after_crash(() => Catalog.open(file)) }
+  catalog = reopen.after_crash(() => Catalog.open(file))
+  checksum = despite_crashes(() => catalog.checksum())
+  Lookup { catalog, checksum }
 }
 
 pub fn Lookup.find(self, id: Str) -> Monument? { despite_crashes(() => @catalog.find(id)) }
 
 pub fn Lookup.search(self, phrase: Str, near: Point, radius: Size) -> List<Candidate> {
-  despite_crashes(() => @catalog.search(phrase, near, radius))
+  // A file that was edited or cut short may lack a rival, and one deed mustn't mix two catalogs.
+  // The checksum is asked for last, so that it shows any reload that came before the search.
+  (candidates, checksum) =
+    despite_crashes(() => (@catalog.search(phrase, near, radius), @catalog.checksum()))
+  if checksum != @checksum { fail Trouble.changed }
+  candidates
 }
 
 fn despite_crashes<R: Copy + Owned>(ask: concurrent fn() -> R) -> R {

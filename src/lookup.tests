@@ -19,7 +19,7 @@ Crashes is Fate {
 type Flaky {}
 
 Flaky is Catalogs {
-  forward open, find
+  forward open, checksum, find
 
   fn search(self, catalog: Catalog, phrase: Str, near: Point, radius: Size) -> List<Candidate> {
     if Fate.is_crash_next() { panic("the library crashed") }
@@ -47,4 +47,11 @@ test "a search that keeps crashing fails, and the next one still works" {
     expect lookup.oaks() fails :crashed
     expect lookup.oaks() == ["M-104", "M-105"]
   }
+}
+
+test "no candidates are taken from a catalog that has changed" {
+  lookup = Lookup.open(grants.readable("testdata/county.csv"))
+  other = Catalog.open(grants.readable("testdata/spreadsheet.csv"))
+  Catalogs.checksum.answer_next(other.checksum())
+  expect lookup.oaks() fails :changed
 }

@@ -37,7 +37,7 @@ fn run(options: Options) -> Bool {
     else fail Failure.bad_input("--tolerance has to be a length with its unit, such as \"2 links\"")
   check_catalog_file(options.catalog)
   catalog = Lookup.open(grants.readable(options.catalog.path())) catch e {
-    fail Failure.bad_input("{options.catalog}: {e.message}")
+    fail Failure.bad_input("{options.catalog}: {e}")
   }
 
   beginning = known_corner(catalog, options.from)

@@ -84,3 +84,14 @@ expect_entry 3 'corner: E 6505.48 N 5603.40 (computed from the call)'
 expect_entry 4 'ambiguous: 2 candidates'
 expect_entry 6 'accepted: M-101'
 expect_entry 6 '5 calls, 3 unresolved: line 3, line 4, line 5'
+
+# Line 4 has two candidates. If one is gone from the file by the reload, the other isn't accepted.
+start
+send 2
+send 3
+grep -v M-107 "$data/county.csv" > county.csv
+crash_library
+for line in 4 5 6; do send $line; done
+finish
+expect_entry 4 "not looked up: the catalog's file had changed when it was reloaded after a crash"
+expect_entry 6 'accepted: M-101'
