@@ -81,6 +81,11 @@ pub fn Chain.follow(
 }
 
 fn Chain.judge(self, candidates: [Candidate], from: Point, course: Course) -> Finding {
+  spec allowed = Ring { corner: from, distance: course.distance, tolerance: @tolerance }
+  spec agreeing_count = candidates.count(each => is_within_tolerance(allowed, each.monument.at))
+  claim (result is :accepted(_)) == (agreeing_count == 1)
+  claim (result is :ambiguous(_)) == (agreeing_count >= 2)
+
   ring = Ring { corner: from, distance: course.distance, tolerance: @tolerance }
   match choose(candidates, ring) {
     :accepted(chosen) => :accepted(chosen)
