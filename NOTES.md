@@ -18,3 +18,26 @@
 4. When two candidates agree with a call, it's reported as ambiguous and neither is picked.
 5. A crash of the catalog library never loses the chain of corners.
 6. Every call is in the report, and one that wasn't resolved is never passed off as resolved.
+
+## Other rules
+- A distance that's off by exactly the tolerance agrees. The tolerance needs a unit.
+- Lengths, the tolerance among them, are rounded up to a millionth of a foot, and a catalog's
+  coordinates are cut off at six decimal places. None may be over a billion feet.
+- A pole or a perch is a rod. The parts of a distance go from the largest unit to the smallest.
+- A call may also say "thence", "a distance of" and "more or less". Any other word before its "to"
+  makes it unreadable, as do 60 or more minutes or seconds, and a second "thence" on its line.
+- A call with no "to", or to "a point", ends at a computed corner and doesn't count as unresolved.
+- A call to the "beginning", or to the "point" or "place of beginning", has the known corner as its
+  one candidate.
+- A monument is a candidate if its name and the phrase's share more than half of the shorter one's
+  words. A name is the words before a comma or a word such as "at" or "near". Case, plurals and
+  words such as "old" don't matter, and county/words.c has a few synonyms.
+- A score is the percentage of their words that the phrase and the description share. It's only
+  shown, and never decides a call.
+- Candidates are sought on every bearing, out to twice the sum of the distance and the tolerance. If
+  none agrees, the one nearest the call's end is shown.
+- A lookup is tried three times. If the library crashes on all three, or the catalog can't be
+  reloaded, that call is unresolved and the next one tries again. One that hangs is waited for.
+- If the catalog's file has changed when it's reloaded, no phrase is resolved against it.
+- A catalog has to be a regular file. One malformed line or repeated id gets all of it refused.
+- A crash while the catalog is first loaded ends the run with code 101, before any call is read.
