@@ -96,3 +96,97 @@ test "a report that nobody can read exits with 3" with scenarios {
     expect process.wait_for_exit(1m) == 3
   })
 }
+
+// Retraces calls from monument A of a small catalog in testdata/lots/.
+fn expect_report(lot: Str, calls: Str, exit_code: u8, stdout: Str) {
+  catalog = "testdata/lots/{lot}.csv"
+  scenarios.run(main, autostart: false, files: [(catalog, "")], () => {
+    expect run_command("--catalog {catalog} --from A --tolerance 2links", input: "{calls}\n")
+      == CommandResult { exit_code, stdout }
+  })
+}
+
+test "a witness to a point isn't taken for the corner" with scenarios {
+  calls = """
+    thence north 20 chains to a point 15 feet west of an iron pipe
+    thence east 10 chains to a cedar post
+    """
+  expect_report("pipe_witness", calls, 1, """
+    Beginning at A (granite bound)
+      corner: E 1000.00 N 1000.00
+
+    Line 1: thence north 20 chains to a point 15 feet west of an iron pipe
+      no match: no monument nearby fits the phrase
+      corner: E 1000.00 N 2320.00 (computed from the call)
+
+    Line 2: thence east 10 chains to a cedar post
+      accepted: C (cedar post), score 100, misfit +0.00 ft and +0°00'00"
+      corner: E 1660.00 N 2320.00
+
+    2 calls, 1 unresolved: line 1
+
+    """)
+}
+
+test "a witness is no rival to the monument that it witnesses" with scenarios {
+  calls = """
+    thence north 20 chains to a stone 20 links west of a white oak
+    """
+  expect_report("oak_witness", calls, 0, """
+    Beginning at A (granite bound)
+      corner: E 1000.00 N 1000.00
+
+    Line 1: thence north 20 chains to a stone 20 links west of a white oak
+      accepted: S (stone), score 29, misfit +0.00 ft and +0°00'00"
+      corner: E 1000.00 N 2320.00
+
+    1 call, none unresolved
+
+    """)
+}
+
+test "a witness in the catalog doesn't make its monument a candidate" with scenarios {
+  calls = """
+    thence north 20 chains to a white oak
+    thence east 10 chains to an iron pin
+    """
+  expect_report("witnessed_pins", calls, 1, """
+    Beginning at A (granite bound)
+      corner: E 1000.00 N 1000.00
+
+    Line 1: thence north 20 chains to a white oak
+      no match: no monument nearby fits the phrase
+      corner: E 1000.00 N 2320.00 (computed from the call)
+
+    Line 2: thence east 10 chains to an iron pin
+      accepted: Q (iron pin 2 rods south of a red oak), score 50, misfit +0.00 ft and +0°00'00"
+      corner: E 1660.00 N 2320.00
+
+    2 calls, 1 unresolved: line 1
+
+    """)
+}
+
+test "a distance before a name ends nothing, and one after it still scores" with scenarios {
+  calls = """
+    thence north 10 chains to a 2 foot iron pipe
+    thence east 5 chains to an iron pipe
+    """
+  expect_report("sized_pipes", calls, 1, """
+    Beginning at A (granite bound)
+      corner: E 1000.00 N 1000.00
+
+    Line 1: thence north 10 chains to a 2 foot iron pipe
+      accepted: P (iron pipe), score 67, misfit +0.00 ft and +0°00'00"
+      corner: E 1000.00 N 1660.00
+
+    Line 2: thence east 5 chains to an iron pipe
+      ambiguous: 2 candidates agree with the distance
+        R (iron pipe 4 feet north of a beech), score 50, misfit +0.00 ft and -90°00'00"
+        Q (iron pipe 3 feet long), score 58, misfit +0.00 ft and +0°00'00"
+      corner: E 1330.00 N 1660.00 (computed from the call)
+
+    2 calls, 1 unresolved: line 2
+
+    """)
+}
