@@ -1,4 +1,6 @@
 // These tests call the real C library.
+import sim
+import ./calls { read_length }
 import ./lengths { foot, max_length }
 
 test "a monument is found by its exact id" {
@@ -62,6 +64,70 @@ test "one word in common isn't enough, unless it's the whole name" {
 test "where a monument stands adds to its score, but doesn't make it a candidate" {
   expect scores("a stone pile near the spring") == "M-103:100 M-102:80"
   expect scores("a hickory at the fork of Mill Road") == ""
+}
+
+fn ids(phrase: Str) -> List<Text> {
+  catalog = Catalog.open(grants.readable("testdata/county.csv"))
+  catalog.search(phrase, origin, max_length).map(each => each.monument.id)
+}
+
+const names: List<Text> = [
+  "a point",
+  "a stone",
+  "the stone pile",
+  "an oak tree",
+  "a red oak",
+  "an iron pipe",
+  "a post",
+  "a 2 foot cedar post",
+  "a 5/8 rod",
+  "pipe No. 4",
+]
+
+const units: List<Text> = [
+  "chain", "chains", "ch", "chs", "rod", "rods", "pole", "poles", "perch", "perches", "foot",
+  "feet", "ft", "link", "links", "lk", "lks",
+]
+
+// Writes a distance in each of the ways that a call may, in turn.
+fn spellings(number: u16, unit: Str) -> List<Text> {
+  grouped = (1000 + Int(number)).with_commas()
+  figures: List<Text> = [
+    "{number}",
+    "{number}.05",
+    ".{number}",
+    grouped,
+    "{grouped}.5",
+    "{number}/8",
+    "{number} 1/2",
+    "{grouped} 3/16",
+    "{number}½",
+    "{number} ¼",
+    "¾",
+  ]
+
+  var distances = List<Text>()
+  for amount in figures {
+    for gap in ["", " ", " \t", ". "] {
+      distances.push("{amount}{gap}{sim.one_of([unit, unit.upper_ascii(), "{unit}."])}")
+    }
+  }
+
+  expect distances.all(distance => read_length(distance) is not none)
+  distances
+}
+
+test "nothing after a name and a distance changes the candidates" (number: u16, rest: Text) {
+  name = sim.one_of(names)
+  for distance in spellings(number, sim.one_of(units)) {
+    expect ids("{name} {distance} west of {sim.one_of(names)} {rest}") == ids(name)
+  }
+}
+
+test "a distance before a name doesn't hide the name" (number: u16) {
+  for distance in spellings(number, sim.one_of(units)) {
+    expect ids("an old {distance} cedar post") == ["M-108"]
+  }
 }
 
 test "a phrase that names nothing has no candidates" {

@@ -10,7 +10,7 @@ TOLERANCE = 2.0
 FEET_IN = {"chains": 66, "rods": 16.5, "links": 0.66, "feet": 1}
 OTHER_KINDS = ["iron pin", "white oak, blazed", "stone wall corner", "cedar post by the stone pile"]
 START = (75_000.0, 75_000.0)
-rng = random.Random(1)
+rng, witness_rng = random.Random(1), random.Random(2)
 
 
 def end_of(corner, azimuth, feet):
@@ -20,6 +20,15 @@ def end_of(corner, azimuth, feet):
 
 def anywhere():
     return round(rng.uniform(0, 150_000), 2), round(rng.uniform(0, 150_000), 2)
+
+
+def witnessed(name):
+    """Gives half of all names a witness, which the model ignores."""
+    if witness_rng.random() < 0.5:
+        return name
+    figures = witness_rng.choice(["{}", "{}.5", "{},320", "{} 1/2", "{}½"]).format(witness_rng.randint(1, 99))
+    distance = figures + witness_rng.choice(["", " "]) + witness_rng.choice([*FEET_IN, "ft.", "Lks"])
+    return f"{name} {distance} west of a {witness_rng.choice(['stone pile', *OTHER_KINDS])}"
 
 
 # Each call has a stone pile near its end, which is sometimes out of tolerance. Strays make rivals.
@@ -32,17 +41,18 @@ for _ in range(900):
     azimuth = {"NE": degrees, "SE": 180 - degrees, "SW": 180 + degrees, "NW": -degrees}[meridian + side]
     feet = amount * FEET_IN[unit]
     courses.append((azimuth, feet))
-    lines.append(f"thence {meridian} {degrees} degrees {side} {amount} {unit} to the old stone pile\n")
+    phrase = witnessed("the old stone pile")
+    lines.append(f"thence {meridian} {degrees} degrees {side} {amount} {unit} to {phrase}\n")
     corner = end_of(corner, azimuth, feet)
     piles.append(tuple(round(n + rng.uniform(-1.2, 1.2), 2) for n in corner))
 
-with open("county.csv", "w") as catalog:
+with open("county.csv", "w", encoding="utf-8") as catalog:
     catalog.write("id,easting,northing,description\n")
     for i, (east, north) in enumerate(piles):
-        catalog.write(f"P{i},{east},{north},pile of stones\n")
+        catalog.write(f'P{i},{east},{north},"{witnessed("pile of stones")}"\n')
     for i in range(500_000):
         east, north = anywhere()
-        catalog.write(f'X{i},{east},{north},"{rng.choice(OTHER_KINDS)}"\n')
+        catalog.write(f'X{i},{east},{north},"{witnessed(rng.choice(OTHER_KINDS))}"\n')
 
 expected, corner = [], START
 for azimuth, feet in courses:
