@@ -9,6 +9,8 @@
   bearing and distance to a computed corner, says so, and measures the next call from there. After
   a call that it can't read there's no such corner, so no later call is resolved.
 - **Are 0 and 90 degrees "between 0 and 90"?** Both are read.
+- **Does a second distance end a name that so far is only a distance?** It does, so the catalog's
+  "5/8 rod 10 ft north of a white oak" is no oak. But then "a 1 rod 5 link stone wall" is no wall.
 
 ## Rules that must always hold
 1. No monument is accepted unless its distance from the previous corner is within the tolerance of
@@ -18,6 +20,8 @@
 4. When two candidates agree with a call, it's reported as ambiguous and neither is picked.
 5. A crash of the catalog library never loses the chain of corners.
 6. Every call is in the report, and one that wasn't resolved is never passed off as resolved.
+7. Words that come after a name and a distance never make a monument a candidate, whether they're in
+   the deed or in the catalog.
 
 ## Other rules
 - A distance that's off by exactly the tolerance agrees. The tolerance needs a unit.
@@ -30,10 +34,12 @@
 - A call to the "beginning", or to the "point" or "place of beginning", has the known corner as its
   one candidate.
 - A monument is a candidate if its name and the phrase's share more than half of the shorter one's
-  words. A name is the words before a comma or a word such as "at" or "near". Case, plurals and
-  words such as "old" don't matter, and county/words.c has a few synonyms.
-- A score is the percentage of their words that the phrase and the description share. It's only
-  shown, and never decides a call.
+  words. Case, plurals and words such as "old" don't matter, and county/words.c has a few synonyms.
+- A distance that comes before a name has any word is part of the name. One that begins inside a
+  word, as in "N45E20ft", ends the name after that word. A comma parts a number from a fraction or
+  a unit, so "post 7, 1/2 rod west" is post 7.
+- A score is the percentage of their words that the phrase and the description share, counting
+  those after the names. It's only shown, and never decides a call.
 - Candidates are sought on every bearing, out to twice the sum of the distance and the tolerance. If
   none agrees, the one nearest the call's end is shown.
 - A lookup is tried three times. If the library crashes on all three, or the catalog can't be

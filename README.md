@@ -27,6 +27,12 @@ than the call says, or clockwise of its bearing.
   `due east 3 chains and 20 links` are all read. Blank lines and those that start with # are skipped.
 - **The catalog** is a UTF-8 CSV file with the header `id,easting,northing,description`, in feet on a
   plane grid, with one monument on each line.
+- **A monument's name** ends at a comma, at a word such as "near", or where a distance begins, in
+  the deed and the catalog alike. So "a stone 20 links west of a white oak" is a stone, and the oak
+  is only its witness. A distance that comes first, as in "a 2 foot iron pipe", ends nothing.
+- **A witness can still be taken for the corner** if it's given with no distance in figures and a
+  unit that a call may use. "A stake just west of an oak" can accept the oak, and so can "a stake
+  15' west of an oak". To keep the oak out, put a comma after "stake".
 - **`--from`** is a monument's id, or coordinates such as `5000,5000`.
 - **The exit code** is 0 if every call was resolved, 1 if some weren't, 2 for a wrong option or a
   file that can't be used, and 3 if the report couldn't be written.
@@ -49,7 +55,8 @@ again. Standard error shows the crash, and the report goes on.
   Computing that end is only tested.
 
 ## What's only tested, or checked at run time
-The C library, the misfits and the report's wording are tested. So is recovery from a crash, by
-killing the library's process in the middle of a deed. A deed of 900 calls among half a million
-monuments is compared with a plain model, and takes about two seconds. The ranges of the library's
-coordinates and scores are checked on every call.
+The C library, the misfits and the report's wording are tested. That nothing after a name and a
+distance makes a candidate is tested on generated phrases and descriptions. Recovery from a crash is
+tested by killing the library's process in the middle of a deed. A deed of 900 calls among half a
+million monuments is compared with a plain model, and takes about two seconds. The ranges of the
+library's coordinates and scores are checked on every call.

@@ -18,6 +18,12 @@ static const char *const links[] = {
   "which", "where", NULL,
 };
 
+// The units of length that a call may use, as in src/lengths.stet.
+static const char *const units[] = {
+  "chain", "chains", "ch", "chs", "rod", "rods", "pole", "poles", "perch", "perches", "foot",
+  "feet", "ft", "link", "links", "lk", "lks", NULL,
+};
+
 static const char *const synonyms[][2] = {
   {"rock", "stone"}, {"heap", "pile"}, {"cairn", "pile"}, {"mound", "pile"}, {"rod", "pin"},
 };
@@ -59,6 +65,65 @@ static size_t gap_size(const char *at, const char *end) {
   return byte < 0x80 && !isalnum(byte);
 }
 
+// Each skip_ function returns the end of what it names, or `at` if that doesn't come next.
+static const char *skip_any(const char *at, const char *end, const char *set) {
+  while (at < end && *at != '\0' && strchr(set, *at)) at++;
+  return at;
+}
+
+static const char *skip_digits(const char *at, const char *end) {
+  while (at < end && isdigit((unsigned char)*at)) at++;
+  return at;
+}
+
+// "1/2", or one of the signs ¼, ½ and ¾.
+static const char *skip_fraction(const char *at, const char *end) {
+  if (end - at >= 2 && at[0] == '\xc2' && at[1] >= '\xbc' && at[1] <= '\xbe') return at + 2;
+  const char *slash = skip_digits(at, end);
+  if (slash == at || slash == end || *slash != '/') return at;
+  const char *after = skip_digits(slash + 1, end);
+  return after > slash + 1 ? after : at;
+}
+
+// "15", "1,320.5", "1/2" or "12 1/2". A comma belongs to it only if it sets off thousands.
+static const char *skip_number(const char *at, const char *end) {
+  const char *after = skip_fraction(at, end);
+  if (after > at) return after;
+  after = skip_digits(at, end);
+  if (after == at) return at;
+
+  while (after < end && *after == ',' && skip_digits(after + 1, end) - after == 4) after += 4;
+  if (after < end && *after == '.') after = skip_digits(after + 1, end);
+  const char *fraction = skip_any(after, end, " \t.-");
+  const char *after_fraction = skip_fraction(fraction, end);
+  return after_fraction > fraction ? after_fraction : after;
+}
+
+// A unit and the space before it. A number may follow at once, as in "2rods5links".
+static const char *skip_unit(const char *at, const char *end) {
+  const char *start = skip_any(at, end, " \t."), *after = start;
+  while (after < end && gap_size(after, end) == 0 && skip_number(after, end) == after) after++;
+  return is_one_of((county_word){start, after - start, false}, units) ? after : at;
+}
+
+typedef struct { const char *start, *end; } span;
+
+// Finds the next number that has a unit after it. If there's none, the span is empty and at `end`.
+static span next_distance(const char *at, const char *end) {
+  while (at < end) {
+    const char *number_end = skip_number(at, end);
+    if (number_end == at) {
+      at++;
+      continue;
+    }
+
+    const char *unit_end = skip_unit(number_end, end);
+    if (unit_end > number_end) return (span){at, unit_end};
+    at = number_end;
+  }
+  return (span){end, end};
+}
+
 static int by_spelling(const void *left, const void *right) {
   const county_word *a = left, *b = right;
   if (a->size != b->size) return a->size < b->size ? -1 : 1;
@@ -94,15 +159,25 @@ static void sort_and_merge(county_words *words) {
 bool county_split(county_words *words, const char *text, size_t size) {
   words->count = 0;
   bool is_in_name = true;
-  for (const char *at = text, *end = text + size; at < end;) {
+  const char *end = text + size, *last_distance_end = text;
+  span distance = next_distance(text, end);
+  for (const char *at = text; at < end;) {
     county_word word = {at, 0, false};
     while (at < end && gap_size(at, end) == 0) at++;
     word.size = at - word.start;
 
     // A name can't end before it has a word.
     bool has_begun = words->count > 0;
+    if (is_in_name && word.start >= distance.start) {
+      if (has_begun) is_in_name = false;
+      last_distance_end = distance.end;
+      distance = next_distance(distance.end, end);
+    }
+
     if (word.size == 0) {
-      if (has_begun && (*at == ',' || *at == ';' || *at == '(')) is_in_name = false;
+      // The comma in "a 1,320 foot wall" is part of the distance.
+      bool is_break = at >= last_distance_end && (*at == ',' || *at == ';' || *at == '(');
+      if (has_begun && is_break) is_in_name = false;
       at += gap_size(at, end);
     } else if (is_one_of(word, links)) {
       if (has_begun) is_in_name = false;

@@ -6,7 +6,7 @@
 #include <stddef.h>
 
 // A text's name is its first words, which say what the monument is: "white oak" in "a white oak on
-// the bank". The rest only say where or how it stands.
+// the bank" or "a white oak 2 rods west of a stone". The rest only say where or how it stands.
 typedef struct { const char *start; size_t size; bool is_in_name; } county_word;
 
 // The words that matter in a text, sorted, and each one once. Start with {0}, and free `items`.

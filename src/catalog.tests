@@ -130,6 +130,26 @@ test "a distance before a name doesn't hide the name" (number: u16) {
   }
 }
 
+test "a name ends where the whole of a distance begins" {
+  distance = each("2rods5links", "12-1/2 lks", "1 chain and 5 links", "7. 1/2 ft", "2ch½rod")
+  expect ids("a stone {distance} west of a red oak") == ids("a stone")
+  expect ids("a 2-1/2 foot cedar post") == ["M-108"]
+}
+
+test "a distance ends a name even if it begins inside a word" {
+  expect ids("a point{each(" ±15 feet", " N45E20ft", "2 rods", "½ rod")} west of a red oak") == []
+}
+
+test "a number that isn't part of a distance stays in the name" {
+  rest = each("", " 15 feet", " 1 1/2 rods", ", 1/2 rod", ",15 feet", ", foot of the hill")
+  expect ids("stone 7{rest}") == []
+}
+
+test "a witness with no distance in figures and a known unit is still part of the name" {
+  how_far = each("just", "fifteen feet", "15 inches", "15'", "15-foot", "15 footsteps", "2 chênes")
+  expect ids("a stake {how_far} west of a cedar post") == ["M-108"]
+}
+
 test "a phrase that names nothing has no candidates" {
   expect scores(each("", "the old", "\0", ", ,")) == ""
 }

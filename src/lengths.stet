@@ -21,6 +21,7 @@ claim Unit.chain.length == 66 * Unit.foot.length
 claim Unit.chain.length == 4 * Unit.rod.length
 claim Unit.chain.length == 100 * Unit.link.length
 
+// county/words.c lists these words too, since a distance ends a monument's name.
 pub table unit_named(word: Str) -> Unit? {
   "chain" or "chains" or "ch" or "chs" => :chain
   "rod" or "rods" or "pole" or "poles" or "perch" or "perches" => :rod
