@@ -190,3 +190,90 @@ test "a distance before a name ends nothing, and one after it still scores" with
 
     """)
 }
+
+test "the closing call is accepted when the acreage follows" with scenarios {
+  calls = """
+    thence north 20 chains to the old stone pile
+    thence east 20 chains to a cedar post
+    thence south 20 chains to a white oak
+    thence west 20 chains to the point of beginning, containing 40 acres, more or less.
+    """
+  expect_report("forty_acres", calls, 0, """
+    Beginning at A (granite bound)
+      corner: E 1000.00 N 1000.00
+
+    Line 1: thence north 20 chains to the old stone pile
+      accepted: B (stone pile), score 100, misfit +0.00 ft and +0°00'00"
+      corner: E 1000.00 N 2320.00
+
+    Line 2: thence east 20 chains to a cedar post
+      accepted: C (cedar post), score 100, misfit +0.00 ft and +0°00'00"
+      corner: E 2320.00 N 2320.00
+
+    Line 3: thence south 20 chains to a white oak
+      accepted: D (white oak), score 100, misfit +0.00 ft and -0°01'18"
+      corner: E 2320.50 N 1000.00
+
+    Line 4: thence west 20 chains to the point of beginning, containing 40 acres, more or less.
+      accepted: A (granite bound), score 100, misfit +0.50 ft and +0°00'00"
+      corner: E 1000.00 N 1000.00
+
+    4 calls, none unresolved
+
+    """)
+}
+
+test "a closing call with the acreage still has to agree" with scenarios {
+  calls = """
+    thence north 10 chains to a cedar post
+    thence south 9.9 chains to the place of beginning and containing 4 acres
+    """
+  expect_report("one_post", calls, 1, """
+    Beginning at A (granite bound)
+      corner: E 1000.00 N 1000.00
+
+    Line 1: thence north 10 chains to a cedar post
+      accepted: B (cedar post), score 100, misfit +0.00 ft and +0°00'00"
+      corner: E 1000.00 N 1660.00
+
+    Line 2: thence south 9.9 chains to the place of beginning and containing 4 acres
+      no match: no candidate agrees with the distance
+        nearest: A (granite bound), score 100, misfit +6.60 ft and +0°00'00"
+      corner: E 1000.00 N 1006.60 (computed from the call)
+
+    2 calls, 1 unresolved: line 2
+
+    """)
+}
+
+test "the beginning of a wall is looked up, and the beginning of the deed isn't" with scenarios {
+  calls = """
+    thence north 10 chains to a cedar post
+    thence east 10 chains to the beginning of a stone wall
+    thence south 10 chains to a point 10 chains east of the granite bound
+    thence west 10 chains to the Beginning. Containing 10 acres.
+    """
+  expect_report("stone_wall", calls, 1, """
+    Beginning at A (granite bound)
+      corner: E 1000.00 N 1000.00
+
+    Line 1: thence north 10 chains to a cedar post
+      accepted: B (cedar post), score 100, misfit +0.00 ft and +0°00'00"
+      corner: E 1000.00 N 1660.00
+
+    Line 2: thence east 10 chains to the beginning of a stone wall
+      accepted: W (stone wall), score 80, misfit +0.00 ft and +0°00'00"
+      corner: E 1660.00 N 1660.00
+
+    Line 3: thence south 10 chains to a point 10 chains east of the granite bound
+      no match: no monument nearby fits the phrase
+      corner: E 1660.00 N 1000.00 (computed from the call)
+
+    Line 4: thence west 10 chains to the Beginning. Containing 10 acres.
+      accepted: A (granite bound), score 100, misfit +0.00 ft and +0°00'00"
+      corner: E 1000.00 N 1000.00
+
+    4 calls, 1 unresolved: line 3
+
+    """)
+}

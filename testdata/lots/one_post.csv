@@ -1,0 +1,3 @@
+id,easting,northing,description
+A,1000,1000,granite bound
+B,1000,1660,cedar post
