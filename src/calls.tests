@@ -1,3 +1,4 @@
+import sim
 import ./lengths { foot }
 
 fn bearing_in(words: Str) -> Bearing { read_call("{words} 1 rod").course.bearing }
@@ -74,6 +75,50 @@ test "a call may run to no monument, or back to the beginning" {
   expect read_call(each("N 1 E 2 rods;", "N 1 E 2 rods to a point.")).target == :unmarked
   expect read_call("N 1 E 2 rods to the Place of Beginning.").target == :beginning
   expect read_call("N 1 E 2 rods to .") fails :bad_target
+}
+
+const beginnings: List<Text> = [
+  "beginning",
+  "the Beginning",
+  "point of beginning",
+  "THE POINT OF BEGINNING",
+  "place of beginning",
+  "the  place\tof beginning",
+]
+
+const lead_ins: List<Text> = [
+  ",", ";", ".", "(", " ,", " (", ". Containing ", " containing ", " containing:", " containing4",
+  "\tAND  CONTAINING ",
+]
+
+test "a call to the beginning is the same whatever follows it" (rest: List<u8>) {
+  bare = "N 1 E 2 rods to {sim.one_of(beginnings)}"
+  expect read_call(bare).target == :beginning
+  for lead_in in lead_ins {
+    line = concat([bare, lead_in, rest])
+    if rest.lower_ascii().contains("thence") {
+      expect read_call(line) fails _
+    } else {
+      expect read_call(line) == read_call(bare)
+    }
+
+    expect read_call("{bare}{lead_in} 4 acres; Thence S 1 W 2 rods") fails :two_calls
+  }
+}
+
+test "any other wording with the beginning in it is a phrase to look up" {
+  phrase = each(
+    "the beginning of a stone wall",
+    "the beginning of a wall, containing 4 acres",
+    "the beginning corner",
+    "the point of beginning and a stone",
+    "the point of beginning containingly",
+    "the beginnings, containing 4 acres",
+    "the true point of beginning, containing 4 acres",
+    "a stone, the point of beginning",
+    "a point, containing 4 acres",
+  )
+  expect read_call("N 1 E 2 rods to {phrase}").target == :phrase(phrase)
 }
 
 test "a second call on the line isn't taken for part of a phrase" {
