@@ -22,6 +22,7 @@
 6. Every call is in the report, and one that wasn't resolved is never passed off as resolved.
 7. Words that come after a name and a distance never make a monument a candidate, whether they're in
    the deed or in the catalog.
+8. A call to the beginning gets the same answer with or without the acreage after it.
 
 ## Other rules
 - A distance that's off by exactly the tolerance agrees. The tolerance needs a unit.
@@ -32,7 +33,9 @@
   makes it unreadable, as do 60 or more minutes or seconds, and a second "thence" on its line.
 - A call with no "to", or to "a point", ends at a computed corner and doesn't count as unresolved.
 - A call to the "beginning", or to the "point" or "place of beginning", has the known corner as its
-  one candidate.
+  one candidate, if the line ends there or goes on with a comma, a semicolon, a period, "(",
+  "containing" or "and containing". The rest is then ignored, even if it isn't UTF-8, except that a
+  second "thence" makes the call unreadable. With anything else next, the phrase is looked up.
 - A monument is a candidate if its name and the phrase's share more than half of the shorter one's
   words. Case, plurals and words such as "old" don't matter, and county/words.c has a few synonyms.
 - A distance that comes before a name has any word is part of the name. One that begins inside a

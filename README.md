@@ -25,6 +25,8 @@ than the call says, or clockwise of its bearing.
 - **The deed** is a file or standard input, with one call on each line: a bearing, a distance in
   figures, and then "to" and the monument. `S 12°30'15" W 1,320.5 feet`, `N. 45 E. 12 1/2 rods` and
   `due east 3 chains and 20 links` are all read. Blank lines and those that start with # are skipped.
+- **The closing call,** such as "to the point of beginning, containing 40 acres, more or less", runs
+  to the known corner. Its distance has to agree like any other's.
 - **The catalog** is a UTF-8 CSV file with the header `id,easting,northing,description`, in feet on a
   plane grid, with one monument on each line.
 - **A monument's name** ends at a comma, at a word such as "near", or where a distance begins, in
@@ -56,7 +58,8 @@ again. Standard error shows the crash, and the report goes on.
 
 ## What's only tested, or checked at run time
 The C library, the misfits and the report's wording are tested. That nothing after a name and a
-distance makes a candidate is tested on generated phrases and descriptions. Recovery from a crash is
-tested by killing the library's process in the middle of a deed. A deed of 900 calls among half a
-million monuments is compared with a plain model, and takes about two seconds. The ranges of the
-library's coordinates and scores are checked on every call.
+distance makes a candidate is tested on generated phrases and descriptions, and that the acreage
+changes nothing is tested on generated closing calls. Recovery from a crash is tested by killing the
+library's process in the middle of a deed. A deed of 900 calls among half a million monuments is
+compared with a plain model, and takes about two seconds. The ranges of the library's coordinates
+and scores are checked on every call.

@@ -22,7 +22,16 @@ pub table Unreadable | reason: Str {
 }
 
 pub fn read_call(line: [u8]) -> Call {
-  var (tokens, phrase) = split_at_to(line.utf8() else fail Unreadable.not_utf8)
+  if line.utf8() is some(text) { return read_text(text) }
+
+  // What follows the beginning changes nothing, even if it's an acreage with a Latin-1 "½".
+  call = read_text(line.utf8_lossy()) catch _ { fail Unreadable.not_utf8 }
+  if call.target is not :beginning { fail Unreadable.not_utf8 }
+  call
+}
+
+fn read_text(line: Str) -> Call {
+  var (tokens, phrase) = split_at_to(line)
   _ = tokens.eat("thence")
   bearing = read_bearing(edit tokens)
   _ = tokens.eat("a distance of")
@@ -111,8 +120,17 @@ fn read_target(text: Str) -> Target {
   if phrase.contains("thence") { fail Unreadable.two_calls }
   match phrase.words().list().join(" ").trim_prefix("the ") {
     "" => fail Unreadable.bad_target
-    "point of beginning" | "place of beginning" | "beginning" => :beginning
     "a point" => :unmarked
+    wording if means_beginning(wording) => :beginning
     else => :phrase(phrase)
   }
+}
+
+// "Point of beginning, containing 40 acres" does, and "beginning of a stone wall" doesn't. The
+// wording has single spaces.
+fn means_beginning(wording: Str) -> Bool {
+  ("" | "point of " | "place of ", some(rest)) = wording.cut_text("beginning") else return false
+  if rest.trim_start().bytes is [] | [',' | ';' | '.' | '(', ..] { return true }
+  acreage = rest.trim_prefix(" and").strip_prefix(" containing") else return false
+  acreage.bytes is not ['a'..='z', ..]
 }

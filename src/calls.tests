@@ -121,6 +121,19 @@ test "any other wording with the beginning in it is a phrase to look up" {
   expect read_call("N 1 E 2 rods to {phrase}").target == :phrase(phrase)
 }
 
+test "a line has to be UTF-8, except after the beginning" {
+  latin1_half: [u8] = [0xbd]
+  closing = concat(["N 1 E 2 rods to the beginning, containing 40", latin1_half, " acres"])
+  expect read_call(closing).target == :beginning
+
+  (before, after) = each(
+    ("N 1 E 2", " rods to the beginning, containing 40 acres"),
+    ("N 1 E 2 rods to the beginning", ", containing 40 acres"),
+    ("N 1 E 2 rods to a stone, containing 40", " acres"),
+  )
+  expect read_call(concat([before, latin1_half, after])) fails :not_utf8
+}
+
 test "a second call on the line isn't taken for part of a phrase" {
   expect read_call("N 1 E 2 rods to a stone; thence S 1 W 2 rods to an oak") fails :two_calls
 }
