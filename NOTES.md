@@ -1,14 +1,6 @@
 # Notes
 
 ## Open questions about the spec
-- **Should a wrong bearing rule a candidate out?** The spec accepts by distance alone, so the
-  program does too. A lone stone pile at the right distance in the opposite direction is accepted,
-  with a bearing misfit of 180°, and one there makes a call ambiguous even if the other fits the
-  bearing exactly.
-- **What's the previous corner after a call that wasn't resolved?** The program runs that call's
-  bearing and distance to a computed corner, says so, and measures the next call from there. After
-  a call that it can't read there's no such corner, so no later call is resolved.
-- **Are 0 and 90 degrees "between 0 and 90"?** Both are read.
 - **Does a second distance end a name that so far is only a distance?** It does, so the catalog's
   "5/8 rod 10 ft north of a white oak" is no oak. But then "a 1 rod 5 link stone wall" is no wall.
 
@@ -17,7 +9,8 @@
    the call's distance.
 2. A distance is the same length whether it's written in chains, rods, links or feet.
 3. A bearing is never read with an angle below 0 or above 90 degrees.
-4. When two candidates agree with a call, it's reported as ambiguous and neither is picked.
+4. No monument is accepted unless it's the only candidate whose distance agrees with the call. When
+   two agree, the call is reported as ambiguous and neither is picked.
 5. A crash of the catalog library never loses the chain of corners.
 6. Every call is in the report, and one that wasn't resolved is never passed off as resolved.
 7. Words that come after a name and a distance never make a monument a candidate, whether they're in
@@ -25,6 +18,11 @@
 8. A call to the beginning gets the same answer with or without the acreage after it.
 
 ## Other rules
+- Distance alone decides whether a candidate agrees. One on the wrong bearing can be accepted, or
+  make a call ambiguous.
+- After an unresolved call, the chain goes on from the corner that its bearing and distance lead to.
+  After an unreadable one there's no corner, so no later call is resolved.
+- Angles of exactly 0 and 90 degrees are read.
 - A distance that's off by exactly the tolerance agrees. The tolerance needs a unit.
 - Lengths, the tolerance among them, are rounded up to a millionth of a foot, and a catalog's
   coordinates are cut off at six decimal places. None may be over a billion feet.
