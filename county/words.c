@@ -111,7 +111,9 @@ typedef struct { const char *start, *end; } span;
 // Finds the next number that has a unit after it. If there's none, the span is empty and at `end`.
 static span next_distance(const char *at, const char *end) {
   while (at < end) {
-    const char *number_end = skip_number(at, end);
+    // This runs on every byte of every description in reach, so it rules most of them out first.
+    bool may_be_number = (*at >= '0' && *at <= '9') || *at == '\xc2';
+    const char *number_end = may_be_number ? skip_number(at, end) : at;
     if (number_end == at) {
       at++;
       continue;
