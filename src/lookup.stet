@@ -3,7 +3,7 @@
 import grants
 import reopen
 import tasks
-import ./catalog { Catalog }
+import ./catalog { Catalog, Catalogs }
 import ./grid { Point }
 import ./matching { Candidate, Monument }
 
@@ -31,6 +31,13 @@ pub fn Lookup.open(file: grants.Readable) -> Lookup {
 pub fn Lookup.find(self, id: Str) -> Monument? { despite_crashes(() => @catalog.find(id)) }
 
 pub fn Lookup.search(self, phrase: Str, near: Point, radius: Size) -> List<Candidate> {
+  // The result is the whole of one answer from the library, to the very question that was asked.
+  claim if succeeds {
+    any Catalogs.search(_, asked, center, reach) returned found {
+      asked == phrase and center == near and reach == radius and found == result
+    }
+  }
+
   // A file that was edited or cut short may lack a rival, and one deed mustn't mix two catalogs.
   // The checksum is asked for last, so that it shows any reload that came before the search.
   (candidates, checksum) =

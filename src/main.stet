@@ -6,11 +6,12 @@ import cli
 import grants
 import io
 import system
-import ./calls { read_length }
+import ./calls { read_call, read_length }
+import ./fairness { is_fair, takes_in }
 import ./grid { Point }
 import ./lengths { Length }
 import ./lookup { Lookup }
-import ./matching { Monument }
+import ./matching { Monument, Ring }
 import ./report
 import ./traverse { Chain }
 
@@ -33,6 +34,8 @@ type Failure = bad_input(Text) | output_lost(Text)
 
 // Returns whether every call was resolved.
 fn run(options: Options) -> Bool {
+  claim before retrace(_, _, _, used) { read_length(options.tolerance) == used }
+
   tolerance = read_length(options.tolerance)
     else fail Failure.bad_input("--tolerance has to be a length with its unit, such as \"2 links\"")
   check_catalog_file(options.catalog)
@@ -69,6 +72,18 @@ fn known_corner(catalog: Lookup, corner: Str) -> Monument {
 }
 
 fn retrace(take deed: io.Reader, catalog: Lookup, beginning: Monument, tolerance: Length) -> Bool {
+  // What's reported of a phrase is fair to one whole answer from the catalog, which was asked about
+  // that phrase as far out as a monument could agree.
+  claim before report.entry(_, line, step, _) {
+    if step is :ran(leg) and read_call(line) returns call and call.target is :phrase(phrase) {
+      spec ring = Ring { corner: leg.from, distance: call.course.distance, tolerance }
+      leg.finding is :unanswered(_)
+        or any Lookup.search(_, asked, near, radius) returned found {
+          asked == phrase and takes_in(near, radius, ring) and is_fair(leg.finding, found, ring)
+        }
+    }
+  }
+
   write(report.opening(beginning))
   var chain = Chain.new(beginning, tolerance)
   var line_number = 0, call_count = 0, unresolved_lines = List<Int>()

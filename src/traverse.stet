@@ -1,5 +1,6 @@
 // Follows a deed's calls from corner to corner.
 import ./calls { Unreadable, read_call }
+import ./fairness { is_fair, takes_in }
 import ./grid { Course, Point }
 import ./lengths { Length }
 import ./lookup { Trouble }
@@ -58,6 +59,22 @@ pub fn Chain.follow(
     @corner is none
   }
 
+  // Only a call that names no monument goes unjudged. The beginning is its call's one candidate.
+  // Any other phrase is asked about as it was read, as far out as a monument could agree, and the
+  // finding is fair to all that come back.
+  claim ask.calls.size <= 1
+  claim if result is :ran(leg) {
+    spec ring = Ring { corner: leg.from, distance: leg.course.distance, tolerance: @tolerance }
+    match read_call(line).target {
+      :unmarked => leg.finding is :unmarked
+      :beginning => is_fair(leg.finding, [Candidate { monument: @beginning, score: 100 }], ring)
+      :phrase(_) if leg.finding is :unanswered(_) => ask failed _
+      :phrase(phrase) => any ask(_, asked, near, radius) returned found {
+        asked == phrase and takes_in(near, radius, ring) and is_fair(leg.finding, found, ring)
+      }
+    }
+  }
+
   call = read_call(line) catch why {
     @corner = none
     return :unreadable(why)
@@ -72,7 +89,7 @@ pub fn Chain.follow(
       // The search is around the corner, and not the course's end, so that it misses no rival on
       // another bearing. It reaches past the tolerance, so that a near miss can be shown.
       radius = 2 * (course.distance + @tolerance)
-      @judge(search(phrase, from, radius), from, course) catch trouble { :unanswered(trouble) }
+      @judge(ask(search, phrase, from, radius), from, course) catch why { :unanswered(why) }
     }
   }
 
@@ -80,11 +97,22 @@ pub fn Chain.follow(
   :ran(Leg { from, course, finding })
 }
 
+// This is here because a claim can name a function's calls, but not a closure's.
+fn ask(
+  search: fn(Str, Point, Size) -> List<Candidate> fails Trouble,
+  phrase: Str,
+  near: Point,
+  radius: Size,
+) -> List<Candidate> {
+  search(phrase, near, radius)
+}
+
 fn Chain.judge(self, candidates: [Candidate], from: Point, course: Course) -> Finding {
   spec allowed = Ring { corner: from, distance: course.distance, tolerance: @tolerance }
   spec agreeing_count = candidates.count(each => is_within_tolerance(allowed, each.monument.at))
   claim (result is :accepted(_)) == (agreeing_count == 1)
   claim (result is :ambiguous(_)) == (agreeing_count >= 2)
+  claim is_fair(result, candidates, allowed)
 
   ring = Ring { corner: from, distance: course.distance, tolerance: @tolerance }
   match choose(candidates, ring) {
