@@ -2,16 +2,17 @@
 //
 // Each call's entry is written as soon as it's known, so the report holds the chain so far however
 // the run ends.
+part promises
+
 import cli
 import grants
 import io
 import system
-import ./calls { read_call, read_length }
-import ./fairness { is_fair, takes_in }
+import ./calls { read_length }
 import ./grid { Point }
 import ./lengths { Length }
 import ./lookup { Lookup }
-import ./matching { Monument, Ring }
+import ./matching { Monument }
 import ./report
 import ./traverse { Chain }
 
@@ -72,39 +73,56 @@ fn known_corner(catalog: Lookup, corner: Str) -> Monument {
 }
 
 fn retrace(take deed: io.Reader, catalog: Lookup, beginning: Monument, tolerance: Length) -> Bool {
-  // What's reported of a phrase is fair to one whole answer from the catalog, which was asked about
-  // that phrase as far out as a monument could agree.
-  claim before report.entry(_, line, step, _) {
-    if step is :ran(leg) and read_call(line) returns call and call.target is :phrase(phrase) {
-      spec ring = Ring { corner: leg.from, distance: call.course.distance, tolerance }
-      leg.finding is :unanswered(_)
-        or any Lookup.search(_, asked, near, radius) returned found {
-          asked == phrase and takes_in(near, radius, ring) and is_fair(leg.finding, found, ring)
-        }
-    }
+  claim before report.entry(_, line, step, _) { is_fairly_judged(line, step, tolerance) }
+
+  // The deed is read to its end, and each call's entry is written before the next line is read.
+  claim if succeeds { last io.Reader.read_line returned none }
+  claim before io.Reader.read_line(_) {
+    if last io.Reader.read_line returned some(line) and is_call(line) { is_reported(line) }
+  }
+
+  // The closing line counts every entry, and lists just those that weren't resolved.
+  claim before report.closing(count, listed) { count == report.entry.calls.size and lists(listed) }
+  claim if succeeds {
+    last report.closing(_, _) returned text and is_written_last(text)
+  }
+
+  // The result is true exactly when every call was resolved.
+  claim if succeeds {
+    result == every Chain.follow(_, _, _) returned step { step.is_resolved() }
   }
 
   write(report.opening(beginning))
   var chain = Chain.new(beginning, tolerance)
   var line_number = 0, call_count = 0, unresolved_lines = List<Int>()
-  deed.each_line(line => {
+  while deed.read_line() is some(line) {
+    invariant lists(unresolved_lines) and every listed in unresolved_lines { listed <= line_number }
+    invariant every report.entry(number, _, _, _) returned _ { number <= line_number }
+
     line_number += 1
-    if line.trim() is [] | ['#', ..] { return }
+    if line.trim() is [] | ['#', ..] { continue }
     step = chain.follow(line, (phrase, near, radius) => catalog.search(phrase, near, radius))
     call_count += 1
     if not step.is_resolved() { unresolved_lines.push(line_number) }
     write(report.entry(line_number, line, step, chain.corner))
-  })
+  }
 
   write(report.closing(call_count, unresolved_lines))
   unresolved_lines.is_empty()
 }
 
 fn write(text: Str) {
+  claim if succeeds { io.printed() == text }
+
   io.write_stdout(text) catch e { fail Failure.output_lost("the report is incomplete: {e}") }
 }
 
 fn main() -> u8 {
+  // Once the options are read, only a deed that was retraced to its end gets 0 or 1.
+  claim if run called {
+    (result == 0) == (retrace returned true) and (result == 1) == (retrace returned false)
+  }
+
   options = cli.read<Options>("monuments") catch e { return cli.report(e) }
   is_resolved = run(options) catch failure {
     return match failure {

@@ -73,6 +73,52 @@ test "an unreadable call and those after it are all reported" with scenarios {
   })
 }
 
+// Each line starts and ends at M-101, unless it loses the corner.
+table Line   | words: Str                      | entry: Str                   | is_resolved: Bool {
+  blank      | " \t"                           | ""                           | true
+  comment    | "  # north 1 rod"               | ""                           | true
+  unmarked   | "north 0 feet"                  | "the call names no monument" | true
+  accepted   | "north 0 feet to an iron pin"   | "accepted: M-101"            | true
+  closing    | "north 0 feet to the beginning" | "accepted: M-101"            | true
+  unmatched  | "north 0 feet to a chestnut"    | "no match: "                 | false
+  unreadable | "north 0 cubits"                | "unreadable: "               | false
+}
+
+type Lines = List<Line> where it.size <= 12
+
+test "every call has its entry, and the closing line and exit code agree with them" (
+  lines: Lines,
+  has_mark: Bool,
+  is_last_line_ended: Bool,
+) with scenarios {
+  var entries = List<Text>(), unresolved = List<Text>(), has_corner = true
+  for index, line in lines {
+    if line is :blank | :comment { continue }
+    if line is :unreadable { has_corner = false }
+    entry = if has_corner or line is :unreadable { line.entry } else { "not looked up: " }
+    entries.push("Line {index + 1}: {line.words}\n  {entry}")
+    if not (has_corner and line.is_resolved) { unresolved.push("line {index + 1}") }
+  }
+
+  calls = if entries.size == 1 { "1 call" } else { "{entries.size} calls" }
+  closing = if unresolved.is_empty() {
+    "{calls}, none unresolved\n"
+  } else {
+    "{calls}, {unresolved.size} unresolved: {unresolved.join(", ")}\n"
+  }
+
+  mark = if has_mark { "\u{feff}" } else { "" }
+  ending = if is_last_line_ended { "\n" } else { "" }
+  input = "{mark}{lines.map(line => line.words).join("\n")}{ending}"
+  with_tool(() => {
+    result = run_command(options, input)
+    paragraphs = result.stdout.split_text("\n\n").list()
+    expect paragraphs.size == entries.size + 2 and paragraphs[entries.size + 1] == closing
+    for index, entry in entries { expect paragraphs[index + 1].starts_with(entry) }
+    expect result.exit_code == if unresolved.is_empty() { 0 } else { 1 }
+  })
+}
+
 test "a run that can't start says why, and exits with 2" with scenarios {
   (arguments, message) = each(
     ("--tolerance 2", "--tolerance has to be a length with its unit, such as \"2 links\""),

@@ -21,6 +21,9 @@ pub fn entry(line_number: Int, line: [u8], step: Step, corner: Point?) -> Text {
 }
 
 pub fn closing(call_count: Int, unresolved_lines: [Int]) -> Text {
+  claim result.ends_with(", none unresolved\n") == unresolved_lines.is_empty()
+  claim every line_number in unresolved_lines { result.contains("line {line_number}") }
+
   calls = call_count.with_noun("call", "calls")
   if unresolved_lines.is_empty() { return "\n{calls}, none unresolved\n" }
   lines = unresolved_lines.map(line_number => "line {line_number}").join(", ")
@@ -28,6 +31,10 @@ pub fn closing(call_count: Int, unresolved_lines: [Int]) -> Text {
 }
 
 fn findings(leg: Leg) -> List<Text> {
+  claim result.size >= 1
+  claim result[0].starts_with("accepted") == (leg.finding is :accepted(_))
+  claim result[0].starts_with("ambiguous") == (leg.finding is :ambiguous(_))
+
   match leg.finding {
     :accepted(chosen) => ["accepted: {measured(chosen, leg)}"]
     :ambiguous(rivals) => {
@@ -46,6 +53,10 @@ fn findings(leg: Leg) -> List<Text> {
 }
 
 fn corner_line(leg: Leg, corner: Point?) -> Text {
+  claim if corner is not none and leg.finding is not :accepted(_) {
+    result.ends_with("(computed from the call)")
+  }
+
   at = corner else return "corner: none, since the course runs off the grid"
   source = if leg.finding is :accepted(_) { "" } else { " (computed from the call)" }
   "corner: {coordinates(at)}{source}"

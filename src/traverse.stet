@@ -59,6 +59,12 @@ pub fn Chain.follow(
     @corner is none
   }
 
+  // A call counts as resolved only if it was read and run, and either ends on the monument that it
+  // names or names none.
+  claim result.is_resolved()
+    == (result is :ran(leg)
+      and (leg.finding is :accepted(_) or read_call(line).target is :unmarked))
+
   // Only a call that names no monument goes unjudged. The beginning is its call's one candidate.
   // Any other phrase is asked about as it was read, as far out as a monument could agree, and the
   // finding is fair to all that come back.
