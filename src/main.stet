@@ -74,6 +74,7 @@ fn known_corner(catalog: Lookup, corner: Str) -> Monument {
 
 fn retrace(take deed: io.Reader, catalog: Lookup, beginning: Monument, tolerance: Length) -> Bool {
   claim before report.entry(_, line, step, _) { is_fairly_judged(line, step, tolerance) }
+  claim before report.entry(_, _, step, corner) { is_linked(step, corner, beginning, tolerance) }
 
   // The deed is read to its end, and each call's entry is written before the next line is read.
   claim if succeeds { last io.Reader.read_line returned none }
@@ -96,6 +97,7 @@ fn retrace(take deed: io.Reader, catalog: Lookup, beginning: Monument, tolerance
   var chain = Chain.new(beginning, tolerance)
   var line_number = 0, call_count = 0, unresolved_lines = List<Int>()
   while deed.read_line() is some(line) {
+    invariant stands_at(chain.corner, beginning)
     invariant lists(unresolved_lines) and every listed in unresolved_lines { listed <= line_number }
     invariant every report.entry(number, _, _, _) returned _ { number <= line_number }
 

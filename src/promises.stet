@@ -3,7 +3,7 @@ part of main
 
 import ./calls { read_call }
 import ./fairness { is_fair, takes_in }
-import ./matching { Ring }
+import ./matching { Ring, is_within_tolerance }
 import ./traverse { Step }
 
 // What's reported of a phrase is fair to one whole answer from the catalog, which was asked about
@@ -18,6 +18,29 @@ spec fn is_fairly_judged(line: [u8], step: Step, tolerance: Length) -> Bool {
   } else {
     true
   }
+}
+
+// Whatever the library does, a call starts at the corner that was last reported. It ends on a
+// monument that's within the tolerance, or else where its own course leads.
+spec fn is_linked(step: Step, corner: Point?, beginning: Monument, tolerance: Length) -> Bool {
+  match step {
+    :ran(leg) => {
+      ring = Ring { corner: leg.from, distance: leg.course.distance, tolerance }
+      stands_at(leg.from, beginning)
+        and if leg.finding is :accepted(chosen) {
+          corner == chosen.monument.at and is_within_tolerance(ring, chosen.monument.at)
+        } else {
+          corner == leg.course.end(leg.from)
+        }
+    }
+    :no_corner => stands_at(none, beginning) and corner is none
+    :unreadable(_) => corner is none
+  }
+}
+
+spec fn stands_at(corner: Point?, beginning: Monument) -> Bool {
+  (report.entry never called and corner == beginning.at)
+    or (last report.entry(_, _, _, reported) returned _ and corner == reported)
 }
 
 // Any line is a call unless it's blank or a comment.
