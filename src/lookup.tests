@@ -1,4 +1,4 @@
-// Here a crash is a panic in front of the real library. test/crash.sh kills its process.
+// Here a crash is a panic in front of the real library. test/crash.py kills its process.
 import sim
 import ./catalog { Catalogs }
 import ./lengths { max_length }

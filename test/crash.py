@@ -1,0 +1,152 @@
+#!/usr/bin/env python3
+"""Kills the library's process while $PROGRAM reads a deed from a pipe."""
+import os
+import shutil
+import signal
+import subprocess
+import time
+from pathlib import Path
+from typing import NamedTuple
+
+DATA = Path(__file__).resolve().parent.parent / "testdata"
+DEED = (DATA / "deed.txt").read_text("utf-8").splitlines(keepends=True)
+REPORT = (DATA / "report.txt").read_text("utf-8")
+CATALOG = Path("county.csv")
+
+
+class Process(NamedTuple):
+    id: int
+    parent: int
+    command: str
+
+
+def processes():
+    """Reads /proc where there is one, since a small Linux system may have no ps."""
+    if not os.path.exists("/proc/self/stat"):
+        listing = subprocess.check_output("ps -A -ww -o pid= -o ppid= -o args=".split())
+        for line in listing.decode(errors="replace").splitlines():
+            pid, parent, command = line.split(None, 2)
+            yield Process(int(pid), int(parent), command)
+        return
+
+    for folder in Path("/proc").glob("[0-9]*"):
+        try:
+            stat = (folder / "stat").read_bytes().rpartition(b")")[2].split()
+            command = (folder / "cmdline").read_bytes().decode(errors="replace")
+        except OSError:
+            continue  # It has just ended.
+        yield Process(int(folder.name), int(stat[1]), command)
+
+
+def wait_for(what, find):
+    deadline = time.monotonic() + 60
+    while not (found := find()):
+        assert time.monotonic() < deadline, f"gave up waiting for {what}"
+        time.sleep(0.005)
+    return found
+
+
+class Run:
+    """The program, waiting for the first call of testdata/deed.txt."""
+
+    def __enter__(self):
+        options = ["--catalog", CATALOG, "--from", "M-101", "--tolerance", "2 links"]
+        with open("out", "w") as out:
+            self.program = subprocess.Popen(
+                [os.environ["PROGRAM"], *options], stdin=subprocess.PIPE, stdout=out, bufsize=0
+            )
+        self.killed = set()
+        wait_for("the opening", lambda: "Beginning" in self.report())
+        self.send(1)  # This line is a comment.
+        return self
+
+    def __exit__(self, *_):
+        self.program.kill()
+        self.program.wait()
+
+    def report(self):
+        return Path("out").read_text("utf-8", errors="replace")
+
+    def entry(self, line):
+        return self.report().partition(f"\nLine {line}:")[2].partition("\nLine")[0]
+
+    def send(self, line):
+        self.program.stdin.write(DEED[line - 1].encode())
+
+    def follow(self, *lines):
+        for line in lines:
+            self.send(line)
+            wait_for(f"line {line}'s entry", lambda: self.entry(line))
+
+    def library(self):
+        """Returns the library's process, or None while it has none that hasn't been killed."""
+        everyone, family = list(processes()), {self.program.pid}
+        while children := {each.id for each in everyone if each.parent in family} - family:
+            family |= children
+        alive = family - self.killed
+        return next((p for p in everyone if p.id in alive and "src.catalog" in p.command), None)
+
+    def crash_library(self):
+        library = wait_for("the library's process", self.library)
+        os.kill(library.id, signal.SIGKILL)
+        self.killed.add(library.id)
+
+    def finish(self):
+        self.program.stdin.close()
+        assert self.program.wait(60) == 1, self.report()
+
+
+def a_crash_before_every_lookup_changes_nothing():
+    with Run() as run:
+        for line in 2, 3, 4, 5:
+            run.crash_library()
+            run.follow(line)
+        run.follow(6)
+        run.finish()
+        assert run.report() == REPORT, run.report()
+
+
+def the_chain_goes_on_while_the_catalog_cannot_be_reloaded():
+    with Run() as run:
+        run.follow(2)
+        away = CATALOG.rename("away.csv")
+        run.crash_library()
+        run.follow(3)
+        away.rename(CATALOG)
+        run.follow(4, 5, 6)
+        run.finish()
+        expect_only_line_3_unanswered(run)
+
+
+def expect_only_line_3_unanswered(run):
+    trouble = "the catalog library kept failing, or couldn't reload the catalog"
+    for line, words in [
+        (3, f"not looked up: {trouble}"),
+        (3, "corner: E 6505.48 N 5603.40 (computed from the call)"),
+        (4, "ambiguous: 2 candidates"),
+        (6, "accepted: M-101"),
+        (6, "5 calls, 3 unresolved: line 3, line 4, line 5"),
+    ]:
+        assert words in run.entry(line), run.report()
+
+
+def a_rival_that_is_gone_by_the_reload_gets_no_other_accepted():
+    with Run() as run:
+        run.follow(2, 3)
+        rows = CATALOG.read_text().splitlines(keepends=True)
+        CATALOG.write_text("".join(row for row in rows if "M-107" not in row))
+        run.crash_library()
+        run.follow(4, 5, 6)
+        run.finish()
+        trouble = "the catalog's file had changed when it was reloaded after a crash"
+        assert f"not looked up: {trouble}" in run.entry(4), run.report()
+        assert "accepted: M-101" in run.entry(6), run.report()
+
+
+for test in [
+    a_crash_before_every_lookup_changes_nothing,
+    the_chain_goes_on_while_the_catalog_cannot_be_reloaded,
+    a_rival_that_is_gone_by_the_reload_gets_no_other_accepted,
+]:
+    shutil.copyfile(DATA / "county.csv", CATALOG)
+    test()
