@@ -1,6 +1,7 @@
 #!/usr/bin/env python3
-"""Kills the library's process while $PROGRAM reads a deed from a pipe."""
+"""Kills the library's process, between and during searches, as $PROGRAM reads a deed from a pipe."""
 import os
+import resource
 import shutil
 import signal
 import subprocess
@@ -17,16 +18,18 @@ CATALOG = Path("county.csv")
 class Process(NamedTuple):
     id: int
     parent: int
+    cpu_seconds: float
     command: str
 
 
 def processes():
     """Reads /proc where there is one, since a small Linux system may have no ps."""
     if not os.path.exists("/proc/self/stat"):
-        listing = subprocess.check_output("ps -A -ww -o pid= -o ppid= -o args=".split())
+        listing = subprocess.check_output("ps -A -ww -o pid= -o ppid= -o time= -o args=".split())
         for line in listing.decode(errors="replace").splitlines():
-            pid, parent, command = line.split(None, 2)
-            yield Process(int(pid), int(parent), command)
+            pid, parent, used, command = line.split(None, 3)
+            minutes, seconds = used.split(":")[-2:]
+            yield Process(int(pid), int(parent), 60 * int(minutes) + float(seconds), command)
         return
 
     for folder in Path("/proc").glob("[0-9]*"):
@@ -35,7 +38,8 @@ def processes():
             command = (folder / "cmdline").read_bytes().decode(errors="replace")
         except OSError:
             continue  # It has just ended.
-        yield Process(int(folder.name), int(stat[1]), command)
+        cpu_seconds = (int(stat[11]) + int(stat[12])) / os.sysconf("SC_CLK_TCK")
+        yield Process(int(folder.name), int(stat[1]), cpu_seconds, command)
 
 
 def wait_for(what, find):
@@ -51,9 +55,10 @@ class Run:
 
     def __enter__(self):
         options = ["--catalog", CATALOG, "--from", "M-101", "--tolerance", "2 links"]
-        with open("out", "w") as out:
+        command = [os.environ["PROGRAM"], *options]
+        with open("out", "w") as out, open("err", "w") as err:
             self.program = subprocess.Popen(
-                [os.environ["PROGRAM"], *options], stdin=subprocess.PIPE, stdout=out, bufsize=0
+                command, stdin=subprocess.PIPE, stdout=out, stderr=err, bufsize=0
             )
         self.killed = set()
         wait_for("the opening", lambda: "Beginning" in self.report())
@@ -86,14 +91,45 @@ class Run:
         alive = family - self.killed
         return next((p for p in everyone if p.id in alive and "src.catalog" in p.command), None)
 
-    def crash_library(self):
+    def crash_library(self, cause=signal.SIGKILL):
         library = wait_for("the library's process", self.library)
-        os.kill(library.id, signal.SIGKILL)
+        os.kill(library.id, cause)
         self.killed.add(library.id)
+
+    def cpu_seconds(self):
+        return wait_for("the library's process", self.library).cpu_seconds
 
     def finish(self):
         self.program.stdin.close()
-        assert self.program.wait(60) == 1, self.report()
+        code, errors = self.program.wait(60), Path("err").read_text()
+        assert code == 1 and errors.count("killed by signal") == len(self.killed), (code, errors)
+
+
+class SlowRun(Run):
+    """Has followed line 2, in a catalog so wordy that a search lasts long enough to interrupt.
+
+    The library is known to be in a search by the processor time that it has used."""
+
+    def __enter__(self):
+        description = "hickory, " + " ".join(f"w{n}" for n in range(200))
+        with CATALOG.open("a") as catalog:
+            catalog.writelines(f'H{n},6000,5500,"{description}"\n' for n in range(10_000))
+        super().__enter__()
+        self.loading_cost = self.cpu_seconds()
+        self.follow(2)
+        self.search_cost = self.cpu_seconds() - self.loading_cost
+        return self
+
+    def follow_crashing(self, line, causes):
+        """Crashes one attempt at the line's search for each cause, a quarter of the way in."""
+        start = self.cpu_seconds()
+        self.send(line)
+        for cause in causes:
+            wait_for("a search", lambda: self.cpu_seconds() > start + self.search_cost / 4)
+            assert not self.entry(line), "the search was over before it could be interrupted"
+            self.crash_library(cause)
+            start = self.loading_cost
+        wait_for(f"line {line}'s entry", lambda: self.entry(line))
 
 
 def a_crash_before_every_lookup_changes_nothing():
@@ -104,6 +140,23 @@ def a_crash_before_every_lookup_changes_nothing():
         run.follow(6)
         run.finish()
         assert run.report() == REPORT, run.report()
+
+
+def one_or_two_crashes_in_a_search_change_nothing():
+    with SlowRun() as run:
+        run.follow_crashing(3, [signal.SIGSEGV])
+        run.follow_crashing(4, [signal.SIGABRT, signal.SIGKILL])
+        run.follow(5, 6)
+        run.finish()
+        assert run.report() == REPORT, run.report()
+
+
+def the_chain_goes_on_after_a_search_that_crashes_three_times():
+    with SlowRun() as run:
+        run.follow_crashing(3, [signal.SIGKILL] * 3)
+        run.follow(4, 5, 6)
+        run.finish()
+        expect_only_line_3_unanswered(run)
 
 
 def the_chain_goes_on_while_the_catalog_cannot_be_reloaded():
@@ -143,8 +196,11 @@ def a_rival_that_is_gone_by_the_reload_gets_no_other_accepted():
         assert "accepted: M-101" in run.entry(6), run.report()
 
 
+resource.setrlimit(resource.RLIMIT_CORE, (0, 0))
 for test in [
     a_crash_before_every_lookup_changes_nothing,
+    one_or_two_crashes_in_a_search_change_nothing,
+    the_chain_goes_on_after_a_search_that_crashes_three_times,
     the_chain_goes_on_while_the_catalog_cannot_be_reloaded,
     a_rival_that_is_gone_by_the_reload_gets_no_other_accepted,
 ]:
