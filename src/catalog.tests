@@ -1,7 +1,7 @@
 // These tests call the real C library.
 import sim
 import ./calls { read_length }
-import ./lengths { foot, max_length }
+import ./lengths { Unit, foot, max_length }
 
 test "a monument is found by its exact id" {
   catalog = Catalog.open(grants.readable("testdata/county.csv"))
@@ -84,10 +84,7 @@ const names: List<Text> = [
   "pipe No. 4",
 ]
 
-const units: List<Text> = [
-  "chain", "chains", "ch", "chs", "rod", "rods", "pole", "poles", "perch", "perches", "foot",
-  "feet", "ft", "link", "links", "lk", "lks",
-]
+const units: List<Text> = Unit.all.flat_map(unit => unit.words)
 
 // Writes a distance in each of the ways that a call may, in turn.
 fn spellings(number: u16, unit: Str) -> List<Text> {
@@ -122,6 +119,10 @@ test "nothing after a name and a distance changes the candidates" (number: u16, 
   for distance in spellings(number, sim.one_of(units)) {
     expect ids("{name} {distance} west of {sim.one_of(names)} {rest}") == ids(name)
   }
+}
+
+test "every unit that a call may use ends a name" {
+  for unit in units { expect ids("a stake 2 {unit} west of a cedar post") == [] }
 }
 
 test "a distance before a name doesn't hide the name" (number: u16) {

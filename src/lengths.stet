@@ -9,11 +9,13 @@ pub const max_length = 1_000_000_000 * foot
 
 pub type Length = Int where 0 <= it <= max_length
 
-pub table Unit | length: Size {
-  chain        | 66_000_000
-  rod          | 16_500_000
-  foot         | 1_000_000
-  link         | 660_000
+// A distance ends a monument's name, so county/words.c has to know these words too. catalog.tests
+// tries the library on each of them.
+pub table Unit | length: Size | words: List<Text> {
+  chain        | 66_000_000   | ["chain", "chains", "ch", "chs"]
+  rod          | 16_500_000   | ["rod", "rods", "pole", "poles", "perch", "perches"]
+  foot         | 1_000_000    | ["foot", "feet", "ft"]
+  link         | 660_000      | ["link", "links", "lk", "lks"]
 }
 
 claim Unit.foot.length == foot
@@ -21,13 +23,11 @@ claim Unit.chain.length == 66 * Unit.foot.length
 claim Unit.chain.length == 4 * Unit.rod.length
 claim Unit.chain.length == 100 * Unit.link.length
 
-// county/words.c lists these words too, since a distance ends a monument's name.
-pub table unit_named(word: Str) -> Unit? {
-  "chain" or "chains" or "ch" or "chs" => :chain
-  "rod" or "rods" or "pole" or "poles" or "perch" or "perches" => :rod
-  "foot" or "feet" or "ft"             => :foot
-  "link" or "links" or "lk" or "lks"   => :link
-  else                                 => none
+pub fn unit_named(word: Str) -> Unit? {
+  // The table has all the words there are, and none is in it for two units.
+  claim every unit: Unit { (result == unit) == unit.words.has(word) }
+
+  Unit.all.first_where(unit => unit.words.has(word))
 }
 
 // Returns none if it's longer than `max_length`.

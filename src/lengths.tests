@@ -8,6 +8,13 @@ test "a quarter of a mile is the same in every unit" {
   expect converted("1,320", "feet") == 1320 * foot
 }
 
+test "each word for a unit has its own length" {
+  expect converted("1", each("chain", "chains", "ch", "chs")) == 66 * foot
+  expect converted("2", each("rod", "rods", "pole", "poles", "perch", "perches")) == 33 * foot
+  expect converted("1", each("foot", "feet", "ft")) == foot
+  expect converted("50", each("link", "links", "lk", "lks")) == 33 * foot
+}
+
 test "parts of a unit are exact" {
   expect converted("0.0001", "link") == 66
   expect converted("100/3", "rods") == 550 * foot
