@@ -2,6 +2,7 @@
 // Whatever it doesn't know is refused, since a word that's skipped could change the course.
 import ./amounts { Amount }
 import ./bearings { Bearing, Meridian, Side, angle_of, degree }
+import ./figures { Sums, are_words, is_angle_as_written, is_as_written, plus_angle, read_so_far }
 import ./grid { Course }
 import ./lengths { Length, Unit, length_of, unit_named }
 import ./tokens { Tokens, split_at_to }
@@ -22,6 +23,10 @@ pub table Unreadable | reason: Str {
 }
 
 pub fn read_call(line: [u8]) -> Call {
+  claim if succeeds {
+    is_as_written(result.course, split_at_to(line.utf8() else line.utf8_lossy()).0.list)
+  }
+
   if line.utf8() is some(text) { return read_text(text) }
 
   // What follows the beginning changes nothing, even if it's an acreage with a Latin-1 "½".
@@ -31,6 +36,8 @@ pub fn read_call(line: [u8]) -> Call {
 }
 
 fn read_text(line: Str) -> Call {
+  claim if succeeds { is_as_written(result.course, split_at_to(line).0.list) }
+
   var (tokens, phrase) = split_at_to(line)
   _ = tokens.eat("thence")
   bearing = read_bearing(edit tokens)
@@ -44,6 +51,11 @@ fn read_text(line: Str) -> Call {
 
 // Reads a length by itself, such as "2 links".
 pub fn read_length(text: Str) -> Length? {
+  claim if result is some(length) {
+    spec list = split_at_to(text).0.list
+    figures.sums_before(list, list.size) == Sums { length, angle: 0 }
+  }
+
   var (tokens, rest) = split_at_to(text)
   length = read_distance(edit tokens) catch _ { return none }
   if tokens.is_at_end() and rest is none { length } else { none }
@@ -55,15 +67,15 @@ table meridian_named(word: Str) -> Meridian? {
   else           => none
 }
 
-table side_named(word: Str) -> Side? {
+pub table side_named(word: Str) -> Side? {
   "east" or "e" => :east
   "west" or "w" => :west
   else          => none
 }
 
-type AngleUnit = degrees | minutes | seconds
+pub type AngleUnit = degrees | minutes | seconds
 
-table angle_unit_named(word: Str) -> AngleUnit? {
+pub table angle_unit_named(word: Str) -> AngleUnit? {
   "degrees" or "degree" or "deg" or "°" or "º" => :degrees
   "minutes" or "minute" or "min" or "'" or "′" or "’" => :minutes
   "seconds" or "second" or "sec" or "\"" or "''" or "\u{2033}" or "”" => :seconds
@@ -71,6 +83,15 @@ table angle_unit_named(word: Str) -> AngleUnit? {
 }
 
 fn read_bearing(edit tokens: Tokens) -> Bearing {
+  proved require are_words(tokens.list, 0, tokens.at)
+
+  spec start = read_so_far(old tokens)
+  claim tokens.list == old tokens.list
+  claim if succeeds {
+    read_so_far(tokens).length == start.length
+      and is_angle_as_written(result.angle, read_so_far(tokens).angle - start.angle, tokens.list)
+  }
+
   _ = tokens.eat("due")
   if tokens.word(side_named) is some(side) {
     return Bearing { meridian: :north, angle: 90 * degree, side }
@@ -94,14 +115,30 @@ fn is_distance_next(tokens: Tokens) -> Bool {
 }
 
 fn angle_part(edit tokens: Tokens, unit: AngleUnit) -> Amount? {
+  claim tokens.list == old tokens.list
+  claim if result is some(amount) {
+    read_so_far(tokens) == plus_angle(read_so_far(old tokens), amount, unit)
+  } else {
+    tokens.at == old tokens.at
+  }
+
   (amount, _) = try tokens.measure(word => if angle_unit_named(word) == unit { unit } else { none })
   amount
 }
 
 // Reads "20 chains", or a sum such as "20 chains and 15 links".
 fn read_distance(edit tokens: Tokens) -> Length {
+  spec start = read_so_far(old tokens)
+  claim tokens.list == old tokens.list
+  claim if succeeds {
+    read_so_far(tokens) == Sums { ..start, length: start.length + result }
+  }
+
   var total: Length = 0, previous: Unit? = none
   loop {
+    invariant tokens.list == old tokens.list
+    invariant read_so_far(tokens) == Sums { ..start, length: start.length + total }
+
     is_promised = previous is none or tokens.eat("and")
     (amount, unit) = tokens.measure(unit_named) else {
       if is_promised { fail Unreadable.bad_distance }

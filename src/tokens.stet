@@ -1,11 +1,12 @@
 // Splits the course of a call into numbers and words.
 import scan
 import ./amounts { Amount }
+import ./figures { are_words, plus, read_so_far, sums_before }
 
 // A sign such as ° counts as a word.
-type Token = number(Text) | word(Text)
+pub type Token = number(Text) | word(Text)
 
-pub type Tokens { list: List<Token>, at: Size = 0 }
+pub type Tokens { pub readonly list: List<Token>, pub readonly at: Size = 0 }
 
 const digits = ascii_set("0123456789")
 const letters = ascii_set_where(c => c is 'a'..='z')
@@ -14,6 +15,8 @@ const separators = ascii_set(" \t,;.")
 // Splits a line at its first "to", into the tokens before that and the text after it. Both are in
 // lower case.
 pub fn split_at_to(line: Str) -> (Tokens, Text?) {
+  claim result.0.at == 0
+
   text = line.lower_ascii().replace("½", " 1/2").replace("¼", " 1/4").replace("¾", " 3/4")
   var scanner = scan.new(text), list = List<Token>()
   while scanner.peek_byte() is some(byte) {
@@ -53,8 +56,13 @@ pub fn Tokens.is_at_end(self) -> Bool { @at == @list.size }
 
 // Moves past these words, if they all come next.
 pub fn Tokens.eat(edit self, words: Str) -> Bool {
+  claim @list == old @list and read_so_far(self) == read_so_far(old self)
+  claim are_words(@list, old @at, @at)
+
   var end = @at
   for word in words.words() {
+    invariant sums_before(@list, end) == read_so_far(self) and are_words(@list, @at, end)
+
     if not (@list.get(end) is some(:word(next)) and next == word) { return false }
     end += 1
   }
@@ -65,6 +73,8 @@ pub fn Tokens.eat(edit self, words: Str) -> Bool {
 
 // Moves past the next word if `meaning` knows it.
 pub fn Tokens.word<T: Plain>(edit self, meaning: fn(Str) -> T?) -> T? {
+  claim @list == old @list and read_so_far(self) == read_so_far(old self)
+
   some(:word(word)) = @list.get(@at) else return none
   known = try meaning(word)
   @at += 1
@@ -73,6 +83,13 @@ pub fn Tokens.word<T: Plain>(edit self, meaning: fn(Str) -> T?) -> T? {
 
 // Moves past a number, which may be a mixed one such as 12 1/2.
 pub fn Tokens.amount(edit self) -> Amount? {
+  claim @list == old @list
+  claim if result is some(amount) {
+    read_so_far(self) == plus(read_so_far(old self), amount, @list.get(@at))
+  } else {
+    @at == old @at
+  }
+
   some(:number(first)) = @list.get(@at) else return none
   whole = try Amount.read(first)
   if @list.get(@at + 1) is some(:number(second)) and second.has('/') {
@@ -87,6 +104,15 @@ pub fn Tokens.amount(edit self) -> Amount? {
 
 // Moves past a number and its unit, if they both come next.
 pub fn Tokens.measure<T: Plain>(edit self, unit: fn(Str) -> T?) -> (Amount, T)? {
+  claim @list == old @list
+  claim if result is some((amount, known)) {
+    @list.get(@at - 1) is some(:word(word))
+      and unit(word) == known
+      and read_so_far(self) == plus(read_so_far(old self), amount, @list.get(@at - 1))
+  } else {
+    @at == old @at
+  }
+
   start = @at
   if @amount() is some(amount) and @word(unit) is some(known) { return (amount, known) }
   @at = start
