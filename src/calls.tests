@@ -164,6 +164,88 @@ test "a call reads back as it was written" (
   expect read_call(line).course == Course { bearing, distance }
 }
 
+// The ways to write a number. Each is under 60, apart from one with thousands.
+type Below60 = Int where 0 <= it < 60
+type Digit = Int where 1 <= it <= 9
+
+type Figures =
+  | whole(Below60)
+  | hundredths(Below60, Digit)
+  | bare_point(Digit)
+  | thousands(Digit, Below60)
+  | fraction(Digit)
+  | mixed(Below60, Digit)
+  | with_sign(Below60, Quarters)
+
+table Quarters | sign: Str | count: Int {
+  one          | "¼"       | 1
+  two          | "½"       | 2
+  three        | "¾"       | 3
+}
+
+// Returns the text, and its value in 400ths.
+fn Figures.spelled(self) -> (Text, Int) {
+  match self {
+    :whole(n) => ("{n}", 400 * n)
+    :hundredths(n, digit) => ("{n}.0{digit}", 400 * n + 4 * digit)
+    :bare_point(digit) => (".{digit}", 40 * digit)
+    :thousands(digit, n) => ("{digit},{n.zero_pad(3)}", 400 * (1000 * digit + n))
+    :fraction(digit) => ("{digit}/8", 50 * digit)
+    :mixed(n, digit) => ("{n} {digit}/16", 400 * n + 25 * digit)
+    :with_sign(n, quarters) => ("{n}{quarters.sign}", 400 * n + 100 * quarters.count)
+  }
+}
+
+const breaks: List<Text> = [" ", "\t", ", ", ". ", ",", ";"]
+
+// Writes each number with its unit, and adds up their values.
+fn spell(parts: [(Figures?, Str, Int)]) -> (Text, Int) {
+  var text = "", total = 0
+  for (figures, unit, size) in parts {
+    (number, value) = figures?.spelled() else continue
+    text.add("{sim.one_of(breaks)}{number}{sim.one_of(["", " "])}{unit}")
+    total += value * size / 400
+  }
+
+  (text, total)
+}
+
+test "a call is read as it's written, whatever its figures and punctuation" (
+  meridian: Meridian,
+  side: Side,
+  angle_parts: (Figures, Figures?, Figures?),
+  length_parts: (Figures?, Figures?, Figures?, Figures?),
+) {
+  (degrees, minutes, seconds) = angle_parts
+  (chains, rods, feet, links) = length_parts
+  (angle_text, angle) =
+    spell([(degrees, "°", degree), (minutes, "'", degree / 60), (seconds, "sec", degree / 3600)])
+  (length_text, distance) = spell([
+    (chains, "ch", 66 * foot),
+    (rods, "Rods", 33 * foot / 2),
+    (feet, "feet", foot),
+    (links, "LKS", 66 * foot / 100),
+  ])
+
+  line = "thence {meridian}{angle_text} {side}{length_text} to a stone"
+  if [some(degrees), minutes, seconds].any(part => part is some(:thousands(_, _))) {
+    expect read_call(line) fails :bad_angle
+  } else if length_text.is_empty() {
+    expect read_call(line) fails :bad_distance
+  } else {
+    expect read_call(line).course == Course { bearing: Bearing { meridian, angle, side }, distance }
+  }
+}
+
+test "a point starts a number after a comma, but not after an abbreviation" {
+  expect read_call("N 45 E{each(",", ";", " ")}.5 chains").course.distance == 33 * foot
+  expect read_call("N 45 E.5 chains").course.distance == 330 * foot
+}
+
+test "figures right after a fraction's sign aren't taken for part of it" {
+  expect read_call("N 1 E 12{each("¼", "½", "¾")}5 feet") fails :bad_distance
+}
+
 test "a damaged call is read or refused, and never panics" (position: u8, damage: List<u8>) {
   line = "thence N. 45° 30' 1.5\" E 1,020 1/2 chains and .5 links to a stone".bytes
   at = Int(position) % line.size

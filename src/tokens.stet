@@ -17,7 +17,7 @@ const separators = ascii_set(" \t,;.")
 pub fn split_at_to(line: Str) -> (Tokens, Text?) {
   claim result.0.at == 0
 
-  text = line.lower_ascii().replace("½", " 1/2").replace("¼", " 1/4").replace("¾", " 3/4")
+  text = line.lower_ascii().replace("½", " 1/2 ").replace("¼", " 1/4 ").replace("¾", " 3/4 ")
   var scanner = scan.new(text), list = List<Token>()
   while scanner.peek_byte() is some(byte) {
     start = scanner.offset()
@@ -42,10 +42,10 @@ pub fn split_at_to(line: Str) -> (Tokens, Text?) {
   (Tokens { list }, none)
 }
 
-// The point in " .5" starts a number, but the one in "N.45" ends an abbreviation.
+// The point in " .5" or ",.5" starts a number, but the one in "N.45" ends an abbreviation.
 fn starts_number(text: [u8], at: Size) -> Bool {
-  text[at].is_digit()
-    or (text[at] == '.' and is_mark_before_digit(text, at) and (at == 0 or text[at - 1].is_space()))
+  is_after_break = at == 0 or text[at - 1].is_space() or text[at - 1] is ',' | ';'
+  text[at].is_digit() or (text[at] == '.' and is_mark_before_digit(text, at) and is_after_break)
 }
 
 fn is_mark_before_digit(text: [u8], at: Size) -> Bool {
