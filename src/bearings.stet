@@ -35,6 +35,11 @@ spec fn is_under_60(amount: Amount) -> Bool { amount.numerator < 60 * amount.den
 
 // The direction in degrees, clockwise from north.
 pub fn Bearing.azimuth(self) -> F64 {
+  // It's turned from the meridian by the angle, and toward the side that's named.
+  spec start = if @meridian is :south { 180.0 } else if @side is :east { 0.0 } else { 360.0 }
+  claim ((result - start).abs() * 3.6e9 - F64(@angle)).abs() <= 0.01
+  claim if @side is :east { 0.0 <= result <= 180.0 } else { 180.0 <= result <= 360.0 }
+
   degrees = F64(@angle) / F64(degree)
   match (@meridian, @side) {
     (:north, :east) => degrees

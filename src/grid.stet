@@ -29,11 +29,22 @@ pub fn to_feet(length: Int) -> F64 { F64(length) / F64(lengths.foot) }
 
 // Where the course ends, or none if that's off the grid.
 pub fn Course.end(self, from: Point) -> Point? {
+  // The prover can't follow a sine, so grid.tests compares the end with exact arithmetic.
   (east, north) = @offset()
-  Point {
-    east: try (F64(from.east) + east).round().to_int(-max_length, max_length),
-    north: try (F64(from.north) + north).round().to_int(-max_length, max_length),
+  Point { east: try shifted(from.east, east), north: try shifted(from.north, north) }
+}
+
+fn shifted(from: Coordinate, offset: F64) -> Coordinate? {
+  // It's off by at most two millionths of a foot, and is none only past the edge of the grid.
+  claim if offset.abs() <= F64(max_length) {
+    if result is some(to) {
+      (F64(to - from) - offset).abs() <= 2.0
+    } else {
+      (F64(from) + offset).abs() > F64(max_length)
+    }
   }
+
+  (F64(from) + offset).round().to_int(-max_length, max_length)
 }
 
 // How far `to` is from where the course ends.

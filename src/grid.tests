@@ -14,6 +14,52 @@ test "a course ends in its own quadrant" {
   expect course(:north, 90, :west, 100).end(origin) == Point { east: -100 * foot, north: 0 }
 }
 
+// This model has no floats and no azimuth. Its fractions are in units of 10^-18.
+const one: i128 = 1_000_000_000_000_000_000
+const pi: i128 = 3_141_592_653_589_793_238
+
+// Sums the two Taylor series.
+fn sine_and_cosine(angle: Angle) -> (i128, i128) {
+  radians = pi * angle / (180 * degree)
+  var term = one, sine: i128 = 0, cosine = one
+  for n in 1..30 {
+    term = term * radians / one / n
+    signed = if n % 4 < 2 { term } else { -term }
+    if n % 2 == 1 { sine += signed } else { cosine += signed }
+  }
+
+  (sine, cosine)
+}
+
+fn expect_exact_end(run: Course, from: Point) {
+  (sine, cosine) = sine_and_cosine(run.bearing.angle)
+  east = from.east * one + run.distance * if run.bearing.side is :east { sine } else { -sine }
+  north = from.north * one
+    + run.distance * if run.bearing.meridian is :north { cosine } else { -cosine }
+
+  // Half a millionth of a foot is for rounding to the grid, and the rest is for the floats.
+  slack = one / 2 + 2000 * i128(run.distance) + 200 * i128(max(from.east.abs(), from.north.abs()))
+  if run.end(from) is some(end) {
+    expect (end.east * one - east).abs() <= slack and (end.north * one - north).abs() <= slack
+  } else {
+    expect max(east.abs(), north.abs()) + slack > max_length * one
+  }
+}
+
+test "any course ends where exact arithmetic says" (run: Course, from: Point) {
+  expect_exact_end(run, from)
+}
+
+test "so does a long one on each degree of each quadrant" (past: u32) {
+  (meridian, side) = (each(Meridian.all), each(Side.all))
+  for degrees in 0..=90 {
+    bearing = Bearing { meridian, angle: min(degrees * degree + past, 90 * degree), side }
+    for distance in [5280 * foot, max_length] {
+      expect_exact_end(Course { bearing, distance }, origin)
+    }
+  }
+}
+
 test "a course that leaves the grid has no end" {
   expect course(:north, 0, :east, 1).end(Point { east: 0, north: max_length }) is none
 }
