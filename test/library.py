@@ -1,0 +1,109 @@
+#!/usr/bin/env python3
+"""Builds the C library with ASan and UBSan, and tries it on a model and on damaged input.
+
+An argument is a seed, for other inputs than the gate's."""
+import os
+import random
+import shlex
+import subprocess
+import sys
+from pathlib import Path
+
+sys.dont_write_bytecode = True
+from word_model import draw_text, score
+
+ROOT = Path(__file__).resolve().parent.parent
+FOOT, EDGE = 10**6, 10**15
+rng = random.Random(sys.argv[1] if sys.argv[1:] else 1)
+
+
+def build():
+    flags = "-O1 -g -Wall -Wextra -fsanitize=address,undefined -fno-sanitize-recover=all".split()
+    sources = [ROOT / "test/library_driver.c", *sorted(ROOT.glob("county/*.c"))]
+    compiler = shlex.split(os.environ.get("CC", "cc"))
+    subprocess.run([*compiler, *flags, "-I", ROOT / "county", *sources, "-o", "driver"], check=True)
+
+
+def ask(commands):
+    run = subprocess.run(["./driver"], input="\n".join(commands).encode(), capture_output=True)
+    assert run.returncode == 0 and not run.stderr, run.stderr.decode(errors="replace")
+    answers = run.stdout.decode().split("\n")[:-1]
+    assert len(answers) == len(commands)
+    return answers
+
+
+def search(phrase, near=(0, 0), radius=4 * EDGE):
+    return f"search {near[0]} {near[1]} {radius} x{phrase.hex()}"
+
+
+def in_feet(coordinate):
+    return f"{'-' * (coordinate < 0)}{abs(coordinate) // FOOT}.{abs(coordinate) % FOOT:06}"
+
+
+def write_catalog(monuments):
+    rows = ["id,easting,northing,description"]
+    for id, (east, north), description in monuments:
+        quoted = description.replace('"', '""')
+        rows.append(f'{id},{in_feet(east)},{in_feet(north)},"{quoted}"')
+    Path("county.csv").write_text("\n".join(rows), "utf-8")
+
+
+def draw_point():
+    """Draws from so few that monuments often share an easting, or lie just on a search's edge."""
+    coordinates = [-EDGE, EDGE, 1, -1, *range(-4 * FOOT, 5 * FOOT, FOOT)]
+    return rng.choice(coordinates), rng.choice(coordinates)
+
+
+def searches_agree_with_the_model():
+    monuments = [(f"M{n}", draw_point(), draw_text(rng)) for n in range(300)]
+    write_catalog((id, at, text.written) for id, at, text in monuments)
+    monuments.sort(key=lambda monument: (monument[1][0], monument[0]))
+    radii = [0, FOOT, 5 * FOOT - 1, 5 * FOOT, 2 * EDGE, 4 * EDGE, 4 * EDGE]
+    questions = [(draw_text(rng), draw_point(), rng.choice(radii)) for _ in range(1_000)]
+    searches = [search(phrase.written.encode(), *circle) for phrase, *circle in questions]
+    loading, *answers = ask(["load county.csv", *searches])
+    assert loading == "loaded" and sum(map(bool, answers)) > len(answers) / 3
+
+    for (phrase, near, radius), answer in zip(questions, answers):
+        expected = [
+            f"{id}:{east}:{north}:{score(phrase, text)}"
+            for id, (east, north), text in monuments
+            if (east - near[0]) ** 2 + (north - near[1]) ** 2 <= radius**2 and score(phrase, text)
+        ]
+        wrong = {each.split(":")[0] for each in set(expected) ^ set(answer.split())}
+        assert not wrong, (phrase, near, radius, [each for each in monuments if each[0] in wrong][0])
+        assert answer.split() == expected, "they aren't in order from west to east, once each"
+
+
+def damaged(sample):
+    """Replaces a few parts with bytes that mean something to the library, and may cut it short."""
+    scraps = [*b'" "" , . / - 1 000 99999999999999999999 s es ft'.split(), b"", b"\0", b"\r", b"\n"]
+    scraps += [b"\xc2", b"\xc2\xbd", b"\xc2\xa0", b"\xe2", b"\xe2\x80", b"\xf4\x90", b"\xff"]
+    for _ in range(rng.randint(1, 3)):
+        at = rng.randint(0, len(sample))
+        sample = sample[:at] + rng.choice(scraps) + sample[at + rng.randint(0, 2) :]
+    return sample[: rng.randint(0, len(sample))] if rng.random() < 0.3 else sample
+
+
+def no_phrase_upsets_the_sanitizers():
+    write_catalog((f"M{n}", (0, 0), draw_text(rng).written) for n in range(3))
+    phrases = [damaged(draw_text(rng).written.encode()) for _ in range(30_000)]
+    assert ask(["load county.csv", *map(search, phrases)])[0] == "loaded"
+
+
+def no_catalog_upsets_the_sanitizers():
+    samples = [path.read_bytes() for path in sorted(ROOT.glob("testdata/**/*.csv"))]
+    write_catalog((f"M{n}", draw_point(), draw_text(rng).written) for n in range(2_000))
+    files = [damaged(rng.choice(samples)) for _ in range(3_000)]
+    commands = []
+    for n, contents in enumerate([*samples, *files, Path("county.csv").read_bytes()]):
+        Path(f"{n}.csv").write_bytes(contents)
+        commands += [f"load {n}.csv", search(b"stone")]
+    answers = ask(commands)
+    assert min(answers.count("loaded"), answers.count("refused")) > 100
+
+
+build()
+searches_agree_with_the_model()
+no_phrase_upsets_the_sanitizers()
+no_catalog_upsets_the_sanitizers()

@@ -1,0 +1,47 @@
+// Lets library.py call the county library directly. Each line of input gets one line of output:
+//   load PATH                      "loaded", or "refused"
+//   search EAST NORTH RADIUS xHEX  each candidate as ID:EAST:NORTH:SCORE, for the phrase in HEX
+#include <inttypes.h>
+#include <stdio.h>
+#include <stdlib.h>
+#include <string.h>
+
+#include "county.h"
+
+static void print_candidate(const county_monument *monument, int score, void *catalog) {
+  if (county_find(catalog, monument->id, strlen(monument->id)) != monument) abort();
+  printf("%s:%" PRId64 ":%" PRId64 ":%d ", monument->id, monument->at.east, monument->at.north, score);
+}
+
+static void search(county_catalog *catalog, const char *question) {
+  county_point near;
+  int64_t radius;
+  if (sscanf(question, "%" SCNd64 "%" SCNd64 "%" SCNd64, &near.east, &near.north, &radius) != 3) abort();
+
+  // The phrase has no byte to spare, so the sanitizer sees any read past its end.
+  const char *hex = strchr(question, 'x') + 1;
+  size_t size = strlen(hex) / 2;
+  char *phrase = malloc(size);
+  for (size_t i = 0; i < size; i++) phrase[i] = strtol((char[]){hex[2 * i], hex[2 * i + 1], 0}, NULL, 16);
+
+  if (!county_search(catalog, phrase, size, near, radius, print_candidate, catalog)) abort();
+  free(phrase);
+}
+
+int main(void) {
+  county_catalog *catalog = NULL;
+  char *line = NULL;
+  for (size_t room = 0; getline(&line, &room, stdin) > 0; putchar('\n')) {
+    line[strcspn(line, "\n")] = '\0';
+    if (strncmp(line, "load ", 5) == 0) {
+      county_error error;
+      county_free(catalog);
+      catalog = county_load(line + 5, &error);
+      fputs(catalog ? "loaded" : "refused", stdout);
+    } else if (catalog) {
+      search(catalog, line + strlen("search "));
+    }
+  }
+  county_free(catalog);
+  free(line);
+}

@@ -1,0 +1,69 @@
+"""A model of NOTES.md's rules for names and scores.
+
+It never parses a text. It builds each one from pieces, whose meanings it knows."""
+import math
+import re
+from fractions import Fraction
+from typing import NamedTuple
+
+# Each meaning, with the ways to write it.
+NOUNS = {
+    "stone": ["stone", "stones", "rock", "rocks"],
+    "pile": ["pile", "heap", "cairn", "cairns", "mound"],
+    "pin": ["pin", "pins", "rod", "rods"],
+    "birch": ["birch", "birches"],
+    "ash": ["ash", "ashes"],
+    "cross": ["cross", "crosses"],
+    "oak": ["oak", "oaks"],
+    "tree": ["tree", "trees"],
+    "white": ["white"],
+    "piñon": ["piñon", "piñons"],
+    "7 oak": ["7 oak", "#7 oak"],
+    "1 2 pipe": ['1/2" pipe', "1/2 pipes"],
+    "miller": ["miller's", "miller’s"],
+}
+FILLERS = "a an the of and said certain old ancient new large big small little".split()
+ENDINGS = "at on in by near beside along under from with being standing which where , ; (".split()
+FIGURES = ["15", "7", "1,320", "2.5", ".5", "5/8", "12 1/2", "2-1/2", "1,320.25"]
+UNITS = {"feet": "feet", "ft.": "ft", "chains": "chain", "lks": "lk", "perches": "perch"}
+GAPS = [" ", " ", " ", "  ", "\t", "-", ". ", ") ", "\u00a0", "—", " “"]
+
+
+class Text(NamedTuple):
+    written: str
+    name: set
+    words: set
+
+
+def draw_piece(rng):
+    """Returns a piece's kind, its text, and the words that it means."""
+    kind = rng.choices(["noun", "filler", "ending", "distance"], [6, 2, 1, 1])[0]
+    if kind == "noun":
+        meaning = rng.choice(list(NOUNS))
+        return kind, rng.choice(NOUNS[meaning]), meaning.split()
+    if kind == "distance":
+        figures, gap, unit = rng.choice(FIGURES), rng.choice(["", " ", "\t"]), rng.choice(list(UNITS))
+        return kind, figures + gap + unit, re.findall(r"\w+", figures + gap + UNITS[unit])
+    return kind, rng.choice(FILLERS if kind == "filler" else ENDINGS), []
+
+
+def draw_text(rng):
+    written, name, words, is_in_name = "", set(), set(), True
+    for _ in range(rng.choice([0, 1, 2, 3, 3, 4, 4, 5, 6, 9, 40])):
+        kind, piece, meanings = draw_piece(rng)
+        if words and kind in ("ending", "distance"):
+            is_in_name = False
+        if words and meanings == ["tree"]:
+            meanings = []
+        words.update(meanings)
+        name.update(meanings if is_in_name else [])
+        case = rng.choice([bytes.lower, bytes.lower, bytes.upper, bytes.capitalize])
+        written += (rng.choice(GAPS) if written else "") + case(piece.encode()).decode()
+    return Text(written, name, words)
+
+
+def score(a, b):
+    """Returns None if one isn't a candidate for the other."""
+    if len(a.name & b.name) <= min(len(a.name), len(b.name)) / 2:
+        return None
+    return math.ceil(100 * Fraction(2 * len(a.words & b.words), len(a.words) + len(b.words)))
