@@ -56,13 +56,21 @@ static county_word usual_form(county_word word) {
   return word;
 }
 
+// Whether ¼, ½ or ¾ comes next.
+static bool is_fraction_sign(const char *at, const char *end) {
+  return end - at >= 2 && at[0] == '\xc2' && at[1] >= '\xbc' && at[1] <= '\xbe';
+}
+
 // Returns how many bytes at `at` come between words, which is 0 for a letter or a digit. Outside
-// ASCII, all is a letter but the no-break space and the block of dashes and curly quotes.
+// ASCII, all is a letter but the no-break space, a fraction's sign and the block of dashes and
+// curly quotes.
 static size_t gap_size(const char *at, const char *end) {
+  unsigned char byte = *at;
+  if (byte < 0x80) return !isalnum(byte);
+  if (is_fraction_sign(at, end)) return 2;
   if (end - at >= 2 && memcmp(at, "\xc2\xa0", 2) == 0) return 2;
   if (end - at >= 3 && memcmp(at, "\xe2\x80", 2) == 0) return 3;
-  unsigned char byte = *at;
-  return byte < 0x80 && !isalnum(byte);
+  return 0;
 }
 
 // Each skip_ function returns the end of what it names, or `at` if that doesn't come next.
@@ -78,7 +86,7 @@ static const char *skip_digits(const char *at, const char *end) {
 
 // "1/2", or one of the signs ¼, ½ and ¾.
 static const char *skip_fraction(const char *at, const char *end) {
-  if (end - at >= 2 && at[0] == '\xc2' && at[1] >= '\xbc' && at[1] <= '\xbe') return at + 2;
+  if (is_fraction_sign(at, end)) return at + 2;
   const char *slash = skip_digits(at, end);
   if (slash == at || slash == end || *slash != '/') return at;
   const char *after = skip_digits(slash + 1, end);
@@ -144,6 +152,13 @@ static bool add(county_words *words, county_word word) {
   return true;
 }
 
+// A sign has the same two words as its figures, which is how a deed's phrase arrives.
+static bool add_fraction(county_words *words, const char *sign, bool is_in_name) {
+  const char *figures = sign[1] == '\xbc' ? "1/4" : sign[1] == '\xbd' ? "1/2" : "3/4";
+  return add(words, (county_word){.start = figures, .size = 1, .is_in_name = is_in_name}) &&
+         add(words, (county_word){.start = figures + 2, .size = 1, .is_in_name = is_in_name});
+}
+
 static void sort_and_merge(county_words *words) {
   if (words->count == 0) return;
   qsort(words->items, words->count, sizeof *words->items, by_spelling);
@@ -180,6 +195,7 @@ bool county_split(county_words *words, const char *text, size_t size) {
       // The comma in "a 1,320 foot wall" is part of the distance.
       bool is_break = at >= last_distance_end && (*at == ',' || *at == ';' || *at == '(');
       if (has_begun && is_break) is_in_name = false;
+      if (is_fraction_sign(at, end) && !add_fraction(words, at, is_in_name)) return false;
       at += gap_size(at, end);
     } else if (is_one_of(word, links)) {
       if (has_begun) is_in_name = false;

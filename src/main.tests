@@ -323,3 +323,20 @@ test "the beginning of a wall is looked up, and the beginning of the deed isn't"
 
     """)
 }
+
+test "a fraction's sign in the catalog doesn't hide a rival" with scenarios {
+  size = each("½", "1/2")
+  expect_report("half_inch_pipe", "north 10 chains to a {size}\" pipe", 1, """
+    Beginning at A (granite bound)
+      corner: E 1000.00 N 1000.00
+
+    Line 1: north 10 chains to a {size}" pipe
+      ambiguous: 2 candidates agree with the distance
+        H (½" pipe), score 100, misfit +0.00 ft and +0°00'00"
+        P (pipe), score 50, misfit +0.00 ft and +90°00'00"
+      corner: E 1000.00 N 1660.00 (computed from the call)
+
+    1 call, 1 unresolved: line 1
+
+    """)
+}

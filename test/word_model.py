@@ -19,12 +19,14 @@ NOUNS = {
     "white": ["white"],
     "piñon": ["piñon", "piñons"],
     "7 oak": ["7 oak", "#7 oak"],
-    "1 2 pipe": ['1/2" pipe', "1/2 pipes"],
+    "1 2 pipe": ['1/2" pipe', "1/2 pipes", '½" pipe', "½pipe"],
+    "1 3 4 pipe": ["1 3/4 pipe", "1¾ pipe"],
     "miller": ["miller's", "miller’s"],
 }
 FILLERS = "a an the of and said certain old ancient new large big small little".split()
 ENDINGS = "at on in by near beside along under from with being standing which where , ; (".split()
-FIGURES = ["15", "7", "1,320", "2.5", ".5", "5/8", "12 1/2", "2-1/2", "1,320.25"]
+FIGURES = ["15", "7", "1,320", "2.5", ".5", "5/8", "12 1/2", "2-1/2", "1,320.25", "¼", "2½"]
+SIGNS = str.maketrans({"¼": " 1/4 ", "½": " 1/2 "})
 UNITS = {"feet": "feet", "ft.": "ft", "chains": "chain", "lks": "lk", "perches": "perch"}
 GAPS = [" ", " ", " ", "  ", "\t", "-", ". ", ") ", "\u00a0", "—", " “"]
 
@@ -43,7 +45,8 @@ def draw_piece(rng):
         return kind, rng.choice(NOUNS[meaning]), meaning.split()
     if kind == "distance":
         figures, gap, unit = rng.choice(FIGURES), rng.choice(["", " ", "\t"]), rng.choice(list(UNITS))
-        return kind, figures + gap + unit, re.findall(r"\w+", figures + gap + UNITS[unit])
+        meanings = re.findall(r"\w+", figures.translate(SIGNS) + gap + UNITS[unit])
+        return kind, figures + gap + unit, meanings
     return kind, rng.choice(FILLERS if kind == "filler" else ENDINGS), []
 
 
