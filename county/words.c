@@ -107,10 +107,14 @@ static const char *skip_number(const char *at, const char *end) {
   return after_fraction > fraction ? after_fraction : after;
 }
 
-// A unit and the space before it. A number may follow at once, as in "2rods5links".
+// In UTF-8, 0xc2 begins signs such as ½, ° and ±.
+static bool is_digit_or_sign(char byte) { return (byte >= '0' && byte <= '9') || byte == '\xc2'; }
+
+// A unit and the space before it. A number or a sign may follow at once, as in "2rods5links" or
+// "15 feet±".
 static const char *skip_unit(const char *at, const char *end) {
   const char *start = skip_any(at, end, " \t."), *after = start;
-  while (after < end && gap_size(after, end) == 0 && skip_number(after, end) == after) after++;
+  while (after < end && gap_size(after, end) == 0 && !is_digit_or_sign(*after)) after++;
   return is_one_of((county_word){start, after - start, false}, units) ? after : at;
 }
 
@@ -120,8 +124,7 @@ typedef struct { const char *start, *end; } span;
 static span next_distance(const char *at, const char *end) {
   while (at < end) {
     // This runs on every byte of every description in reach, so it rules most of them out first.
-    bool may_be_number = (*at >= '0' && *at <= '9') || *at == '\xc2';
-    const char *number_end = may_be_number ? skip_number(at, end) : at;
+    const char *number_end = is_digit_or_sign(*at) ? skip_number(at, end) : at;
     if (number_end == at) {
       at++;
       continue;

@@ -141,6 +141,10 @@ test "a distance ends a name even if it begins inside a word" {
   expect ids("a point{each(" ±15 feet", " N45E20ft", "2 rods", "½ rod")} west of a red oak") == []
 }
 
+test "a distance ends a name even if a sign follows its unit at once" {
+  expect ids("a stake 15 feet{each("±", "+/-", "»", "·")} west of a cedar post") == []
+}
+
 test "a number that isn't part of a distance stays in the name" {
   rest = each("", " 15 feet", " 1 1/2 rods", ", 1/2 rod", ",15 feet", ", foot of the hill")
   expect ids("stone 7{rest}") == []
