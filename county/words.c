@@ -29,7 +29,7 @@ static const char *const synonyms[][2] = {
 };
 
 static bool is(county_word word, const char *text) {
-  return word.size == strlen(text) && strncasecmp(word.start, text, word.size) == 0;
+  return word.size == strlen(text) && !word.ends_in_y && strncasecmp(word.start, text, word.size) == 0;
 }
 
 static bool is_one_of(county_word word, const char *const *list) {
@@ -42,7 +42,7 @@ static bool ends_with(county_word word, const char *end) {
   return word.size > size && strncasecmp(word.start + word.size - size, end, size) == 0;
 }
 
-// Makes "Rocks" and "stone" the same word.
+// Makes "Rocks" and "stone" the same word, and "hickories" and "hickory".
 static county_word usual_form(county_word word) {
   if (ends_with(word, "ches") || ends_with(word, "shes") || ends_with(word, "sses")) {
     word.size -= 2;
@@ -51,8 +51,14 @@ static county_word usual_form(county_word word) {
   }
 
   for (size_t i = 0; i < sizeof synonyms / sizeof *synonyms; i++) {
-    if (is(word, synonyms[i][0])) return (county_word){synonyms[i][1], strlen(synonyms[i][1]), false};
+    const char *usual = synonyms[i][1];
+    if (is(word, synonyms[i][0])) return (county_word){.start = usual, .size = strlen(usual)};
   }
+
+  if (ends_with(word, "xe")) word.size -= 1;  // "Boxes" is "box", and "axes" is "axe".
+  size_t y_size = ends_with(word, "ie") ? 2 : ends_with(word, "y") ? 1 : 0;
+  word.ends_in_y = y_size > 0;
+  word.size -= y_size;
   return word;
 }
 
@@ -115,7 +121,7 @@ static bool is_digit_or_sign(char byte) { return (byte >= '0' && byte <= '9') ||
 static const char *skip_unit(const char *at, const char *end) {
   const char *start = skip_any(at, end, " \t."), *after = start;
   while (after < end && gap_size(after, end) == 0 && !is_digit_or_sign(*after)) after++;
-  return is_one_of((county_word){start, after - start, false}, units) ? after : at;
+  return is_one_of((county_word){.start = start, .size = after - start}, units) ? after : at;
 }
 
 typedef struct { const char *start, *end; } span;
@@ -140,6 +146,7 @@ static span next_distance(const char *at, const char *end) {
 static int by_spelling(const void *left, const void *right) {
   const county_word *a = left, *b = right;
   if (a->size != b->size) return a->size < b->size ? -1 : 1;
+  if (a->ends_in_y != b->ends_in_y) return a->ends_in_y - b->ends_in_y;
   return strncasecmp(a->start, b->start, a->size);
 }
 
@@ -182,7 +189,7 @@ bool county_split(county_words *words, const char *text, size_t size) {
   const char *end = text + size, *last_distance_end = text;
   span distance = next_distance(text, end);
   for (const char *at = text; at < end;) {
-    county_word word = {at, 0, false};
+    county_word word = {.start = at};
     while (at < end && gap_size(at, end) == 0) at++;
     word.size = at - word.start;
 

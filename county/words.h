@@ -7,7 +7,12 @@
 
 // A text's name is its first words, which say what the monument is: "white oak" in "a white oak on
 // the bank" or "a white oak 2 rods west of a stone". The rest only say where or how it stands.
-typedef struct { const char *start; size_t size; bool is_in_name; } county_word;
+typedef struct {
+  const char *start;
+  size_t size;
+  bool ends_in_y;  // That "y", or a plural's "ies", comes after the `size` bytes.
+  bool is_in_name;
+} county_word;
 
 // The words that matter in a text, sorted, and each one once. Start with {0}, and free `items`.
 typedef struct { county_word *items; size_t count, room; } county_words;

@@ -14,6 +14,11 @@ NOUNS = {
     "birch": ["birch", "birches"],
     "ash": ["ash", "ashes"],
     "cross": ["cross", "crosses"],
+    "hickory": ["hickory", "hickories"],
+    "tie": ["tie", "ties"],
+    "box": ["box", "boxes"],
+    "axe": ["axe", "axes"],
+    "ashy": ["ashy"],
     "oak": ["oak", "oaks"],
     "tree": ["tree", "trees"],
     "white": ["white"],
