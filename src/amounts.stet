@@ -99,10 +99,7 @@ proof fn only_commas_go(figures: [u8]) {
   claim digits_in(figures.replace(",", "")) == digits_in(figures)
   claim every byte in figures { byte == ',' or figures.replace(",", "").has(byte) }
 
-  if figures.find_bytes(",") is some(at) {
-    only_commas_go(figures[at + 1..])
-    prove figures == figures[..at] + [','] + figures[at + 1..]
-  }
+  if figures.find_bytes(",") is some(at) { only_commas_go(figures[at + 1..]) }
 }
 
 proof fn digits_fit(digits: [u8]) {

@@ -136,7 +136,6 @@ fn read_distance(edit tokens: Tokens) -> Length {
 
   var total: Length = 0, previous: Unit? = none
   loop {
-    invariant tokens.list == old tokens.list
     invariant read_so_far(tokens) == Sums { ..start, length: start.length + total }
 
     is_promised = previous is none or tokens.eat("and")

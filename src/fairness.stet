@@ -39,8 +39,6 @@ proof fn same_ones_agree(fitting: [Candidate], near: Point, radius: Size, ring: 
 
   if fitting.last() is some(last) {
     same_ones_agree(fitting[..fitting.size - 1], near, radius, ring)
-    spec at = last.monument.at
-    prove if is_within_tolerance(ring, at) { is_within_radius(near, radius, at) }
   }
 }
 

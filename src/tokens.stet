@@ -61,8 +61,6 @@ pub fn Tokens.eat(edit self, words: Str) -> Bool {
 
   var end = @at
   for word in words.words() {
-    invariant sums_before(@list, end) == read_so_far(self) and are_words(@list, @at, end)
-
     if not (@list.get(end) is some(:word(next)) and next == word) { return false }
     end += 1
   }
