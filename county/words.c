@@ -28,8 +28,10 @@ static const char *const synonyms[][2] = {
   {"rock", "stone"}, {"heap", "pile"}, {"cairn", "pile"}, {"mound", "pile"}, {"rod", "pin"},
 };
 
+// `text` is in lower case. Its first letter rules out most words, so that's looked at first.
 static bool is(county_word word, const char *text) {
-  return word.size == strlen(text) && !word.ends_in_y && strncasecmp(word.start, text, word.size) == 0;
+  if (word.size == 0 || (*word.start | 0x20) != *text || word.ends_in_y) return false;
+  return word.size == strlen(text) && strncasecmp(word.start, text, word.size) == 0;
 }
 
 static bool is_one_of(county_word word, const char *const *list) {
