@@ -24,6 +24,18 @@ test "a bearing can be written in many ways" {
   expect bearing_in(words) == Bearing { meridian: :south, angle: 25 * degree / 2, side: :west }
 }
 
+test "each word for a part of an angle has its own size" {
+  for word in "degrees degree deg ° º".words() { expect bearing_in("N 1 {word} E").angle == degree }
+
+  for word in "minutes minute min ' ′ ’".words() {
+    expect bearing_in("N 0° 6 {word} E").angle == degree / 10
+  }
+
+  for word in "seconds second sec \" '' \u{2033} ”".words() {
+    expect bearing_in("N 0° 36 {word} E").angle == degree / 100
+  }
+}
+
 test "a call may run due north, east, south or west" {
   expect bearing_in(each("north", "due north", "north a distance of")).azimuth() == 0.0
   expect bearing_in("east").azimuth() == 90.0
