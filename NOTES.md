@@ -3,6 +3,9 @@
 ## Open questions about the spec
 - **Does a second distance end a name that so far is only a distance?** It does, so the catalog's
   "5/8 rod 10 ft north of a white oak" is no oak. But then "a 1 rod 5 link stone wall" is no wall.
+- **Is a point right after a letter or a sign a decimal point?** It's taken to end an abbreviation,
+  as in "N.45 E". So "E.5 chains" is 5 chains, and "45°.5'" has 5 minutes. After a space, a comma or
+  a semicolon, ".5" is a half.
 
 ## Rules that must always hold
 1. No monument is accepted unless its distance from the previous corner is within the tolerance of
@@ -24,8 +27,9 @@
   After an unreadable one there's no corner, so no later call is resolved.
 - Angles of exactly 0 and 90 degrees are read.
 - A distance that's off by exactly the tolerance agrees. The tolerance needs a unit.
-- Lengths, the tolerance among them, are rounded up to a millionth of a foot, and a catalog's
-  coordinates are cut off at six decimal places. None may be over a billion feet.
+- Each part of a length, the tolerance among them, is rounded up to a millionth of a foot, and a
+  catalog's coordinates are cut off at six decimal places. None may be over a billion feet. Each part
+  of an angle is rounded up to a millionth of a second.
 - A pole or a perch is a rod. The parts of a distance go from the largest unit to the smallest.
 - A call may also say "thence", "a distance of" and "more or less". Any other word before its "to"
   makes it unreadable, as do 60 or more minutes or seconds, and a second "thence" on its line.
@@ -36,9 +40,10 @@
   second "thence" makes the call unreadable. With anything else next, the phrase is looked up.
 - A monument is a candidate if its name and the phrase's share more than half of the shorter one's
   words. Case, plurals and words such as "old" don't matter, and county/words.c has a few synonyms.
+  A plural ends in -s, -es or -ies. ¼, ½ and ¾ are the same as their figures, and "1/2" is two words.
 - A distance that comes before a name has any word is part of the name. One that begins inside a
   word, as in "N45E20ft", ends the name after that word. A comma parts a number from a fraction or
-  a unit, so "post 7, 1/2 rod west" is post 7.
+  a unit, so "post 7, 1/2 rod west" is post 7. A sign may follow the unit, as in "15 feet±".
 - A score is the percentage of their words that the phrase and the description share, counting
   those after the names. It's only shown, and never decides a call.
 - Candidates are sought on every bearing, out to twice the sum of the distance and the tolerance. If

@@ -34,7 +34,7 @@ than the call says, or clockwise of its bearing.
   is only its witness. A distance that comes first, as in "a 2 foot iron pipe", ends nothing.
 - **A witness can still be taken for the corner** if it's given with no distance in figures and a
   unit that a call may use. "A stake just west of an oak" can accept the oak, and so can "a stake
-  15' west of an oak". To keep the oak out, put a comma after "stake".
+  15' west of an oak" or "15± feet west". To keep the oak out, put a comma after "stake".
 - **`--from`** is a monument's id, or coordinates such as `5000,5000`.
 - **The exit code** is 0 if every call was resolved, 1 if some weren't, 2 for a wrong option or a
   file that can't be used, and 3 if the report couldn't be written.
@@ -43,23 +43,44 @@ The library runs in a sandboxed process. If it crashes, the catalog is reloaded 
 again. Standard error shows the crash, and the report goes on.
 
 ## What's proved
-- Whatever candidates the library returns, a monument is accepted only if the position given for it
-  is at the call's distance from the previous corner, give or take the tolerance.
-- Of a list of candidates, one is accepted exactly when it alone agrees, and the call is ambiguous
-  exactly when several do. Finding the candidates is only tested.
-- A chain is 66 feet, 4 rods or 100 links, and an amount of any of them converts to within a
-  millionth of a foot. Reading the figures and the unit, and adding up a distance's parts, are only
-  tested.
-- Degrees, minutes and seconds make an angle only if they come to between 0 and 90 degrees. Reading
-  them from the line is only tested.
-- A call that can be read is run from the current corner, if there is one, even when its lookup
-  fails. It moves the corner to the accepted monument, or else to the course's computed end.
-  Computing that end is only tested.
+- **The tolerance.** Whatever candidates the library returns, a monument is accepted only if the
+  position given for it is at the call's distance from the previous corner, give or take the
+  tolerance.
+- **Rivals.** The library is asked about a call's phrase as far out as a monument could agree, on
+  every bearing. Of all that it returns, one is accepted exactly when it alone agrees, and the call
+  is ambiguous exactly when several do. That holds of the whole catalog too, if the library returns
+  just the monuments in reach that fit the phrase, which is only tested.
+- **Distances and angles.** If a call is read, every number before its "to" counts once, at the
+  value of its figures and in the unit written after it. So does every number in the tolerance. A
+  chain is 66 feet, 4 rods or 100 links, and each part of a distance converts to within a millionth
+  of a foot. The angle is from 0 to 90 degrees. The proof starts from the line's numbers and words.
+  Splitting it into those, which word is which unit, the quadrant, the phrase, and that a good call
+  isn't refused are only tested.
+- **The chain of corners.** A call that can be read is run from the corner that was last reported,
+  if there is one, even when its lookup fails. It moves the corner to the accepted monument, or else
+  to the course's computed end. Of that end, the bearing's azimuth and the rounding to the grid are
+  proved, and the trigonometry between them is only tested. So is that a crash of the library ends
+  in a retry or a failed lookup, and not in the end of the run.
+- **The report.** Each line that's read, unless it's blank or a comment, has its entry written
+  before the next is read. A call counts as resolved exactly when its monument is accepted, or it's
+  run and names none. The closing line is made from the count of entries and just the unresolved
+  ones. A run on a deed exits with 0 only if it reached the end with none of those, and with 1 only
+  if it reached the end with some. The lines' numbers and the report's wording are only tested.
 
 ## What's only tested, or checked at run time
-The C library, the misfits and the report's wording are tested. That nothing after a name and a
-distance makes a candidate is tested on generated phrases and descriptions, and that the acreage
-changes nothing is tested on generated closing calls. Recovery from a crash is tested by killing the
-library's process in the middle of a deed. A deed of 900 calls among half a million monuments is
-compared with a plain model, and takes about two seconds. The ranges of the library's coordinates
-and scores are checked on every call.
+- **The C library** is compared with a model of the word rules on generated phrases and catalogs,
+  for its candidates, scores and order. That runs under ASan and UBSan, as do damaged phrases and
+  catalogs. The glue in src/catalog.c is tested with no sanitizer. The ranges of the library's
+  coordinates and scores are checked on every call.
+- **Witnesses and acreage.** That nothing after a name and a distance makes a candidate is tested
+  with every unit word that a call may use, and on generated texts. That the acreage changes nothing
+  is tested on generated closing calls.
+- **Reading and running a call.** Generated calls, in each kind of figures and with varied
+  punctuation, are read back exactly. A course's end is compared with a series in whole numbers.
+- **Crashes.** The library's process is killed between calls, and up to three times in the middle of
+  one search. It's also killed with the catalog's file missing or changed. That a reloaded catalog
+  is the same one is checked on every search, by a checksum.
+- **A deed of 900 calls** among half a million monuments is compared with a plain model, for each
+  verdict, misfit and corner. The program takes about two seconds on it.
+
+The scripts in test/ need Python 3, and a C compiler that has both sanitizers.
