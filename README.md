@@ -63,9 +63,10 @@ again. Standard error shows the crash, and the report goes on.
   in a retry or a failed lookup, and not in the end of the run.
 - **The report.** Each line that's read, unless it's blank or a comment, has its entry written
   before the next is read. A call counts as resolved exactly when its monument is accepted, or it's
-  run and names none. The closing line is made from the count of entries and just the unresolved
-  ones. A run on a deed exits with 0 only if it reached the end with none of those, and with 1 only
-  if it reached the end with some. The lines' numbers and the report's wording are only tested.
+  run and names none. The closing line is made from the count of entries, and from a list that has
+  an entry's line exactly when it's unresolved. A run on a deed exits with 0 only if it reached the
+  end with every call resolved, and with 1 only if it reached the end otherwise. The lines' numbers
+  and the report's wording are only tested.
 
 ## What's only tested, or checked at run time
 - **The C library** is compared with a model of the word rules on generated phrases and catalogs,
