@@ -263,3 +263,7 @@ test "a damaged call is read or refused, and never panics" (position: u8, damage
   at = Int(position) % line.size
   _ = read_call(concat([line[..at], damage, line[at + 1..]])) catch _ { return }
 }
+
+test "the acreage may follow the beginning after a no-break space" {
+  expect read_call("N 1 E 2 rods to the beginning\u{a0}containing 4 acres").target == :beginning
+}

@@ -179,3 +179,7 @@ test "a search finds what a look at every monument does" (east: u8, north: u8, r
 }
 
 test "no phrase crashes the library" (phrase: Text) { _ = scores(phrase) }
+
+test "a distance with a no-break space in it ends a name" {
+  expect ids("a stake 15\u{a0}feet west of a cedar post") == []
+}
