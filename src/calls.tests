@@ -267,3 +267,16 @@ test "a damaged call is read or refused, and never panics" (position: u8, damage
 test "the acreage may follow the beginning after a no-break space" {
   expect read_call("N 1 E 2 rods to the beginning\u{a0}containing 4 acres").target == :beginning
 }
+
+const spaces = "\u{a0}\u{2000}\u{2002}\u{2007}\u{2009}\u{200a}\u{202f} "
+
+test "a call reads the same with any kind of space" (distance: Figures) {
+  target = each("a point", "a stone 15 feet west of an oak", "the beginning containing 4 acres")
+  line = "thence N 1° 30' E {distance.spelled().0} rods to {target} "
+  var respaced = ""
+  for char in line.chars {
+    respaced.push_char(if char == ' ' { sim.one_of(spaces.char_list()) } else { char })
+  }
+
+  expect read_call(respaced) == read_call(line)
+}

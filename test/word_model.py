@@ -35,6 +35,8 @@ SIGNS = str.maketrans({"¼": " 1/4 ", "½": " 1/2 "})
 UNITS = {"feet": "feet", "ft.": "ft", "chains": "chain", "lks": "lk", "perches": "perch"}
 GAPS = [" ", " ", " ", "  ", "\t", "-", ". ", ") ", "\u00a0", "—", " “"]
 
+SPACES = " " * 30 + "\u00a0\u202f" + "".join(map(chr, range(0x2000, 0x200B)))
+
 
 class Text(NamedTuple):
     written: str
@@ -67,7 +69,7 @@ def draw_text(rng):
         name.update(meanings if is_in_name else [])
         case = rng.choice([bytes.lower, bytes.lower, bytes.upper, bytes.capitalize])
         written += (rng.choice(GAPS) if written else "") + case(piece.encode()).decode()
-    return Text(written, name, words)
+    return Text(re.sub(" ", lambda _: rng.choice(SPACES), written), name, words)
 
 
 def score(a, b):
