@@ -30,6 +30,7 @@
 - Each part of a length, the tolerance among them, is rounded up to a millionth of a foot, and a
   catalog's coordinates are cut off at six decimal places. None may be over a billion feet. Each part
   of an angle is rounded up to a millionth of a second.
+- A no-break or fixed-width space, such as a word processor's, is a space in a call or a description.
 - A pole or a perch is a rod. The parts of a distance go from the largest unit to the smallest.
 - A call may also say "thence", "a distance of" and "more or less". Any other word before its "to"
   makes it unreadable, as do 60 or more minutes or seconds, and a second "thence" on its line.

@@ -81,9 +81,23 @@ static size_t gap_size(const char *at, const char *end) {
   return 0;
 }
 
+// Returns the size of the space at `at`, or 0. The kinds are those of src/tokens.stet: a tab, and
+// the plain, no-break and fixed-width spaces.
+static size_t space_size(const char *at, const char *end) {
+  if (*at == ' ' || *at == '\t') return 1;
+  if (end - at >= 2 && memcmp(at, "\xc2\xa0", 2) == 0) return 2;
+  if (end - at < 3 || memcmp(at, "\xe2\x80", 2) != 0) return 0;
+  unsigned char last = at[2];
+  return last <= 0x8a || last == 0xaf ? 3 : 0;
+}
+
 // Each skip_ function returns the end of what it names, or `at` if that doesn't come next.
-static const char *skip_any(const char *at, const char *end, const char *set) {
-  while (at < end && *at != '\0' && strchr(set, *at)) at++;
+static const char *skip_spaces_and(const char *at, const char *end, const char *signs) {
+  while (at < end) {
+    size_t size = *at != '\0' && strchr(signs, *at) ? 1 : space_size(at, end);
+    if (size == 0) break;
+    at += size;
+  }
   return at;
 }
 
@@ -110,7 +124,7 @@ static const char *skip_number(const char *at, const char *end) {
 
   while (after < end && *after == ',' && skip_digits(after + 1, end) - after == 4) after += 4;
   if (after < end && *after == '.') after = skip_digits(after + 1, end);
-  const char *fraction = skip_any(after, end, " \t.-");
+  const char *fraction = skip_spaces_and(after, end, ".-");
   const char *after_fraction = skip_fraction(fraction, end);
   return after_fraction > fraction ? after_fraction : after;
 }
@@ -121,7 +135,7 @@ static bool is_digit_or_sign(char byte) { return (byte >= '0' && byte <= '9') ||
 // A unit and the space before it. A number or a sign may follow at once, as in "2rods5links" or
 // "15 feet±".
 static const char *skip_unit(const char *at, const char *end) {
-  const char *start = skip_any(at, end, " \t."), *after = start;
+  const char *start = skip_spaces_and(at, end, "."), *after = start;
   while (after < end && gap_size(after, end) == 0 && !is_digit_or_sign(*after)) after++;
   return is_one_of((county_word){.start = start, .size = after - start}, units) ? after : at;
 }

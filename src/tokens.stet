@@ -17,7 +17,7 @@ const separators = ascii_set(" \t,;.")
 pub fn split_at_to(line: Str) -> (Tokens, Text?) {
   claim result.0.at == 0
 
-  text = line.lower_ascii().replace("½", " 1/2 ").replace("¼", " 1/4 ").replace("¾", " 3/4 ")
+  text = in_plain_form(line)
   var scanner = scan.new(text), list = List<Token>()
   while scanner.peek_byte() is some(byte) {
     start = scanner.offset()
@@ -40,6 +40,22 @@ pub fn split_at_to(line: Str) -> (Tokens, Text?) {
   }
 
   (Tokens { list }, none)
+}
+
+// Puts a line in lower case, with figures for a fraction's sign and only the usual kind of space.
+fn in_plain_form(line: Str) -> Text {
+  var text = ""
+  for char in line.chars {
+    match char {
+      '¼' => text.add(" 1/4 ")
+      '½' => text.add(" 1/2 ")
+      '¾' => text.add(" 3/4 ")
+      '\u{a0}' | '\u{2000}'..='\u{200a}' | '\u{202f}' => text.push(' ')
+      else => text.push_char(char.lower_ascii())
+    }
+  }
+
+  text
 }
 
 // The point in " .5" or ",.5" starts a number, but the one in "N.45" ends an abbreviation.
