@@ -340,3 +340,25 @@ test "a fraction's sign in the catalog doesn't hide a rival" with scenarios {
 
     """)
 }
+
+test "the \"in.\" or \"by\" of a size doesn't cut a name short" with scenarios {
+  calls = """
+    thence north 10 chains to a 2 in. iron pipe
+    thence east 10 chains to a stone
+    """
+  expect_report("inch_sizes", calls, 0, """
+    Beginning at A (granite bound)
+      corner: E 1000.00 N 1000.00
+
+    Line 1: thence north 10 chains to a 2 in. iron pipe
+      accepted: P (iron pipe), score 80, misfit +0.00 ft and +0°00'00"
+      corner: E 1000.00 N 1660.00
+
+    Line 2: thence east 10 chains to a stone
+      accepted: S (4 by 4 stone), score 67, misfit +0.00 ft and +0°00'00"
+      corner: E 1660.00 N 1660.00
+
+    2 calls, none unresolved
+
+    """)
+}
