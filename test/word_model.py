@@ -28,6 +28,24 @@ NOUNS = {
     "1 3 4 pipe": ["1 3/4 pipe", "1¾ pipe"],
     "miller": ["miller's", "miller’s"],
 }
+# Each size, with its words. If a name has begun, it ends at the "|".
+SIZES = {
+    '24"': "24",
+    "3’": "3",
+    "24-inch": "24 inch",
+    "2inch": "2inch",
+    "5/8": "5 8",
+    "4x4": "4x4",
+    "6 x 6 inches": "6 x 6 inch",
+    "2 in.": "2 |",
+    "1 1/2 in": "1 2 |",
+    "¾ in.": "3 4 |",
+    "4 by 6": "4 | 6",
+    "4″ by 6″ by 24″": "4 | 6 24",
+    "6 in. x 24 in.": "6 | x 24",
+    "2 ft by 3 ft.": "| 2 ft 3",
+}
+SIZED_NOUNS = ["stone", "oak", "birch", "pipe"]
 FILLERS = "a an the of and said certain old ancient new large big small little".split()
 ENDINGS = "at on in by near beside along under from with being standing which where , ; (".split()
 FIGURES = ["15", "7", "1,320", "2.5", ".5", "5/8", "12 1/2", "2-1/2", "1,320.25", "¼", "2½"]
@@ -46,7 +64,10 @@ class Text(NamedTuple):
 
 def draw_piece(rng):
     """Returns a piece's kind, its text, and the words that it means."""
-    kind = rng.choices(["noun", "filler", "ending", "distance"], [6, 2, 1, 1])[0]
+    kind = rng.choices(["noun", "sized", "filler", "ending", "distance"], [6, 2, 2, 1, 1])[0]
+    if kind == "sized":
+        size, noun = rng.choice(list(SIZES)), rng.choice(SIZED_NOUNS)
+        return kind, f"{size} {noun}", [*SIZES[size].split(), noun]
     if kind == "noun":
         meaning = rng.choice(list(NOUNS))
         return kind, rng.choice(NOUNS[meaning]), meaning.split()
@@ -58,15 +79,23 @@ def draw_piece(rng):
 
 
 def draw_text(rng):
-    written, name, words, is_in_name = "", set(), set(), True
+    written, name, words, is_in_name, kind = "", set(), set(), True, None
     for _ in range(rng.choice([0, 1, 2, 3, 3, 4, 4, 5, 6, 9, 40])):
-        kind, piece, meanings = draw_piece(rng)
-        if words and kind in ("ending", "distance"):
+        previous, (kind, piece, meanings) = kind, draw_piece(rng)
+        if previous == "distance" and piece == "by":
+            piece = "by the"  # With figures next, the pieces would make a size.
+        has_begun = bool(words)
+        if has_begun and kind in ("ending", "distance"):
             is_in_name = False
-        if words and meanings == ["tree"]:
+        if has_begun and meanings == ["tree"]:
             meanings = []
-        words.update(meanings)
-        name.update(meanings if is_in_name else [])
+        for meaning in meanings:
+            if meaning == "|":
+                is_in_name &= not has_begun
+                continue
+            words.add(meaning)
+            if is_in_name:
+                name.add(meaning)
         case = rng.choice([bytes.lower, bytes.lower, bytes.upper, bytes.capitalize])
         written += (rng.choice(GAPS) if written else "") + case(piece.encode()).decode()
     return Text(re.sub(" ", lambda _: rng.choice(SPACES), written), name, words)
