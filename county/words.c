@@ -24,6 +24,11 @@ static const char *const units[] = {
   "feet", "ft", "link", "links", "lk", "lks", NULL,
 };
 
+// The words and marks of a size, such as "24 inch", 1/2" or "4 by 4".
+static const char *const size_units[] = {"in", "inch", "inches", "foot", "feet", "ft", NULL};
+static const char *const size_marks[] = {"\"", "''", "”", "″", "'", "’", "′", NULL};
+static const char *const size_joins[] = {"by", "x", NULL};
+
 static const char *const synonyms[][2] = {
   {"rock", "stone"}, {"heap", "pile"}, {"cairn", "pile"}, {"mound", "pile"}, {"rod", "pin"},
 };
@@ -132,12 +137,34 @@ static const char *skip_number(const char *at, const char *end) {
 // In UTF-8, 0xc2 begins signs such as ½, ° and ±.
 static bool is_digit_or_sign(char byte) { return (byte >= '0' && byte <= '9') || byte == '\xc2'; }
 
-// A unit and the space before it. A number or a sign may follow at once, as in "2rods5links" or
-// "15 feet±".
-static const char *skip_unit(const char *at, const char *end) {
+// A listed word and the space before it. A number or a sign may follow at once, as in "2rods5links"
+// or "15 feet±".
+static const char *skip_word(const char *at, const char *end, const char *const *list) {
   const char *start = skip_spaces_and(at, end, "."), *after = start;
   while (after < end && gap_size(after, end) == 0 && !is_digit_or_sign(*after)) after++;
-  return is_one_of((county_word){.start = start, .size = after - start}, units) ? after : at;
+  return is_one_of((county_word){.start = start, .size = after - start}, list) ? after : at;
+}
+
+static const char *skip_size_unit(const char *at, const char *end) {
+  for (const char *const *mark = size_marks; *mark; mark++) {
+    size_t size = strlen(*mark);
+    if ((size_t)(end - at) >= size && memcmp(at, *mark, size) == 0) return at + size;
+  }
+  const char *start = skip_spaces_and(at, end, "-"), *after = skip_word(start, end, size_units);
+  return after > start ? after : at;
+}
+
+// "2 in.", "24-inch", "4x4" or "2 ft by 3 ft". A number by itself, as in "post 7", is no size.
+static const char *skip_size(const char *at, const char *end) {
+  const char *size_end = at;
+  for (const char *start = at, *number_end; (number_end = skip_number(start, end)) > start;) {
+    const char *unit_end = skip_size_unit(number_end, end);
+    if (unit_end > number_end || start > at) size_end = unit_end;
+    const char *join_end = skip_word(unit_end, end, size_joins);
+    if (join_end == unit_end) break;
+    start = skip_spaces_and(join_end, end, "");
+  }
+  return size_end;
 }
 
 typedef struct { const char *start, *end; } span;
@@ -152,7 +179,7 @@ static span next_distance(const char *at, const char *end) {
       continue;
     }
 
-    const char *unit_end = skip_unit(number_end, end);
+    const char *unit_end = skip_word(number_end, end, units);
     if (unit_end > number_end) return (span){at, unit_end};
     at = number_end;
   }
@@ -202,15 +229,16 @@ static void sort_and_merge(county_words *words) {
 bool county_split(county_words *words, const char *text, size_t size) {
   words->count = 0;
   bool is_in_name = true;
-  const char *end = text + size, *last_distance_end = text;
+  const char *end = text + size, *last_distance_end = text, *opening_end = text;
   span distance = next_distance(text, end);
   for (const char *at = text; at < end;) {
     county_word word = {.start = at};
     while (at < end && gap_size(at, end) == 0) at++;
     word.size = at - word.start;
 
-    // A name can't end before it has a word.
-    bool has_begun = words->count > 0;
+    // A name can't end before it has a word, or inside a size that opens it.
+    if (words->count == 0) opening_end = skip_size(word.start, end);
+    bool has_begun = words->count > 0 && word.start >= opening_end;
     if (is_in_name && word.start >= distance.start) {
       if (has_begun) is_in_name = false;
       last_distance_end = distance.end;
