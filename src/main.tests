@@ -362,3 +362,25 @@ test "the \"in.\" or \"by\" of a size doesn't cut a name short" with scenarios {
 
     """)
 }
+
+test "a monument of another kind is no candidate for having the same size" with scenarios {
+  calls = """
+    thence north 10 chains to a 1/2 inch pipe
+    thence east 10 chains to a 24 inch white oak
+    """
+  expect_report("same_size", calls, 1, """
+    Beginning at A (granite bound)
+      corner: E 1000.00 N 1000.00
+
+    Line 1: thence north 10 chains to a 1/2 inch pipe
+      no match: no monument nearby fits the phrase
+      corner: E 1000.00 N 1660.00 (computed from the call)
+
+    Line 2: thence east 10 chains to a 24 inch white oak
+      accepted: W (24 inch white oak), score 100, misfit +0.00 ft and +0°00'00"
+      corner: E 1660.00 N 1660.00
+
+    2 calls, 1 unresolved: line 1
+
+    """)
+}
