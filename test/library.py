@@ -10,7 +10,7 @@ import sys
 from pathlib import Path
 
 sys.dont_write_bytecode = True
-from word_model import draw_text, score
+from word_model import SIZES, draw_text, score
 
 ROOT = Path(__file__).resolve().parent.parent
 FOOT, EDGE = 10**6, 10**15
@@ -75,6 +75,27 @@ def searches_agree_with_the_model():
         assert answer.split() == expected, "they aren't in order from west to east, once each"
 
 
+def a_size_makes_no_candidate_and_the_same_size_loses_none():
+    """This asks the library twice, with sizes and without, and so doesn't rely on the model."""
+    names = ["{} pipe", "{} rebar", "{} iron pipe", "{} iron pin", "{} white oak", "{} red oak"]
+    names += ["found {} pipe", "found {} rebar", "oak {}", "pine {}"]
+    sizes = ["", *SIZES]
+
+    # A size that would end a name is only put first.
+    texts = [(n, s) for n in names for s in sizes if n[0] == "{" or "|" not in SIZES.get(s, "")]
+    write_catalog((f"M{i}", (0, 0), name.format(size)) for i, (name, size) in enumerate(texts))
+    searches = [search(f"a {name.format(size)}".encode()) for name, size in texts]
+    found = {
+        text: {texts[int(each.split(":")[0][1:])] for each in answer.split()}
+        for text, answer in zip(texts, ask(["load county.csv", *searches])[1:])
+    }
+    for name, size in texts:
+        for other, other_size in texts:
+            fits, fits_bare = (other, other_size) in found[name, size], (other, "") in found[name, ""]
+            pair = name.format(size), other.format(other_size)
+            assert fits == fits_bare if size == other_size else fits <= fits_bare, pair
+
+
 def damaged(sample):
     """Replaces a few parts with bytes that mean something to the library, and may cut it short."""
     scraps = [*b'" "" , . / - 1 000 99999999999999999999 s es ft'.split(), b"", b"\0", b"\r", b"\n"]
@@ -105,5 +126,6 @@ def no_catalog_upsets_the_sanitizers():
 
 build()
 searches_agree_with_the_model()
+a_size_makes_no_candidate_and_the_same_size_loses_none()
 no_phrase_upsets_the_sanitizers()
 no_catalog_upsets_the_sanitizers()
