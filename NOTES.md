@@ -45,9 +45,11 @@
 - A distance that comes before a name has any word is part of the name. One that begins inside a
   word, as in "N45E20ft", ends the name after that word. A comma parts a number from a fraction or
   a unit, so "post 7, 1/2 rod west" is post 7. A sign may follow the unit, as in "15 feet±".
-- A size is figures with "inch", "in.", "foot", "ft" or their marks, or several joined by "by" or
-  "x". Nothing inside one ends the name that it opens, so "a 2 in. pipe" is a pipe. Later in a name
-  "in" and "by" end it as usual, so "a stake 6 in. west of an oak" is no oak, but nor is "a dead
+- A size is a fraction, figures with "inch", "in.", "foot", "ft" or their marks, or several joined
+  by "by" or "x". Two names have to fit without their sizes too, unless one is only a size, so a
+  1/2 inch pipe is no 1/2 inch rebar.
+- Nothing inside a size ends the name that it opens, so "a 2 in. pipe" is a pipe. Later in a name,
+  "in" and "by" end it as usual. So "a stake 6 in. west of an oak" is no oak, but nor is "a dead
   24 in. oak".
 - A score is the percentage of their words that the phrase and the description share, counting
   those after the names. It's only shown, and never decides a call.

@@ -145,21 +145,30 @@ static const char *skip_word(const char *at, const char *end, const char *const 
   return is_one_of((county_word){.start = start, .size = after - start}, list) ? after : at;
 }
 
-static const char *skip_size_unit(const char *at, const char *end) {
+static const char *skip_size_unit(const char *at, const char *end, bool is_opening) {
   for (const char *const *mark = size_marks; *mark; mark++) {
     size_t size = strlen(*mark);
     if ((size_t)(end - at) >= size && memcmp(at, *mark, size) == 0) return at + size;
   }
   const char *start = skip_spaces_and(at, end, "-"), *after = skip_word(start, end, size_units);
-  return after > start ? after : at;
+
+  // Once a name has begun, "in" needs its point, since "post 7 in concrete" gives no size.
+  bool is_link = is((county_word){.start = start, .size = after - start}, "in") && !is_opening &&
+                 (after == end || *after != '.');
+  return after > start && !is_link ? after : at;
 }
 
-// "2 in.", "24-inch", "4x4" or "2 ft by 3 ft". A number by itself, as in "post 7", is no size.
-static const char *skip_size(const char *at, const char *end) {
+static bool has_fraction(const char *at, const char *end) {
+  while (at < end && *at != '/' && !is_fraction_sign(at, end)) at++;
+  return at < end;
+}
+
+// "2 in.", "24-inch", "5/8", "4x4" or "2 ft by 3 ft". The number in "post 7" is no size.
+static const char *skip_size(const char *at, const char *end, bool is_opening) {
   const char *size_end = at;
   for (const char *start = at, *number_end; (number_end = skip_number(start, end)) > start;) {
-    const char *unit_end = skip_size_unit(number_end, end);
-    if (unit_end > number_end || start > at) size_end = unit_end;
+    const char *unit_end = skip_size_unit(number_end, end, is_opening);
+    if (unit_end > number_end || has_fraction(start, number_end) || start > at) size_end = unit_end;
     const char *join_end = skip_word(unit_end, end, size_joins);
     if (join_end == unit_end) break;
     start = skip_spaces_and(join_end, end, "");
@@ -208,8 +217,10 @@ static bool add(county_words *words, county_word word) {
 // A sign has the same two words as its figures, which is how a deed's phrase arrives.
 static bool add_fraction(county_words *words, const char *sign, bool is_in_name) {
   const char *figures = sign[1] == '\xbc' ? "1/4" : sign[1] == '\xbd' ? "1/2" : "3/4";
-  return add(words, (county_word){.start = figures, .size = 1, .is_in_name = is_in_name}) &&
-         add(words, (county_word){.start = figures + 2, .size = 1, .is_in_name = is_in_name});
+  county_word above = {.start = figures, .size = 1, .is_in_name = is_in_name, .is_size = is_in_name};
+  county_word below = above;
+  below.start += 2;
+  return add(words, above) && add(words, below);
 }
 
 static void sort_and_merge(county_words *words) {
@@ -219,6 +230,7 @@ static void sort_and_merge(county_words *words) {
   for (size_t i = 1; i < words->count; i++) {
     if (by_spelling(last, &words->items[i]) == 0) {
       last->is_in_name |= words->items[i].is_in_name;
+      last->is_size |= words->items[i].is_size;
     } else {
       *++last = words->items[i];
     }
@@ -229,16 +241,20 @@ static void sort_and_merge(county_words *words) {
 bool county_split(county_words *words, const char *text, size_t size) {
   words->count = 0;
   bool is_in_name = true;
-  const char *end = text + size, *last_distance_end = text, *opening_end = text;
+  const char *end = text + size, *last_distance_end = text, *size_end = text, *opening_end = text;
   span distance = next_distance(text, end);
   for (const char *at = text; at < end;) {
     county_word word = {.start = at};
     while (at < end && gap_size(at, end) == 0) at++;
     word.size = at - word.start;
 
+    bool is_opening = words->count == 0;
+    if (is_in_name && word.start >= size_end) size_end = skip_size(word.start, end, is_opening);
+    bool is_size = word.start < size_end;
+
     // A name can't end before it has a word, or inside a size that opens it.
-    if (words->count == 0) opening_end = skip_size(word.start, end);
-    bool has_begun = words->count > 0 && word.start >= opening_end;
+    if (is_opening) opening_end = size_end;
+    bool has_begun = !is_opening && word.start >= opening_end;
     if (is_in_name && word.start >= distance.start) {
       if (has_begun) is_in_name = false;
       last_distance_end = distance.end;
@@ -256,6 +272,7 @@ bool county_split(county_words *words, const char *text, size_t size) {
     } else if (!is_one_of(word, fillers)) {
       word = usual_form(word);
       word.is_in_name = is_in_name;
+      word.is_size = is_in_name && is_size;
       bool is_implied = has_begun && is(word, "tree");  // An oak tree is an oak.
       if (!is_implied && !add(words, word)) return false;
     }
@@ -264,26 +281,39 @@ bool county_split(county_words *words, const char *text, size_t size) {
   return true;
 }
 
-static size_t name_size(const county_words *words) {
-  size_t size = 0;
-  for (size_t i = 0; i < words->count; i++) size += words->items[i].is_in_name;
-  return size;
+static size_t count_words(const county_words *words, bool (*counts)(county_word)) {
+  size_t count = 0;
+  for (size_t i = 0; i < words->count; i++) count += counts(words->items[i]);
+  return count;
 }
 
-int county_score(const county_words *a, const county_words *b) {
-  size_t shared = 0, shared_by_names = 0;
+static size_t count_shared(const county_words *a, const county_words *b, bool (*counts)(county_word)) {
+  size_t shared = 0;
   for (size_t i = 0, j = 0; i < a->count && j < b->count;) {
     int order = by_spelling(&a->items[i], &b->items[j]);
-    if (order == 0) {
-      shared++;
-      shared_by_names += a->items[i].is_in_name && b->items[j].is_in_name;
-    }
+    shared += order == 0 && counts(a->items[i]) && counts(b->items[j]);
     i += order <= 0;
     j += order >= 0;
   }
+  return shared;
+}
 
-  size_t shorter_name = name_size(a) < name_size(b) ? name_size(a) : name_size(b);
-  if (2 * shared_by_names <= shorter_name) return 0;
+static bool share_most(const county_words *a, const county_words *b, bool (*counts)(county_word)) {
+  size_t a_count = count_words(a, counts), b_count = count_words(b, counts);
+  return 2 * count_shared(a, b, counts) > (a_count < b_count ? a_count : b_count);
+}
+
+static bool in_text(county_word word) { return (void)word, true; }
+static bool in_name(county_word word) { return word.is_in_name; }
+static bool in_kind(county_word word) { return word.is_in_name && !word.is_size; }
+
+int county_score(const county_words *a, const county_words *b) {
+  if (!share_most(a, b, in_name)) return 0;
+
+  // A pipe and a rebar can have the same size. A name that's only a size could be either.
+  bool have_kinds = count_words(a, in_kind) > 0 && count_words(b, in_kind) > 0;
+  if (have_kinds && !share_most(a, b, in_kind)) return 0;
+
   size_t total = a->count + b->count;
-  return (200 * shared + total - 1) / total;
+  return (200 * count_shared(a, b, in_text) + total - 1) / total;
 }

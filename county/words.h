@@ -12,6 +12,7 @@ typedef struct {
   size_t size;
   bool ends_in_y;  // That "y", or a plural's "ies", comes after the `size` bytes.
   bool is_in_name;
+  bool is_size;  // It's in the name as part of a size, such as "24 inch".
 } county_word;
 
 // The words that matter in a text, sorted, and each one once. Start with {0}, and free `items`.
@@ -20,8 +21,9 @@ typedef struct { county_word *items; size_t count, room; } county_words;
 // Replaces the words with those of `text`, which they point into. Returns false if memory runs out.
 bool county_split(county_words *words, const char *text, size_t size);
 
-// Returns 0 unless the two names share more than half of the shorter one's words. Otherwise it's
-// the percentage of all their words that the two texts share, rounded up.
+// Returns 0 unless the two names share more than half of the shorter one's words, both with their
+// sizes and without. Otherwise it's the percentage of all their words that the two texts share,
+// rounded up.
 int county_score(const county_words *a, const county_words *b);
 
 #endif

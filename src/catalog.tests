@@ -150,6 +150,12 @@ test "a number that isn't part of a distance stays in the name" {
   expect ids("stone 7{rest}") == []
 }
 
+test "a number before \"in\" in the midst of a name is no size, unless a point follows" {
+  catalog = Catalog.open(grants.readable("testdata/lots/numbered.csv"))
+  expect catalog.search("stone no. 12 in the field", origin, max_length).size == 1
+  expect catalog.search("stone no. 12 in. high", origin, max_length).is_empty()
+}
+
 test "a witness with no distance in figures and a known unit is still part of the name" {
   how_far = each("just", "fifteen feet", "15 inches", "15'", "15-foot", "15 footsteps", "2 chênes")
   expect ids("a stake {how_far} west of a cedar post") == ["M-108"]

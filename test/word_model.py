@@ -6,7 +6,7 @@ import re
 from fractions import Fraction
 from typing import NamedTuple
 
-# Each meaning, with the ways to write it.
+# Each meaning, with the ways to write it. A star marks a word that's part of a size.
 NOUNS = {
     "stone": ["stone", "stones", "rock", "rocks"],
     "pile": ["pile", "heap", "cairn", "cairns", "mound"],
@@ -24,8 +24,8 @@ NOUNS = {
     "white": ["white"],
     "piñon": ["piñon", "piñons"],
     "7 oak": ["7 oak", "#7 oak"],
-    "1 2 pipe": ['1/2" pipe', "1/2 pipes", '½" pipe', "½pipe"],
-    "1 3 4 pipe": ["1 3/4 pipe", "1¾ pipe"],
+    "*1 *2 pipe": ['1/2" pipe', "1/2 pipes", '½" pipe', "½pipe"],
+    "*1 *3 *4 pipe": ["1 3/4 pipe", "1¾ pipe"],
     "miller": ["miller's", "miller’s"],
 }
 # Each size, with its words. If a name has begun, it ends at the "|".
@@ -59,6 +59,7 @@ SPACES = " " * 30 + "\u00a0\u202f" + "".join(map(chr, range(0x2000, 0x200B)))
 class Text(NamedTuple):
     written: str
     name: set
+    size: set
     words: set
 
 
@@ -67,19 +68,21 @@ def draw_piece(rng):
     kind = rng.choices(["noun", "sized", "filler", "ending", "distance"], [6, 2, 2, 1, 1])[0]
     if kind == "sized":
         size, noun = rng.choice(list(SIZES)), rng.choice(SIZED_NOUNS)
-        return kind, f"{size} {noun}", [*SIZES[size].split(), noun]
+        return kind, f"{size} {noun}", [*re.sub(r"(\w+)", r"*\1", SIZES[size]).split(), noun]
     if kind == "noun":
         meaning = rng.choice(list(NOUNS))
         return kind, rng.choice(NOUNS[meaning]), meaning.split()
     if kind == "distance":
         figures, gap, unit = rng.choice(FIGURES), rng.choice(["", " ", "\t"]), rng.choice(list(UNITS))
         meanings = re.findall(r"\w+", figures.translate(SIGNS) + gap + UNITS[unit])
-        return kind, figures + gap + unit, meanings
+        is_in_feet, is_fraction = UNITS[unit] in ("feet", "ft"), "/" in figures.translate(SIGNS)
+        stars = ["*" * (is_in_feet or is_fraction and word[0].isdigit()) for word in meanings]
+        return kind, figures + gap + unit, [star + word for star, word in zip(stars, meanings)]
     return kind, rng.choice(FILLERS if kind == "filler" else ENDINGS), []
 
 
 def draw_text(rng):
-    written, name, words, is_in_name, kind = "", set(), set(), True, None
+    written, name, size, words, is_in_name, kind = "", set(), set(), set(), True, None
     for _ in range(rng.choice([0, 1, 2, 3, 3, 4, 4, 5, 6, 9, 40])):
         previous, (kind, piece, meanings) = kind, draw_piece(rng)
         if previous == "distance" and piece == "by":
@@ -93,16 +96,24 @@ def draw_text(rng):
             if meaning == "|":
                 is_in_name &= not has_begun
                 continue
-            words.add(meaning)
+            word = meaning.lstrip("*")
+            words.add(word)
             if is_in_name:
-                name.add(meaning)
+                name.add(word)
+            if is_in_name and word != meaning:
+                size.add(word)
         case = rng.choice([bytes.lower, bytes.lower, bytes.upper, bytes.capitalize])
         written += (rng.choice(GAPS) if written else "") + case(piece.encode()).decode()
-    return Text(re.sub(" ", lambda _: rng.choice(SPACES), written), name, words)
+    return Text(re.sub(" ", lambda _: rng.choice(SPACES), written), name, size, words)
+
+
+def share_most(a, b):
+    return len(a & b) > min(len(a), len(b)) / 2
 
 
 def score(a, b):
     """Returns None if one isn't a candidate for the other."""
-    if len(a.name & b.name) <= min(len(a.name), len(b.name)) / 2:
+    kinds = a.name - a.size, b.name - b.size
+    if not share_most(a.name, b.name) or all(kinds) and not share_most(*kinds):
         return None
     return math.ceil(100 * Fraction(2 * len(a.words & b.words), len(a.words) + len(b.words)))

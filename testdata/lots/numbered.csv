@@ -1,0 +1,2 @@
+id,easting,northing,description
+N,1000,1000,monument no. 12
