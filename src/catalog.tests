@@ -189,3 +189,13 @@ test "no phrase crashes the library" (phrase: Text) { _ = scores(phrase) }
 test "a distance with a no-break space in it ends a name" {
   expect ids("a stake 15\u{a0}feet west of a cedar post") == []
 }
+
+fn spelled_like(phrase: Str) -> List<Text> {
+  catalog = Catalog.open(grants.readable("testdata/lots/spellings.csv"))
+  catalog.search(phrase, origin, max_length).map(each => each.monument.description)
+}
+
+// A deed's phrase arrives with only its ASCII letters in lower case.
+test "an accented capital is the same as its small letter" {
+  expect spelled_like("a piÑon") == ["piñon"]
+}
