@@ -96,6 +96,15 @@ def a_size_makes_no_candidate_and_the_same_size_loses_none():
             assert fits == fits_bare if size == other_size else fits <= fits_bare, pair
 
 
+def an_accented_letter_fits_itself_in_either_case_and_no_other():
+    letters = [chr(code) for code in range(0xC0, 0x180)]
+    write_catalog((f"M{i:03}", (0, 0), f"pi{letter}on") for i, letter in enumerate(letters))
+    answers = ask(["load county.csv", *(search(f"PI{letter}ON".encode()) for letter in letters)])
+    for letter, answer in zip(letters, answers[1:]):
+        found = [letters[int(each[1:4])] for each in answer.split()]
+        assert found == [each for each in letters if each.lower() == letter.lower()], (letter, found)
+
+
 def damaged(sample):
     """Replaces a few parts with bytes that mean something to the library, and may cut it short."""
     scraps = [*b'" "" , . / - 1 000 99999999999999999999 s es ft'.split(), b"", b"\0", b"\r", b"\n"]
@@ -127,5 +136,6 @@ def no_catalog_upsets_the_sanitizers():
 build()
 searches_agree_with_the_model()
 a_size_makes_no_candidate_and_the_same_size_loses_none()
+an_accented_letter_fits_itself_in_either_case_and_no_other()
 no_phrase_upsets_the_sanitizers()
 no_catalog_upsets_the_sanitizers()

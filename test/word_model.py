@@ -102,8 +102,8 @@ def draw_text(rng):
                 name.add(word)
             if is_in_name and word != meaning:
                 size.add(word)
-        case = rng.choice([bytes.lower, bytes.lower, bytes.upper, bytes.capitalize])
-        written += (rng.choice(GAPS) if written else "") + case(piece.encode()).decode()
+        case = rng.choice([str.lower, str.lower, str.upper, str.capitalize])
+        written += (rng.choice(GAPS) if written else "") + case(piece)
     return Text(re.sub(" ", lambda _: rng.choice(SPACES), written), name, size, words)
 
 
