@@ -42,6 +42,7 @@
 - A monument is a candidate if its name and the phrase's share more than half of the shorter one's
   words. Case, plurals and words such as "old" don't matter, and county/words.c has a few synonyms.
   A plural ends in -s, -es or -ies. ¼, ½ and ¾ are the same as their figures, and "1/2" is two words.
+- Accents count, so "pinon" is no "piñon". Case is ignored in letters up to U+017F, such as Ñ and Œ.
 - A distance that comes before a name has any word is part of the name. One that begins inside a
   word, as in "N45E20ft", ends the name after that word. A comma parts a number from a fraction or
   a unit, so "post 7, 1/2 rod west" is post 7. A sign may follow the unit, as in "15 feet±".

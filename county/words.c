@@ -195,11 +195,30 @@ static span next_distance(const char *at, const char *end) {
   return (span){end, end};
 }
 
+// Covers the accented letters of Latin-1 and Latin Extended-A, such as Ñ and Œ.
+static unsigned lower_accented(unsigned code) {
+  if (code >= 0xc0 && code <= 0xde && code != 0xd7) return code + 0x20;
+  if (code == 0x178) return 0xff;
+  if ((code >= 0x139 && code <= 0x148) || (code >= 0x179 && code <= 0x17e)) return code + code % 2;
+  return code >= 0x100 && code <= 0x177 && code != 0x130 ? code | 1 : code;
+}
+
+// Moves past a byte or an accented letter, and returns a number that's the same in either case.
+static unsigned next_letter(county_word word, size_t *at) {
+  unsigned char byte = word.start[(*at)++];
+  if (byte < 0xc3 || byte > 0xc5 || *at == word.size) return tolower(byte);
+  return 0x100 + lower_accented((byte & 0x1f) << 6 | (word.start[(*at)++] & 0x3f));
+}
+
 static int by_spelling(const void *left, const void *right) {
   const county_word *a = left, *b = right;
   if (a->size != b->size) return a->size < b->size ? -1 : 1;
   if (a->ends_in_y != b->ends_in_y) return a->ends_in_y - b->ends_in_y;
-  return strncasecmp(a->start, b->start, a->size);
+  for (size_t i = 0, j = 0; i < a->size;) {
+    unsigned a_letter = next_letter(*a, &i), b_letter = next_letter(*b, &j);
+    if (a_letter != b_letter) return a_letter < b_letter ? -1 : 1;
+  }
+  return 0;
 }
 
 static bool add(county_words *words, county_word word) {
