@@ -199,3 +199,8 @@ fn spelled_like(phrase: Str) -> List<Text> {
 test "an accented capital is the same as its small letter" {
   expect spelled_like("a piÑon") == ["piñon"]
 }
+
+test "a plural fits its singular, whether or not that ends in -e" {
+  (plural, singular) = each(("niches", "niche"), ("palmettoes", "palmetto"), ("cactuses", "cactus"))
+  expect spelled_like("two {plural}") == [singular]
+}
