@@ -4,10 +4,12 @@
 An argument is a seed, for other inputs than the gate's."""
 import os
 import random
+import re
 import shlex
 import subprocess
 import sys
 from pathlib import Path
+from string import ascii_lowercase
 
 sys.dont_write_bytecode = True
 from word_model import SIZES, draw_text, score
@@ -105,6 +107,23 @@ def an_accented_letter_fits_itself_in_either_case_and_no_other():
         assert found == [each for each in letters if each.lower() == letter.lower()], (letter, found)
 
 
+def a_regular_plural_fits_its_singular():
+    """Tries a made-up noun with every pair of last letters, in each plural that English gives it."""
+    nouns = [f"mar{a}{b}" for a in ascii_lowercase for b in ascii_lowercase]
+    nouns += ["marche", "marshe", "marsse"]
+    pairs = [(noun, noun + "s") for noun in nouns if not noun.endswith("s")]
+    pairs += [(noun, noun + "es") for noun in nouns if re.search("([aious]s|[xzo]|[cs]h)$", noun)]
+    pairs += [(noun, noun[:-1] + "ies") for noun in nouns if noun.endswith("y")]
+    write_catalog((noun, (0, 0), noun) for noun in nouns)
+    answers = ask(["load county.csv", *(search(plural.encode()) for _, plural in pairs)])
+    for (noun, plural), answer in zip(pairs, answers[1:]):
+        found = [each.split(":")[0] for each in answer.split()]
+        assert noun in found, (plural, found)
+
+        # Nothing else fits but what could be the same word with another ending.
+        assert all(each.rstrip("eisy") == noun.rstrip("eisy") for each in found), (plural, found)
+
+
 def damaged(sample):
     """Replaces a few parts with bytes that mean something to the library, and may cut it short."""
     scraps = [*b'" "" , . / - 1 000 99999999999999999999 s es ft'.split(), b"", b"\0", b"\r", b"\n"]
@@ -137,5 +156,6 @@ build()
 searches_agree_with_the_model()
 a_size_makes_no_candidate_and_the_same_size_loses_none()
 an_accented_letter_fits_itself_in_either_case_and_no_other()
+a_regular_plural_fits_its_singular()
 no_phrase_upsets_the_sanitizers()
 no_catalog_upsets_the_sanitizers()
