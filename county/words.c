@@ -49,20 +49,35 @@ static bool ends_with(county_word word, const char *end) {
   return word.size > size && strncasecmp(word.start + word.size - size, end, size) == 0;
 }
 
+static bool ends_with_one_of(county_word word, const char *const *list) {
+  while (*list && !ends_with(word, *list)) list++;
+  return *list != NULL;
+}
+
+static county_word without_s(county_word word) {
+  word.size -= ends_with(word, "s") && !ends_with(word, "ss");
+  return word;
+}
+
+// Nothing shows whether the "e" of "birches" or "niches" is the plural's, so it's taken off both,
+// and off "niche". A short word keeps it after a vowel, so that "toe" isn't "to", nor "nose" "no".
+static county_word without_plural(county_word word) {
+  static const char *const always[] = {"che", "she", "sse", "xe", "ze", NULL};
+  static const char *const if_long[] = {"oe", "ase", "ise", "ose", "use", NULL};
+  word = without_s(word);
+  if (!ends_with(word, "e")) return word;
+  word.size -= ends_with_one_of(word, always) || (word.size > 4 && ends_with_one_of(word, if_long));
+  return without_s(word);  // "Cactuses" ends up as "cactus" does.
+}
+
 // Makes "Rocks" and "stone" the same word, and "hickories" and "hickory".
 static county_word usual_form(county_word word) {
-  if (ends_with(word, "ches") || ends_with(word, "shes") || ends_with(word, "sses")) {
-    word.size -= 2;
-  } else if (ends_with(word, "s") && !ends_with(word, "ss")) {
-    word.size -= 1;
-  }
-
+  word = without_plural(word);
   for (size_t i = 0; i < sizeof synonyms / sizeof *synonyms; i++) {
     const char *usual = synonyms[i][1];
     if (is(word, synonyms[i][0])) return (county_word){.start = usual, .size = strlen(usual)};
   }
 
-  if (ends_with(word, "xe")) word.size -= 1;  // "Boxes" is "box", and "axes" is "axe".
   size_t y_size = ends_with(word, "ie") ? 2 : ends_with(word, "y") ? 1 : 0;
   word.ends_in_y = y_size > 0;
   word.size -= y_size;
