@@ -384,3 +384,14 @@ test "a monument of another kind is no candidate for having the same size" with 
 
     """)
 }
+
+test "a deed whose lines end in CR alone isn't passed off as resolved" with scenarios {
+  with_tool(() => {
+    result = run_command(options, input: deed.utf8_lossy().replace("\n", "\r"))
+    expect result == CommandResult {
+      exit_code: 2,
+      stdout: "Beginning at M-101 (iron pin at the fork of Mill Road)\n  corner: E 5000.00 N 5000.00\n",
+      stderr: "monuments: line 1 of the deed has a line break that isn't LF or CR LF\n",
+    }
+  })
+}
