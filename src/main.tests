@@ -395,3 +395,17 @@ test "a deed whose lines end in CR alone isn't passed off as resolved" with scen
     }
   })
 }
+
+test "no call is lost, whatever breaks its line from a comment or another call" with scenarios {
+  first = each(Line.all.filter(line => line is not :blank))
+  line_break =
+    each("\n", "\r\n", "\r\r\n", "\r", "\u{b}", "\u{c}", "\u{85}", "\u{2028}", "\u{2029}")
+  with_tool(() => {
+    result = run_command(options, input: "{first.words}{line_break}north 0 feet to a chestnut\n")
+    if line_break.ends_with("\n") {
+      expect result.exit_code == 1 and result.stdout.ends_with("line 2\n")
+    } else {
+      expect result.exit_code == 2 and not result.stdout.contains("unresolved")
+    }
+  })
+}
