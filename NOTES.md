@@ -34,6 +34,8 @@
 - A pole or a perch is a rod. The parts of a distance go from the largest unit to the smallest.
 - A call may also say "thence", "a distance of" and "more or less". Any other word before its "to"
   makes it unreadable, as do 60 or more minutes or seconds, and a second "thence" on its line.
+- A deed's lines end in LF or CR LF. Any other line break inside one, such as a CR alone, ends the
+  run there with code 2.
 - A call with no "to", or to "a point", ends at a computed corner and doesn't count as unresolved.
 - A call to the "beginning", or to the "point" or "place of beginning", has the known corner as its
   one candidate, if the line ends there or goes on with a comma, a semicolon, a period, "(",

@@ -102,6 +102,7 @@ fn retrace(take deed: io.Reader, catalog: Lookup, beginning: Monument, tolerance
     invariant every report.entry(number, _, _, _) returned _ { number <= line_number }
 
     line_number += 1
+    check_one_line(line, line_number)
     if line.trim() is [] | ['#', ..] { continue }
     step = chain.follow(line, (phrase, near, radius) => catalog.search(phrase, near, radius))
     call_count += 1
@@ -111,6 +112,16 @@ fn retrace(take deed: io.Reader, catalog: Lookup, beginning: Monument, tolerance
 
   write(report.closing(call_count, unresolved_lines))
   unresolved_lines.is_empty()
+}
+
+// An editor may start a new line at any of these, but the deed's reader doesn't.
+const other_line_breaks: List<Text> = ["\r", "\u{b}", "\u{c}", "\u{85}", "\u{2028}", "\u{2029}"]
+
+// A call after such a break would be lost in a comment or a phrase.
+fn check_one_line(line: [u8], number: Int) {
+  if other_line_breaks.any(line_break => line.trim().contains(line_break)) {
+    fail Failure.bad_input("line {number} of the deed has a line break that isn't LF or CR LF")
+  }
 }
 
 fn write(text: Str) {
