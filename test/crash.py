@@ -171,6 +171,25 @@ def the_chain_goes_on_while_the_catalog_cannot_be_reloaded():
         expect_only_line_3_unanswered(run)
 
 
+def save(contents):
+    """Replaces the catalog's file with a new one, as most editors do."""
+    Path("new.csv").write_bytes(contents)
+    Path("new.csv").replace(CATALOG)
+
+
+def a_malformed_catalog_is_reloaded_once_an_editor_has_mended_it():
+    with Run() as run:
+        run.follow(2)
+        whole = CATALOG.read_bytes()
+        save(whole + b"M-110,5")
+        run.crash_library()
+        run.follow(3)
+        save(whole)
+        run.follow(4, 5, 6)
+        run.finish()
+        expect_only_line_3_unanswered(run)
+
+
 def expect_only_line_3_unanswered(run):
     trouble = "the catalog library kept failing, or couldn't reload the catalog"
     for line, words in [
@@ -202,6 +221,7 @@ for test in [
     one_or_two_crashes_in_a_search_change_nothing,
     the_chain_goes_on_after_a_search_that_crashes_three_times,
     the_chain_goes_on_while_the_catalog_cannot_be_reloaded,
+    a_malformed_catalog_is_reloaded_once_an_editor_has_mended_it,
     a_rival_that_is_gone_by_the_reload_gets_no_other_accepted,
 ]:
     shutil.copyfile(DATA / "county.csv", CATALOG)
