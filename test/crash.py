@@ -6,6 +6,8 @@ import shutil
 import signal
 import subprocess
 import time
+from functools import partial
+from itertools import product
 from pathlib import Path
 from typing import NamedTuple
 
@@ -190,6 +192,27 @@ def a_malformed_catalog_is_reloaded_once_an_editor_has_mended_it():
         expect_only_line_3_unanswered(run)
 
 
+def however_the_catalog_was_spoiled_it_is_reloaded_once_it_is_back():
+    whole = CATALOG.read_bytes()
+    writers = {"in place": CATALOG.write_bytes, "as a new file": save}
+    spoilers = {"removed": CATALOG.unlink}
+    for how, write in writers.items():
+        spoilers[f"emptied {how}"] = partial(write, b"")
+        spoilers[f"given a repeated id {how}"] = partial(write, whole + b"M-101,0,0,oak")
+
+    for (spoiled, spoil), (mended, mend) in product(spoilers.items(), writers.items()):
+        print(f"The catalog is {spoiled}, and put back {mended}.")
+        with Run() as run:
+            run.follow(2)
+            spoil()
+            run.crash_library()
+            run.follow(3)
+            mend(whole)
+            run.follow(4, 5, 6)
+            run.finish()
+            expect_only_line_3_unanswered(run)
+
+
 def expect_only_line_3_unanswered(run):
     trouble = "the catalog library kept failing, or couldn't reload the catalog"
     for line, words in [
@@ -221,6 +244,7 @@ for test in [
     one_or_two_crashes_in_a_search_change_nothing,
     the_chain_goes_on_after_a_search_that_crashes_three_times,
     the_chain_goes_on_while_the_catalog_cannot_be_reloaded,
+    however_the_catalog_was_spoiled_it_is_reloaded_once_it_is_back,
     a_malformed_catalog_is_reloaded_once_an_editor_has_mended_it,
     a_rival_that_is_gone_by_the_reload_gets_no_other_accepted,
 ]:
