@@ -60,6 +60,7 @@
   none agrees, the one nearest the call's end is shown.
 - A lookup is tried three times. If the library crashes on all three, or the catalog can't be
   reloaded, that call is unresolved and the next one tries again. One that hangs is waited for.
-- If the catalog's file has changed when it's reloaded, no phrase is resolved against it.
+- If the catalog's file has changed when it's reloaded, no phrase is resolved against it. Putting the
+  old one back doesn't help, unless the library crashes again.
 - A catalog has to be a regular file. One malformed line or repeated id gets all of it refused.
 - A crash while the catalog is first loaded ends the run with code 101, before any call is read.

@@ -2,6 +2,7 @@
 // files: county
 // cc: -Icounty county/county.c county/rows.c county/words.c
 #include <errno.h>
+#include <fcntl.h>
 #include <stdlib.h>
 #include <unistd.h>
 #include "county.h"
@@ -18,10 +19,16 @@ static Monument to_monument(const county_monument *monument) {
   };
 }
 
+// The sandbox lets a process open only the file that had this name when the process started.
+static bool is_barred_by_sandbox(const char *path) {
+  int file = open(path, O_RDONLY);
+  if (file >= 0) close(file);
+  return file < 0 && errno == EACCES && access(path, R_OK) == 0;
+}
+
 static StetOutcome catalog_Catalog_open(Text file, StetOutcome ok(Catalog *result)) {
-  // Main has seen the file, so if it's missing, this is a reload after a crash. A process that
-  // starts without its file isn't allowed to read it later, so end this one to get a new one.
-  if (access(file.data, F_OK) != 0 && errno == ENOENT) _exit(1);
+  // The file has been put back since a reload failed. End this process, to get one that may read it.
+  if (is_barred_by_sandbox(file.data)) _exit(1);
 
   county_error error;
   county_catalog *catalog = county_load(file.data, &error);
