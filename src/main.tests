@@ -409,3 +409,11 @@ test "no call is lost, whatever breaks its line from a comment or another call" 
     }
   })
 }
+
+test "an id that looks like coordinates is still its monument" with scenarios {
+  catalog = "testdata/lots/numbered.csv"
+  scenarios.run(main, autostart: false, files: [(catalog, "")], () => {
+    result = run_command("--catalog {catalog} --from 1,024 --tolerance 2links")
+    expect result.stdout.starts_with("Beginning at 1,024 (iron pin)\n  corner: E 5000.00 N 5000.00")
+  })
+}
