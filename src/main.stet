@@ -36,6 +36,9 @@ type Failure = bad_input(Text) | output_lost(Text)
 // Returns whether every call was resolved.
 fn run(options: Options) -> Bool {
   claim before retrace(_, _, _, used) { read_length(options.tolerance) == used }
+  claim before retrace(_, _, start, _) {
+    any known_corner(_, named) returned found { named == options.from and found == start }
+  }
 
   tolerance = read_length(options.tolerance)
     else fail Failure.bad_input("--tolerance has to be a length with its unit, such as \"2 links\"")
@@ -63,6 +66,14 @@ fn check_catalog_file(file: cli.File) {
 }
 
 fn known_corner(catalog: Lookup, corner: Str) -> Monument {
+  // Whatever an id looks like, the deed begins at its monument. Only other text is coordinates.
+  claim if succeeds {
+    any Lookup.find(_, id) returned found {
+      id == corner
+        and if found is some(known) { result == known } else { Point.read(id) == result.at }
+    }
+  }
+
   if Point.read(corner) is some(at) {
     return Monument { id: corner, description: "the known corner", at }
   }
