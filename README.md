@@ -35,7 +35,7 @@ than the call says, or clockwise of its bearing.
 - **A witness can still be taken for the corner** if it's given with no distance in figures and a
   unit that a call may use. "A stake just west of an oak" can accept the oak, and so can "a stake
   15' west of an oak" or "15± feet west". To keep the oak out, put a comma after "stake".
-- **`--from`** is a monument's id, or coordinates such as `5000,5000`.
+- **`--from`** is a monument's id, or else coordinates such as `5000,5000`.
 - **The exit code** is 0 if every call was resolved, 1 if some weren't, 2 for a wrong option or a
   file that can't be used, and 3 if the report couldn't be written.
 

@@ -74,13 +74,12 @@ fn known_corner(catalog: Lookup, corner: Str) -> Monument {
     }
   }
 
-  if Point.read(corner) is some(at) {
-    return Monument { id: corner, description: "the known corner", at }
-  }
-
   found = catalog.find(corner) catch trouble { fail Failure.bad_input(trouble.reason) }
-  found
+  if found is some(monument) { return monument }
+
+  at = Point.read(corner)
     else fail Failure.bad_input("--from {corner} isn't an id in the catalog, or EASTING,NORTHING")
+  Monument { id: corner, description: "the known corner", at }
 }
 
 fn retrace(take deed: io.Reader, catalog: Lookup, beginning: Monument, tolerance: Length) -> Bool {
