@@ -34,7 +34,7 @@ static const char *const synonyms[][2] = {
 };
 
 // `text` is in lower case. Its first letter rules out most words, so that's looked at first.
-static bool is(county_word word, const char *text) {
+static inline bool is(county_word word, const char *text) {
   if (word.size == 0 || (*word.start | 0x20) != *text || word.ends_in_y) return false;
   return word.size == strlen(text) && strncasecmp(word.start, text, word.size) == 0;
 }
@@ -44,7 +44,7 @@ static bool is_one_of(county_word word, const char *const *list) {
   return *list != NULL;
 }
 
-static bool ends_with(county_word word, const char *end) {
+static inline bool ends_with(county_word word, const char *end) {
   size_t size = strlen(end);
   return word.size > size && strncasecmp(word.start + word.size - size, end, size) == 0;
 }
@@ -283,7 +283,9 @@ bool county_split(county_words *words, const char *text, size_t size) {
     word.size = at - word.start;
 
     bool is_opening = words->count == 0;
-    if (is_in_name && word.start >= size_end) size_end = skip_size(word.start, end, is_opening);
+    if (is_in_name && word.start >= size_end && is_digit_or_sign(*word.start)) {
+      size_end = skip_size(word.start, end, is_opening);
+    }
     bool is_size = word.start < size_end;
 
     // A name can't end before it has a word, or inside a size that opens it.
