@@ -1,6 +1,22 @@
 # Notes
 
 ## Open questions about the spec
+- **Should more ways of giving a witness end a name?** Only a distance in a call's own form does. So
+  "a stake 15' west of an oak" can accept the oak, as can "15± feet", "15-feet", "6 inches" and
+  "between two oaks". So can a distance with no name before it, as in "to 15 feet west of an oak" or
+  the catalog's "5/8 rod north of an oak". Ending a name at a compass word would catch most of these,
+  but would cut "the section's north corner" short.
+- **Should a second call with no "thence" be refused?** In "north 10 chains to a post; then east 9
+  chains to a stone", it's taken for a remark on the post. It gets no entry, and the run can exit
+  with 0. Refusing it would also refuse "to a post, east 9 links to a witness oak".
+- **Should a different size rule a monument out?** It can, since a size's words are in the name. A
+  24" oak is no 26" oak and no white oak, so a tree that has grown may be missed as a rival. If sizes
+  were left out, a 1/2" pipe would fit a 3/4" pipe.
+- **Should one vague word be enough of a name?** It is. "A point on the line" can accept a "point of
+  rocks", and "a marked tree" a "marked stone", since "tree" is dropped as in "an oak tree".
+- **Should a lookup have a time limit?** It has none, so a library that hangs stops the run until
+  someone kills it. A limit could cut off a long search in a large catalog.
+- **Is "201/2 feet" a slip for "20 1/2"?** It's read as 100.5 feet. It could be refused.
 - **Does a second distance end a name that so far is only a distance?** It does, so the catalog's
   "5/8 rod 10 ft north of a white oak" is no oak. But then "a 1 rod 5 link stone wall" is no wall.
 - **Is a point right after a letter or a sign a decimal point?** It's taken to end an abbreviation,
@@ -43,7 +59,8 @@
   second "thence" makes the call unreadable. With anything else next, the phrase is looked up.
 - A monument is a candidate if its name and the phrase's share more than half of the shorter one's
   words. Case, plurals and words such as "old" don't matter, and county/words.c has a few synonyms.
-  A plural ends in -s, -es or -ies. ¼, ½ and ¾ are the same as their figures, and "1/2" is two words.
+  A plural ends in -s, -es or -ies, though "gases" and "lenses" miss their singulars, and "lease"
+  fits "lea". ¼, ½ and ¾ are the same as their figures, and "1/2" is two words.
 - Accents count, so "pinon" is no "piñon". Case is ignored in letters up to U+017F, such as Ñ and Œ.
 - A distance that comes before a name has any word is part of the name. One that begins inside a
   word, as in "N45E20ft", ends the name after that word. A comma parts a number from a fraction or
@@ -51,9 +68,9 @@
 - A size is a fraction, figures with "inch", "in.", "foot", "ft" or their marks, or several joined
   by "by" or "x". Two names have to fit without their sizes too, unless one is only a size, so a
   1/2 inch pipe is no 1/2 inch rebar.
-- Nothing inside a size ends the name that it opens, so "a 2 in. pipe" is a pipe. Later in a name,
-  "in" and "by" end it as usual. So "a stake 6 in. west of an oak" is no oak, but nor is "a dead
-  24 in. oak".
+- Nothing inside a size ends the name that it opens, so "a 2 in. pipe" and "a 2 in pipe" are pipes.
+  Later in a name, "in" and "by" end it as usual. So "a stake 6 in. west of an oak" is no oak, but
+  nor is "a dead 24 in. oak".
 - A score is the percentage of their words that the phrase and the description share, counting
   those after the names. It's only shown, and never decides a call.
 - Candidates are sought on every bearing, out to twice the sum of the distance and the tolerance. If

@@ -31,13 +31,15 @@ than the call says, or clockwise of its bearing.
   plane grid, with one monument on each line.
 - **A monument's name** ends at a comma, at a word such as "near", or where a distance begins, in
   the deed and the catalog alike. So "a stone 20 links west of a white oak" is a stone, and the oak
-  is only its witness. A distance that comes first, as in "a 2 foot iron pipe", ends nothing.
+  is only its witness. A distance or a size that comes first, as in "a 2 foot iron pipe" or "a 2 in.
+  iron pipe", ends nothing. Having the same size doesn't make a pipe a candidate for a pin.
 - **A witness can still be taken for the corner** if it's given with no distance in figures and a
   unit that a call may use. "A stake just west of an oak" can accept the oak, and so can "a stake
   15' west of an oak" or "15± feet west". To keep the oak out, put a comma after "stake".
 - **`--from`** is a monument's id, or else coordinates such as `5000,5000`.
 - **The exit code** is 0 if every call was resolved, 1 if some weren't, 2 for a wrong option or a
-  file that can't be used, and 3 if the report couldn't be written.
+  file that can't be used, 3 if the report couldn't be written, and 101 if the library crashed as it
+  first loaded the catalog.
 
 The library runs in a sandboxed process. If it crashes, the catalog is reloaded and the call is asked
 again. Standard error shows the crash, and the report goes on.
@@ -56,6 +58,8 @@ again. Standard error shows the crash, and the report goes on.
   of a foot. The angle is from 0 to 90 degrees. The proof starts from the line's numbers and words.
   Splitting it into those, which word is which unit, the quadrant, the phrase, and that a good call
   isn't refused are only tested.
+- **The first corner** is the monument that the library gives for the id in `--from`. Only if it
+  gives none is `--from` read as coordinates, and reading those is only tested.
 - **The chain of corners.** A call that can be read is run from the corner that was last reported,
   if there is one, even when its lookup fails. It moves the corner to the accepted monument, or else
   to the course's computed end. Of that end, the bearing's azimuth and the rounding to the grid are
@@ -65,23 +69,25 @@ again. Standard error shows the crash, and the report goes on.
   before the next is read. A call counts as resolved exactly when its monument is accepted, or it's
   run and names none. The closing line is made from the count of entries, and from a list that has
   an entry's line exactly when it's unresolved. A run on a deed exits with 0 only if it reached the
-  end with every call resolved, and with 1 only if it reached the end otherwise. The lines' numbers
-  and the report's wording are only tested.
+  end with every call resolved, and with 1 only if it reached the end otherwise. That no call is
+  lost at a line break, the lines' numbers, the misfits and the report's wording are only tested.
 
 ## What's only tested, or checked at run time
 - **The C library** is compared with a model of the word rules on generated phrases and catalogs,
-  for its candidates, scores and order. That runs under ASan and UBSan, as do damaged phrases and
-  catalogs. The glue in src/catalog.c is tested with no sanitizer. The ranges of the library's
-  coordinates and scores are checked on every call.
+  for its candidates, scores and order. Apart from the model, it's tested that a size makes no
+  candidate, and that case and plurals hide none. All that runs under ASan and UBSan, as do damaged
+  phrases and catalogs. The glue in src/catalog.c is tested with no sanitizer. The ranges of the
+  library's coordinates and scores are checked on every call.
 - **Witnesses and acreage.** That nothing after a name and a distance makes a candidate is tested
   with every unit word that a call may use, and on generated texts. That the acreage changes nothing
   is tested on generated closing calls.
 - **Reading and running a call.** Generated calls, in each kind of figures and with varied
   punctuation, are read back exactly. A course's end is compared with a series in whole numbers.
 - **Crashes.** The library's process is killed between calls, and up to three times in the middle of
-  one search. It's also killed with the catalog's file missing or changed. That a reloaded catalog
-  is the same one is checked on every search, by a checksum.
+  one search. It's also killed with the catalog's file missing, malformed or changed, and the first
+  two are then put right. That a reloaded catalog is the same one is checked on every search, by a
+  checksum.
 - **A deed of 900 calls** among half a million monuments is compared with a plain model, for each
-  verdict, misfit and corner. The program takes about two seconds on it.
+  verdict, misfit and corner. The program takes a few seconds on it.
 
 The scripts in test/ need Python 3, and a C compiler that has both sanitizers.
