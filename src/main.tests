@@ -417,3 +417,33 @@ test "an id that looks like coordinates is still its monument" with scenarios {
     expect result.stdout.starts_with("Beginning at 1,024 (iron pin)\n  corner: E 5000.00 N 5000.00")
   })
 }
+
+test "a second call with no \"thence\" makes its line unreadable" with scenarios {
+  calls = """
+    thence north 10 chains to a post, from which an oak bears N 45 E 20 links
+    thence east 5 chains to a stake 15 feet to the west of an oak
+    thence south 3 chains to a cedar post; then east 9 chains to a stone
+    thence south 7 chains to a point
+    """
+  expect_report("second_call", calls, 1, """
+    Beginning at A (granite bound)
+      corner: E 1000.00 N 1000.00
+
+    Line 1: thence north 10 chains to a post, from which an oak bears N 45 E 20 links
+      accepted: B (post), score 23, misfit +0.00 ft and +0°00'00"
+      corner: E 1000.00 N 1660.00
+
+    Line 2: thence east 5 chains to a stake 15 feet to the west of an oak
+      accepted: C (stake), score 29, misfit +0.00 ft and +0°00'00"
+      corner: E 1330.00 N 1660.00
+
+    Line 3: thence south 3 chains to a cedar post; then east 9 chains to a stone
+      unreadable: each call needs a line of its own
+
+    Line 4: thence south 7 chains to a point
+      not looked up: there's no previous corner to measure from
+
+    4 calls, 2 unresolved: line 3, line 4
+
+    """)
+}
