@@ -6,9 +6,6 @@
   "between two oaks". So can a distance with no name before it, as in "to 15 feet west of an oak" or
   the catalog's "5/8 rod north of an oak". Ending a name at a compass word would catch most of these,
   but would cut "the section's north corner" short.
-- **Should a second call with no "thence" be refused?** In "north 10 chains to a post; then east 9
-  chains to a stone", it's taken for a remark on the post. It gets no entry, and the run can exit
-  with 0. Refusing it would also refuse "to a post, east 9 links to a witness oak".
 - **Should a different size rule a monument out?** It can, since a size's words are in the name. A
   24" oak is no 26" oak and no white oak, so a tree that has grown may be missed as a rival. If sizes
   were left out, a 1/2" pipe would fit a 3/4" pipe.
@@ -49,14 +46,17 @@
 - A no-break or fixed-width space, such as a word processor's, is a space in a call or a description.
 - A pole or a perch is a rod. The parts of a distance go from the largest unit to the smallest.
 - A call may also say "thence", "a distance of" and "more or less". Any other word before its "to"
-  makes it unreadable, as do 60 or more minutes or seconds, and a second "thence" on its line.
+  makes it unreadable, as do 60 or more minutes or seconds.
+- A line has a second call, and is unreadable, if "thence" comes anywhere after its "to", or a
+  bearing, a distance and another "to" do, as a call may write them. That refuses "to a post, east 9
+  links to a witness oak" too. The "s" of "Miller's" is no bearing.
 - A deed's lines end in LF or CR LF. Any other line break inside one, such as a CR alone, ends the
   run there with code 2.
 - A call with no "to", or to "a point", ends at a computed corner and doesn't count as unresolved.
 - A call to the "beginning", or to the "point" or "place of beginning", has the known corner as its
   one candidate, if the line ends there or goes on with a comma, a semicolon, a period, "(",
   "containing" or "and containing". The rest is then ignored, even if it isn't UTF-8, except that a
-  second "thence" makes the call unreadable. With anything else next, the phrase is looked up.
+  second call makes the line unreadable. With anything else next, the phrase is looked up.
 - A monument is a candidate if its name and the phrase's share more than half of the shorter one's
   words. Case, plurals and words such as "old" don't matter, and county/words.c has a few synonyms.
   A plural ends in -s, -es or -ies, though "gases" and "lenses" miss their singulars, and "lease"

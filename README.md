@@ -25,6 +25,10 @@ than the call says, or clockwise of its bearing.
 - **The deed** is a file or standard input, with one call on each line: a bearing, a distance in
   figures, and then "to" and the monument. `S 12°30'15" W 1,320.5 feet`, `N. 45 E. 12 1/2 rods` and
   `due east 3 chains and 20 links` are all read. Blank lines and those that start with # are skipped.
+- **A second call on a line,** as in "to a post; then east 9 chains to a stone", makes it unreadable.
+  It's known by "thence", or by a bearing, a distance and a "to" that a call could have. One in any
+  other form, such as "then northeast nine chains to a stone", is taken for a remark on the post. It
+  gets no entry, and the run can exit with 0.
 - **The closing call,** such as "to the point of beginning, containing 40 acres, more or less", runs
   to the known corner. Its distance has to agree like any other's.
 - **The catalog** is a UTF-8 CSV file with the header `id,easting,northing,description`, in feet on a

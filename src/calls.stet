@@ -1,5 +1,6 @@
 // Reads a deed's call, such as "thence north 45 degrees east 20 chains to the old stone pile".
 // Whatever it doesn't know is refused, since a word that's skipped could change the course.
+import scan
 import ./amounts { Amount }
 import ./bearings { Bearing, Meridian, Side, angle_of, degree }
 import ./figures { Sums, are_words, is_angle_as_written, is_as_written, plus_angle, read_so_far }
@@ -38,15 +39,24 @@ pub fn read_call(line: [u8]) -> Call {
 fn read_text(line: Str) -> Call {
   claim if succeeds { is_as_written(result.course, split_at_to(line).0.list) }
 
-  var (tokens, phrase) = split_at_to(line)
+  (tokens, phrase) = split_at_to(line)
+  course = read_course(tokens)
+  target = if phrase is some(text) { read_target(text) } else { Target.unmarked }
+  Call { course, target }
+}
+
+// Reads all that comes before a call's "to".
+fn read_course(take tokens: Tokens) -> Course {
+  proved require tokens.at == 0
+  claim if succeeds { is_as_written(result, old tokens.list) }
+
   _ = tokens.eat("thence")
   bearing = read_bearing(edit tokens)
   _ = tokens.eat("a distance of")
   distance = read_distance(edit tokens)
   _ = tokens.eat("more or less")
   if not tokens.is_at_end() { fail Unreadable.bad_target }
-  target = if phrase is some(text) { read_target(text) } else { Target.unmarked }
-  Call { course: Course { bearing, distance }, target }
+  Course { bearing, distance }
 }
 
 // Reads a length by itself, such as "2 links".
@@ -153,13 +163,49 @@ fn read_distance(edit tokens: Tokens) -> Length {
 
 fn read_target(text: Str) -> Target {
   phrase = text.trim_chars(ascii_set(" \t,;."))
-  if phrase.contains("thence") { fail Unreadable.two_calls }
+  if phrase.contains("thence") or has_call(phrase) { fail Unreadable.two_calls }
   match phrase.words().list().join(" ").trim_prefix("the ") {
     "" => fail Unreadable.bad_target
     "a point" => :unmarked
     wording if means_beginning(wording) => :beginning
     else => :phrase(phrase)
   }
+}
+
+// Whether a bearing, a distance and a "to" come anywhere in a phrase. Every bearing ends in a
+// compass word, which is a bearing by itself, so it's enough to read from the last before a "to".
+fn has_call(phrase: Str) -> Bool {
+  var scanner = scan.new(phrase), bearing_start: Size? = none
+  while not scanner.is_at_end() {
+    start = scanner.offset()
+    word = scanner.eat_chars_while(is_letter)
+    if word.is_empty() {
+      _ = scanner.next()
+    } else if word == "to" {
+      if bearing_start.take() is some(at) and is_course(phrase[at..start]) { return true }
+    } else if is_compass_word(word, phrase[..start]) {
+      bearing_start = start
+    }
+  }
+
+  false
+}
+
+// Accented letters and their accents count, so that the last "n" of "piñón" isn't north.
+fn is_letter(char: Char) -> Bool { char is 'a'..='z' | '\u{c0}'..='\u{36f}' }
+
+// The "s" of "Miller's" isn't south, though one that opens a quotation is.
+fn is_compass_word(word: Str, before: Str) -> Bool {
+  if word == "s" and (before.strip_suffix("'") else before.strip_suffix("’")) is some(owner) {
+    return owner.bytes is [] | [.., ' ' | '\t' | ',' | ';' | '(']
+  }
+
+  meridian_named(word) is not none or side_named(word) is not none
+}
+
+fn is_course(text: Str) -> Bool {
+  _ = read_course(split_at_to(text).0) catch _ { return false }
+  true
 }
 
 // "Point of beginning, containing 40 acres" does, and "beginning of a stone wall" doesn't. The

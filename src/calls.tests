@@ -103,18 +103,39 @@ const lead_ins: List<Text> = [
   "\tAND  CONTAINING ",
 ]
 
-test "a call to the beginning is the same whatever follows it" (rest: List<u8>) {
+// Whether any part of the text that ends at a "to" would be a call on a line of its own.
+fn may_hold_call(text: [u8]) -> Bool {
+  for end in 0..text.size {
+    if not text[end..].lower_ascii().starts_with("to") { continue }
+    for start in 0..end {
+      _ = read_call(text[start..end]) catch _ { continue }
+      return true
+    }
+  }
+
+  false
+}
+
+test "a call to the beginning is the same whatever follows it, but for a second call" (
+  rest: List<u8>,
+) {
   bare = "N 1 E 2 rods to {sim.one_of(beginnings)}"
   expect read_call(bare).target == :beginning
   for lead_in in lead_ins {
+    expect read_call("{bare}{lead_in} 4 acres; Thence S 1 W 2 rods") fails :two_calls
+    expect read_call("{bare}{lead_in} 4 acres; E0rod to") fails :two_calls
+
     line = concat([bare, lead_in, rest])
     if rest.lower_ascii().contains("thence") {
       expect read_call(line) fails _
     } else {
-      expect read_call(line) == read_call(bare)
-    }
+      call = read_call(line) catch _ {
+        expect may_hold_call(rest)
+        continue
+      }
 
-    expect read_call("{bare}{lead_in} 4 acres; Thence S 1 W 2 rods") fails :two_calls
+      expect call == read_call(bare)
+    }
   }
 }
 
