@@ -447,3 +447,30 @@ test "a second call with no \"thence\" makes its line unreadable" with scenarios
 
     """)
 }
+
+test "a distance with a foot mark ends a name, unless it comes first" with scenarios {
+  calls = """
+    thence north 10 chains to a stake 15' west of a white oak
+    thence east 5 chains to a beech
+    thence south 3 chains to a 2' iron pipe
+    """
+  expect_report("foot_marks", calls, 1, """
+    Beginning at A (granite bound)
+      corner: E 1000.00 N 1000.00
+
+    Line 1: thence north 10 chains to a stake 15' west of a white oak
+      accepted: S (stake), score 34, misfit +0.00 ft and +0°00'00"
+      corner: E 1000.00 N 1660.00
+
+    Line 2: thence east 5 chains to a beech
+      no match: no monument nearby fits the phrase
+      corner: E 1330.00 N 1660.00 (computed from the call)
+
+    Line 3: thence south 3 chains to a 2' iron pipe
+      accepted: Q (iron pipe), score 80, misfit +0.00 ft and +0°00'00"
+      corner: E 1330.00 N 1462.00
+
+    3 calls, 1 unresolved: line 2
+
+    """)
+}
