@@ -1,6 +1,6 @@
 // These tests call the real C library.
 import sim
-import ./calls { read_length }
+import ./calls { read_call, read_length }
 import ./lengths { Unit, foot, max_length }
 
 test "a monument is found by its exact id" {
@@ -86,10 +86,9 @@ const names: List<Text> = [
 
 const units: List<Text> = Unit.all.flat_map(unit => unit.words)
 
-// Writes a distance in each of the ways that a call may, in turn.
-fn spellings(number: u16, unit: Str) -> List<Text> {
+fn in_figures(number: u16) -> List<Text> {
   grouped = (1000 + Int(number)).with_commas()
-  figures: List<Text> = [
+  [
     "{number}",
     "{number}.05",
     ".{number}",
@@ -102,9 +101,12 @@ fn spellings(number: u16, unit: Str) -> List<Text> {
     "{number} ¼",
     "¾",
   ]
+}
 
+// Writes a distance in each of the ways that a call may, in turn.
+fn spellings(number: u16, unit: Str) -> List<Text> {
   var distances = List<Text>()
-  for amount in figures {
+  for amount in in_figures(number) {
     for gap in ["", " ", " \t", ". "] {
       distances.push("{amount}{gap}{sim.one_of([unit, unit.upper_ascii(), "{unit}."])}")
     }
@@ -123,6 +125,26 @@ test "nothing after a name and a distance changes the candidates" (number: u16, 
 
 test "every unit that a call may use ends a name" {
   for unit in units { expect ids("a stake 2 {unit} west of a cedar post") == [] }
+}
+
+// A deed's phrase reaches the library through the reader, which rewrites a fraction's sign.
+fn as_read(phrase: Str) -> Text {
+  call = read_call("north 1 rod to {phrase}") catch _ { panic("the test's call is readable") }
+  :phrase(text) = call.target else panic("the test's call has a phrase")
+  text
+}
+
+test "a foot mark does what \"feet\" does, in the deed and in the catalog" (number: u16) {
+  name = sim.one_of(names)
+  mark = sim.one_of(["'", "’", "′"])
+  side = sim.one_of([" west", "west", "south", "SW", "S", " S", "±", " 6\" west"])
+  for amount in in_figures(number) {
+    witnessed = "{name} {amount}{mark}{side} of {sim.one_of(names)}"
+    expect ids(witnessed) == ids(name) and ids(as_read(witnessed)) == ids(name)
+
+    sized = "a {amount}{mark} cedar post"
+    expect ids(sized) == ["M-108"] and ids(as_read(sized)) == ["M-108"]
+  }
 }
 
 test "a distance before a name doesn't hide the name" (number: u16) {
@@ -157,7 +179,19 @@ test "a number before \"in\" in the midst of a name is no size, unless a point f
 }
 
 test "a witness with no distance in figures and a known unit is still part of the name" {
-  how_far = each("just", "fifteen feet", "15 inches", "15'", "15-foot", "15 footsteps", "2 chênes")
+  how_far = each(
+    "just",
+    "fifteen feet",
+    "15 inches",
+    "15''",
+    "15’’",
+    "15′′",
+    "15 '",
+    "15's",
+    "15-foot",
+    "15 footsteps",
+    "2 chênes",
+  )
   expect ids("a stake {how_far} west of a cedar post") == ["M-108"]
 }
 

@@ -27,11 +27,15 @@ NOUNS = {
     "*1 *2 pipe": ['1/2" pipe', "1/2 pipes", '½" pipe', "½pipe"],
     "*1 *3 *4 pipe": ["1 3/4 pipe", "1¾ pipe"],
     "miller": ["miller's", "miller’s"],
+    "12 stone": ["12's stone", "12’s stone"],
 }
 # Each size, with its words. If a name has begun, it ends at the "|".
 SIZES = {
     '24"': "24",
-    "3’": "3",
+    "3’": "| 3",
+    "2' x 3′": "| 2 x 3",
+    "8''": "8",
+    "8’’ x 9′′": "8 x 9",
     "24-inch": "24 inch",
     "2inch": "2inch",
     "5/8": "5 8",
@@ -51,6 +55,7 @@ ENDINGS = "at on in by near beside along under from with being standing which wh
 FIGURES = ["15", "7", "1,320", "2.5", ".5", "5/8", "12 1/2", "2-1/2", "1,320.25", "¼", "2½"]
 SIGNS = str.maketrans({"¼": " 1/4 ", "½": " 1/2 "})
 UNITS = {"feet": "feet", "ft.": "ft", "chains": "chain", "lks": "lk", "perches": "perch"}
+FOOT_MARKS = ["'", "’", "′"]
 GAPS = [" ", " ", " ", "  ", "\t", "-", ". ", ") ", "\u00a0", "—", " “"]
 
 SPACES = " " * 30 + "\u00a0\u202f" + "".join(map(chr, range(0x2000, 0x200B)))
@@ -72,6 +77,10 @@ def draw_piece(rng):
     if kind == "noun":
         meaning = rng.choice(list(NOUNS))
         return kind, rng.choice(NOUNS[meaning]), meaning.split()
+    if kind == "distance" and rng.random() < 0.3:
+        figures = rng.choice(FIGURES)
+        meanings = re.findall(r"\w+", figures.translate(SIGNS))
+        return kind, figures + rng.choice(FOOT_MARKS), ["*" + word for word in meanings]
     if kind == "distance":
         figures, gap, unit = rng.choice(FIGURES), rng.choice(["", " ", "\t"]), rng.choice(list(UNITS))
         meanings = re.findall(r"\w+", figures.translate(SIGNS) + gap + UNITS[unit])
