@@ -1,11 +1,8 @@
 # Notes
 
 ## Open questions about the spec
-- **Should more ways of giving a witness end a name?** Only a distance in a call's own form does. So
-  "a stake 15' west of an oak" can accept the oak, as can "15± feet", "15-feet", "6 inches" and
-  "between two oaks". So can a distance with no name before it, as in "to 15 feet west of an oak" or
-  the catalog's "5/8 rod north of an oak". Ending a name at a compass word would catch most of these,
-  but would cut "the section's north corner" short.
+- **Is the S of "a stake 15'S of an oak" south?** It's taken so, since no possessive has "of" next.
+  With anything else after a lone S, as in "15'S.W. of an oak", it's a possessive and ends no name.
 - **Should a different size rule a monument out?** It can, since a size's words are in the name. A
   24" oak is no 26" oak and no white oak, so a tree that has grown may be missed as a rival. If sizes
   were left out, a 1/2" pipe would fit a 3/4" pipe.
@@ -30,7 +27,7 @@
 5. A crash of the catalog library never loses the chain of corners.
 6. Every call is in the report, and one that wasn't resolved is never passed off as resolved.
 7. Words that come after a name and a distance never make a monument a candidate, whether they're in
-   the deed or in the catalog.
+   the deed or in the catalog, and whether the distance has a unit's word or the foot mark.
 8. A call to the beginning gets the same answer with or without the acreage after it.
 
 ## Other rules
@@ -65,6 +62,11 @@
 - A distance that comes before a name has any word is part of the name. One that begins inside a
   word, as in "N45E20ft", ends the name after that word. A comma parts a number from a fraction or
   a unit, so "post 7, 1/2 rod west" is post 7. A sign may follow the unit, as in "15 feet±".
+- One foot mark (', ’ or ′) right after figures is "feet" in a name, but not in a call's own distance.
+  Two together are inches. The possessive in "Lot 12's stone" is neither, so that 12 is no size.
+- A witness given in any other form can be accepted, as with "15± feet", "15-feet", "6 inches" or
+  "between two oaks". So can one whose distance has no name before it, as in "to 15 feet west of an
+  oak" or the catalog's "5/8 rod north of an oak".
 - A size is a fraction, figures with "inch", "in.", "foot", "ft" or their marks, or several joined
   by "by" or "x". Two names have to fit without their sizes too, unless one is only a size, so a
   1/2 inch pipe is no 1/2 inch rebar.

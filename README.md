@@ -37,9 +37,10 @@ than the call says, or clockwise of its bearing.
   the deed and the catalog alike. So "a stone 20 links west of a white oak" is a stone, and the oak
   is only its witness. A distance or a size that comes first, as in "a 2 foot iron pipe" or "a 2 in.
   iron pipe", ends nothing. Having the same size doesn't make a pipe a candidate for a pin.
-- **A witness can still be taken for the corner** if it's given with no distance in figures and a
-  unit that a call may use. "A stake just west of an oak" can accept the oak, and so can "a stake
-  15' west of an oak" or "15± feet west". To keep the oak out, put a comma after "stake".
+- **A witness can still be taken for the corner** unless its distance is in figures, with a foot
+  mark or a unit that a call may use. "A stake just west of an oak" can accept the oak, and so can
+  "a stake 15± feet west of an oak" or "between two oaks". To keep the oak out, put a comma after
+  "stake".
 - **`--from`** is a monument's id, or else coordinates such as `5000,5000`.
 - **The exit code** is 0 if every call was resolved, 1 if some weren't, 2 for a wrong option or a
   file that can't be used, 3 if the report couldn't be written, and 101 if the library crashed as it
@@ -83,8 +84,8 @@ again. Standard error shows the crash, and the report goes on.
   phrases and catalogs. The glue in src/catalog.c is tested with no sanitizer. The ranges of the
   library's coordinates and scores are checked on every call.
 - **Witnesses and acreage.** That nothing after a name and a distance makes a candidate is tested
-  with every unit word that a call may use, and on generated texts. That the acreage changes nothing
-  is tested on generated closing calls.
+  with every unit word that a call may use and each foot mark, and on generated texts. That the
+  acreage changes nothing is tested on generated closing calls.
 - **Reading and running a call.** Generated calls, in each kind of figures and with varied
   punctuation, are read back exactly. A course's end is compared with a series in whole numbers.
 - **Crashes.** The library's process is killed between calls, and up to three times in the middle of

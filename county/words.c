@@ -24,9 +24,12 @@ static const char *const units[] = {
   "feet", "ft", "link", "links", "lk", "lks", NULL,
 };
 
+// One of these is feet, and two together are inches.
+static const char *const foot_marks[] = {"'", "’", "′", NULL};
+
 // The words and marks of a size, such as "24 inch", 1/2" or "4 by 4".
 static const char *const size_units[] = {"in", "inch", "inches", "foot", "feet", "ft", NULL};
-static const char *const size_marks[] = {"\"", "''", "”", "″", "'", "’", "′", NULL};
+static const char *const inch_marks[] = {"\"", "”", "″", NULL};
 static const char *const size_joins[] = {"by", "x", NULL};
 
 static const char *const synonyms[][2] = {
@@ -160,11 +163,36 @@ static const char *skip_word(const char *at, const char *end, const char *const 
   return is_one_of((county_word){.start = start, .size = after - start}, list) ? after : at;
 }
 
-static const char *skip_size_unit(const char *at, const char *end, bool is_opening) {
-  for (const char *const *mark = size_marks; *mark; mark++) {
-    size_t size = strlen(*mark);
-    if ((size_t)(end - at) >= size && memcmp(at, *mark, size) == 0) return at + size;
+static const char *skip_mark(const char *at, const char *end, const char *const *marks) {
+  for (; at < end && *marks; marks++) {
+    if (*at != **marks) continue;
+    size_t size = strlen(*marks);
+    if ((size_t)(end - at) >= size && memcmp(at, *marks, size) == 0) return at + size;
   }
+  return at;
+}
+
+// Whether the "s" of "12's stone" comes next. In "15'S of an oak" it's south.
+static bool is_possessive(const char *at, const char *end) {
+  static const char *const of[] = {"of", NULL};
+  if (at == end || (*at | 0x20) != 's') return false;
+  return at + 1 == end || (gap_size(at + 1, end) > 0 && skip_word(at + 1, end, of) == at + 1);
+}
+
+static const char *skip_foot_mark(const char *at, const char *end) {
+  const char *after = skip_mark(at, end, foot_marks);
+  return after > at && skip_mark(after, end, foot_marks) == after && !is_possessive(after, end) ? after : at;
+}
+
+static const char *skip_inch_mark(const char *at, const char *end) {
+  const char *first = skip_mark(at, end, foot_marks), *second = skip_mark(first, end, foot_marks);
+  return second > first ? second : skip_mark(at, end, inch_marks);
+}
+
+static const char *skip_size_unit(const char *at, const char *end, bool is_opening) {
+  const char *mark_end = skip_foot_mark(at, end);
+  if (mark_end == at) mark_end = skip_inch_mark(at, end);
+  if (mark_end > at) return mark_end;
   const char *start = skip_spaces_and(at, end, "-"), *after = skip_word(start, end, size_units);
 
   // Once a name has begun, "in" needs its point, since "post 7 in concrete" gives no size.
@@ -193,7 +221,8 @@ static const char *skip_size(const char *at, const char *end, bool is_opening) {
 
 typedef struct { const char *start, *end; } span;
 
-// Finds the next number that has a unit after it. If there's none, the span is empty and at `end`.
+// Finds the next number that has a unit or a foot mark after it. If there's none, the span is empty
+// and at `end`.
 static span next_distance(const char *at, const char *end) {
   while (at < end) {
     // This runs on every byte of every description in reach, so it rules most of them out first.
@@ -203,7 +232,8 @@ static span next_distance(const char *at, const char *end) {
       continue;
     }
 
-    const char *unit_end = skip_word(number_end, end, units);
+    const char *unit_end = skip_foot_mark(number_end, end);
+    if (unit_end == number_end) unit_end = skip_word(number_end, end, units);
     if (unit_end > number_end) return (span){at, unit_end};
     at = number_end;
   }

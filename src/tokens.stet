@@ -44,12 +44,19 @@ pub fn split_at_to(line: Str) -> (Tokens, Text?) {
 
 // Puts a line in lower case, with figures for a fraction's sign and only the usual kind of space.
 fn in_plain_form(line: Str) -> Text {
-  var text = ""
+  var text = "", is_after_fraction = false
   for char in line.chars {
+    // A space ends the fraction, except that a mark of feet or inches has to stay right after it.
+    if is_after_fraction and char is not '\'' | '’' | '′' | '"' | '”' | '\u{2033}' {
+      text.push(' ')
+    }
+
+    is_after_fraction = char is '¼' | '½' | '¾'
+
     match char {
-      '¼' => text.add(" 1/4 ")
-      '½' => text.add(" 1/2 ")
-      '¾' => text.add(" 3/4 ")
+      '¼' => text.add(" 1/4")
+      '½' => text.add(" 1/2")
+      '¾' => text.add(" 3/4")
       '\u{a0}' | '\u{2000}'..='\u{200a}' | '\u{202f}' => text.push(' ')
       else => text.push_char(char.lower_ascii())
     }
