@@ -474,3 +474,57 @@ test "a distance with a foot mark ends a name, unless it comes first" with scena
 
     """)
 }
+
+test "being found or marked doesn't make a monument a candidate" with scenarios {
+  calls = """
+    thence north 10 chains to an iron pipe found
+    thence east 5 chains to a marked tree
+    thence south 3 chains to a marked 2 foot white oak
+    """
+  expect_report("vague_words", calls, 1, """
+    Beginning at A (granite bound)
+      corner: E 1000.00 N 1000.00
+
+    Line 1: thence north 10 chains to an iron pipe found
+      no match: no monument nearby fits the phrase
+      corner: E 1000.00 N 1660.00 (computed from the call)
+
+    Line 2: thence east 5 chains to a marked tree
+      no match: no monument nearby fits the phrase
+      corner: E 1330.00 N 1660.00 (computed from the call)
+
+    Line 3: thence south 3 chains to a marked 2 foot white oak
+      accepted: O (white oak), score 67, misfit +0.00 ft and +0°00'00"
+      corner: E 1330.00 N 1462.00
+
+    3 calls, 2 unresolved: line 1, line 2
+
+    """)
+}
+
+test "a point in the road is no point of rocks" with scenarios {
+  calls = """
+    thence north 10 chains to a point in the road
+    thence east 4 chains to the point of rocks
+    thence south 3 chains to a point
+    """
+  expect_report("point_of_rocks", calls, 1, """
+    Beginning at A (granite bound)
+      corner: E 1000.00 N 1000.00
+
+    Line 1: thence north 10 chains to a point in the road
+      no match: no monument nearby fits the phrase
+      corner: E 1000.00 N 1660.00 (computed from the call)
+
+    Line 2: thence east 4 chains to the point of rocks
+      accepted: T (point of rocks), score 100, misfit +0.00 ft and +0°00'00"
+      corner: E 1264.00 N 1660.00
+
+    Line 3: thence south 3 chains to a point
+      the call names no monument
+      corner: E 1264.00 N 1462.00 (computed from the call)
+
+    3 calls, 1 unresolved: line 1
+
+    """)
+}
