@@ -8,6 +8,7 @@ import re
 import shlex
 import subprocess
 import sys
+from itertools import product
 from pathlib import Path
 from string import ascii_lowercase
 
@@ -75,6 +76,39 @@ def searches_agree_with_the_model():
         wrong = {each.split(":")[0] for each in set(expected) ^ set(answer.split())}
         assert not wrong, (phrase, near, radius, [each for each in monuments if each[0] in wrong][0])
         assert answer.split() == expected, "they aren't in order from west to east, once each"
+
+
+def scores_among(texts):
+    """Searches for each text in a catalog of them all. Returns the score of each pair that fits."""
+    write_catalog((f"M{i}", (0, 0), text) for i, text in enumerate(texts))
+    answers = ask(["load county.csv", *(search(text.encode()) for text in texts)])[1:]
+    return {
+        (text, texts[int(id[1:])]): int(points)
+        for text, answer in zip(texts, answers)
+        for id, _, _, points in (each.split(":") for each in answer.split())
+    }
+
+
+def a_word_for_how_a_monument_was_left_changes_nothing():
+    """This compares the library's answers with such a word and without, and uses no model."""
+    names = ["iron pipe", "iron pin", "stone", "tree", "oak tree", "2 ft white oak", "post by a tree"]
+    bare = {name: name for name in names}
+    for name in names:
+        for word in ["old", "found", "Set", "MARKED"]:
+            bare |= {text: name for text in [f"{word} {name}", f"{name} {word}", f"{name}, {word}"]}
+    scores = scores_among(list(bare))
+    for a, b in product(bare, bare):
+        assert scores.get((a, b)) == scores.get((bare[a], bare[b])), (a, b)
+
+
+def a_mere_point_fits_nothing():
+    points = ["Point", "points", "marked point", "point in the road", "point 15 feet west of a point"]
+    points += [f"{size} point" for size in SIZES]
+    others = ["point of rocks", "rock point", *SIZES]
+    scores = scores_among(points + others)
+    assert ("point of rocks", "rock point") in scores
+    for pair in scores:
+        assert set(pair) <= set(others), pair
 
 
 def a_size_makes_no_candidate_and_the_same_size_loses_none():
@@ -154,6 +188,8 @@ def no_catalog_upsets_the_sanitizers():
 
 build()
 searches_agree_with_the_model()
+a_word_for_how_a_monument_was_left_changes_nothing()
+a_mere_point_fits_nothing()
 a_size_makes_no_candidate_and_the_same_size_loses_none()
 an_accented_letter_fits_itself_in_either_case_and_no_other()
 a_regular_plural_fits_its_singular()

@@ -22,6 +22,7 @@ NOUNS = {
     "oak": ["oak", "oaks"],
     "tree": ["tree", "trees"],
     "white": ["white"],
+    "point": ["point", "points"],
     "piñon": ["piñon", "piñons"],
     "7 oak": ["7 oak", "#7 oak"],
     "*1 *2 pipe": ['1/2" pipe', "1/2 pipes", '½" pipe', "½pipe"],
@@ -49,8 +50,8 @@ SIZES = {
     "6 in. x 24 in.": "6 | x 24",
     "2 ft by 3 ft.": "| 2 ft 3",
 }
-SIZED_NOUNS = ["stone", "oak", "birch", "pipe"]
-FILLERS = "a an the of and said certain old ancient new large big small little".split()
+SIZED_NOUNS = ["stone", "oak", "birch", "pipe", "point"]
+FILLERS = "a an the of and said certain old ancient new large big small little found set marked".split()
 ENDINGS = "at on in by near beside along under from with being standing which where , ; (".split()
 FIGURES = ["15", "7", "1,320", "2.5", ".5", "5/8", "12 1/2", "2-1/2", "1,320.25", "¼", "2½"]
 SIGNS = str.maketrans({"¼": " 1/4 ", "½": " 1/2 "})
@@ -123,6 +124,8 @@ def share_most(a, b):
 def score(a, b):
     """Returns None if one isn't a candidate for the other."""
     kinds = a.name - a.size, b.name - b.size
+    if {"point"} in kinds:
+        return None
     if not share_most(a.name, b.name) or all(kinds) and not share_most(*kinds):
         return None
     return math.ceil(100 * Fraction(2 * len(a.words & b.words), len(a.words) + len(b.words)))
