@@ -6,8 +6,6 @@
 - **Should a different size rule a monument out?** It can, since a size's words are in the name. A
   24" oak is no 26" oak and no white oak, so a tree that has grown may be missed as a rival. If sizes
   were left out, a 1/2" pipe would fit a 3/4" pipe.
-- **Should one vague word be enough of a name?** It is. "A point on the line" can accept a "point of
-  rocks", and "a marked tree" a "marked stone", since "tree" is dropped as in "an oak tree".
 - **Should a lookup have a time limit?** It has none, so a library that hangs stops the run until
   someone kills it. A limit could cut off a long search in a large catalog.
 - **Is "201/2 feet" a slip for "20 1/2"?** It's read as 100.5 feet. It could be refused.
@@ -58,6 +56,8 @@
   words. Case, plurals and words such as "old" don't matter, and county/words.c has a few synonyms.
   A plural ends in -s, -es or -ies, though "gases" and "lenses" miss their singulars, and "lease"
   fits "lea". ¼, ½ and ¾ are the same as their figures, and "1/2" is two words.
+- "Found", "set" and "marked" are ignored as "old" is, in the score too. A name whose only word,
+  sizes aside, is "point" fits nothing, in the deed or the catalog.
 - Accents count, so "pinon" is no "piñon". Case is ignored in letters up to U+017F, such as Ñ and Œ.
 - A distance that comes before a name has any word is part of the name. One that begins inside a
   word, as in "N45E20ft", ends the name after that word. A comma parts a number from a fraction or

@@ -41,6 +41,9 @@ than the call says, or clockwise of its bearing.
   mark or a unit that a call may use. "A stake just west of an oak" can accept the oak, and so can
   "a stake 15± feet west of an oak" or "between two oaks". To keep the oak out, put a comma after
   "stake".
+- **Vague words.** "Old", "found", "set" and "marked" are ignored, and "a point in the road" fits no
+  monument. Others can still make a match: "an iron pipe recovered" can accept an "iron pin
+  recovered", and "a corner" a "stone wall corner".
 - **`--from`** is a monument's id, or else coordinates such as `5000,5000`.
 - **The exit code** is 0 if every call was resolved, 1 if some weren't, 2 for a wrong option or a
   file that can't be used, 3 if the report couldn't be written, and 101 if the library crashed as it

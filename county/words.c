@@ -5,11 +5,11 @@
 #include <string.h>
 #include <strings.h>
 
-// These tell nothing apart, since what's small and new in a deed may be large and old by now. The
-// "s" is what's left of "Miller's".
+// These tell nothing apart, since what's small and new in a deed may be large and old by now, and
+// what one surveyor set another found. The "s" is what's left of "Miller's".
 static const char *const fillers[] = {
   "a", "an", "the", "of", "and", "s", "said", "certain", "old", "ancient", "new", "large", "big",
-  "small", "little", NULL,
+  "small", "little", "found", "set", "marked", NULL,
 };
 
 // Each of these ends a name.
@@ -372,6 +372,12 @@ static bool share_most(const county_words *a, const county_words *b, bool (*coun
 static bool in_text(county_word word) { return (void)word, true; }
 static bool in_name(county_word word) { return word.is_in_name; }
 static bool in_kind(county_word word) { return word.is_in_name && !word.is_size; }
+static bool in_kind_and_no_point(county_word word) { return in_kind(word) && !is(word, "point"); }
+
+// "A point in the road" is a place, and names no kind of monument.
+static bool is_mere_point(const county_words *words) {
+  return count_words(words, in_kind) > 0 && count_words(words, in_kind_and_no_point) == 0;
+}
 
 int county_score(const county_words *a, const county_words *b) {
   if (!share_most(a, b, in_name)) return 0;
@@ -379,6 +385,7 @@ int county_score(const county_words *a, const county_words *b) {
   // A pipe and a rebar can have the same size. A name that's only a size could be either.
   bool have_kinds = count_words(a, in_kind) > 0 && count_words(b, in_kind) > 0;
   if (have_kinds && !share_most(a, b, in_kind)) return 0;
+  if (is_mere_point(a) || is_mere_point(b)) return 0;
 
   size_t total = a->count + b->count;
   return (200 * count_shared(a, b, in_text) + total - 1) / total;

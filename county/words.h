@@ -22,8 +22,8 @@ typedef struct { county_word *items; size_t count, room; } county_words;
 bool county_split(county_words *words, const char *text, size_t size);
 
 // Returns 0 unless the two names share more than half of the shorter one's words, both with their
-// sizes and without. Otherwise it's the percentage of all their words that the two texts share,
-// rounded up.
+// sizes and without, and neither is just "point". Otherwise it's the percentage of all their words
+// that the two texts share, rounded up.
 int county_score(const county_words *a, const county_words *b);
 
 #endif

@@ -114,7 +114,7 @@ def a_mere_point_fits_nothing():
 def a_size_makes_no_candidate_and_the_same_size_loses_none():
     """This asks the library twice, with sizes and without, and so doesn't rely on the model."""
     names = ["{} pipe", "{} rebar", "{} iron pipe", "{} iron pin", "{} white oak", "{} red oak"]
-    names += ["found {} pipe", "found {} rebar", "oak {}", "pine {}"]
+    names += ["bent {} pipe", "bent {} rebar", "oak {}", "pine {}"]
     sizes = ["", *SIZES]
 
     # A size that would end a name is only put first.
