@@ -528,3 +528,44 @@ test "a point in the road is no point of rocks" with scenarios {
 
     """)
 }
+
+test "a tree of another size is still a rival" with scenarios {
+  calls = """
+    thence north 10 chains to a 24" oak
+    """
+  expect_report("grown_oak", calls, 1, """
+    Beginning at A (granite bound)
+      corner: E 1000.00 N 1000.00
+
+    Line 1: thence north 10 chains to a 24" oak
+      ambiguous: 2 candidates agree with the distance
+        G (26" oak), score 50, misfit +0.00 ft and +0°00'00"
+        H (24" oak), score 100, misfit +0.00 ft and +90°00'00"
+      corner: E 1000.00 N 1660.00 (computed from the call)
+
+    1 call, 1 unresolved: line 1
+
+    """)
+}
+
+test "a pipe fits a pipe of any size or none, and no rebar" with scenarios {
+  calls = """
+    thence north 10 chains to a 1/2 inch pipe
+    thence east 4 chains to a 1/2 inch pipe
+    """
+  expect_report("other_sizes", calls, 0, """
+    Beginning at A (granite bound)
+      corner: E 1000.00 N 1000.00
+
+    Line 1: thence north 10 chains to a 1/2 inch pipe
+      accepted: P (iron pipe), score 34, misfit +0.00 ft and +0°00'00"
+      corner: E 1000.00 N 1660.00
+
+    Line 2: thence east 4 chains to a 1/2 inch pipe
+      accepted: Q (3/4 inch pipe), score 50, misfit +0.00 ft and +0°00'00"
+      corner: E 1264.00 N 1660.00
+
+    2 calls, none unresolved
+
+    """)
+}
