@@ -147,6 +147,13 @@ test "a foot mark does what \"feet\" does, in the deed and in the catalog" (numb
   }
 }
 
+test "the size that opens a deed's phrase changes no candidate" {
+  size = each("½\"", "1½” x 2¼”", "¾\u{2033} by 2′", "2½'' x 3½'", "½-inch", "1¼ in.")
+  for name in ["pipe", "oak", "stone pile", "rebar"] {
+    expect ids(as_read("a {size} {name}")) == ids(name)
+  }
+}
+
 test "a distance before a name doesn't hide the name" (number: u16) {
   for distance in spellings(number, sim.one_of(units)) {
     expect ids("an old {distance} cedar post") == ["M-108"]

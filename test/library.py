@@ -111,25 +111,29 @@ def a_mere_point_fits_nothing():
         assert set(pair) <= set(others), pair
 
 
-def a_size_makes_no_candidate_and_the_same_size_loses_none():
-    """This asks the library twice, with sizes and without, and so doesn't rely on the model."""
+def a_size_never_decides_whether_two_names_fit():
+    """This compares the library's answers with sizes and without, and uses no model."""
     names = ["{} pipe", "{} rebar", "{} iron pipe", "{} iron pin", "{} white oak", "{} red oak"]
     names += ["bent {} pipe", "bent {} rebar", "oak {}", "pine {}"]
-    sizes = ["", *SIZES]
+
+    # These have a word that's often dropped, that's a unit, or that a size may have too.
+    names += ["{} tree", "{} oak tree", "{} pole", "{} rod", "{} post 24", "{} post 4", "{} x stone"]
 
     # A size that would end a name is only put first.
-    texts = [(n, s) for n in names for s in sizes if n[0] == "{" or "|" not in SIZES.get(s, "")]
-    write_catalog((f"M{i}", (0, 0), name.format(size)) for i, (name, size) in enumerate(texts))
-    searches = [search(f"a {name.format(size)}".encode()) for name, size in texts]
-    found = {
-        text: {texts[int(each.split(":")[0][1:])] for each in answer.split()}
-        for text, answer in zip(texts, ask(["load county.csv", *searches])[1:])
+    bare = {
+        name.format(size): name.format("")
+        for name, size in product(names, ["", *SIZES])
+        if name[0] == "{" or "|" not in SIZES.get(size, "")
     }
-    for name, size in texts:
-        for other, other_size in texts:
-            fits, fits_bare = (other, other_size) in found[name, size], (other, "") in found[name, ""]
-            pair = name.format(size), other.format(other_size)
-            assert fits == fits_bare if size == other_size else fits <= fits_bare, pair
+    scores = scores_among(list(bare))
+    for a, b in product(bare, bare):
+        assert ((a, b) in scores) == ((bare[a], bare[b]) in scores), (a, b)
+
+
+def a_name_that_is_only_a_size_fits_by_that_size():
+    scores = scores_among(["4x4", "4x4 post", "4x4 stone", "6x6", "6x6 post", "post"])
+    assert {b for a, b in scores if a == "4x4"} == {"4x4", "4x4 post", "4x4 stone"}
+    assert {a for a, b in scores if b == "4x4"} == {"4x4", "4x4 post", "4x4 stone"}
 
 
 def an_accented_letter_fits_itself_in_either_case_and_no_other():
@@ -190,7 +194,8 @@ build()
 searches_agree_with_the_model()
 a_word_for_how_a_monument_was_left_changes_nothing()
 a_mere_point_fits_nothing()
-a_size_makes_no_candidate_and_the_same_size_loses_none()
+a_size_never_decides_whether_two_names_fit()
+a_name_that_is_only_a_size_fits_by_that_size()
 an_accented_letter_fits_itself_in_either_case_and_no_other()
 a_regular_plural_fits_its_singular()
 no_phrase_upsets_the_sanitizers()

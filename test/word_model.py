@@ -41,6 +41,7 @@ SIZES = {
     "2inch": "2inch",
     "5/8": "5 8",
     "4x4": "4x4",
+    "2x3ft": "2x3ft |",
     "6 x 6 inches": "6 x 6 inch",
     "2 in.": "2 |",
     "1 1/2 in": "1 2 |",
@@ -50,7 +51,7 @@ SIZES = {
     "6 in. x 24 in.": "6 | x 24",
     "2 ft by 3 ft.": "| 2 ft 3",
 }
-SIZED_NOUNS = ["stone", "oak", "birch", "pipe", "point"]
+SIZED_NOUNS = ["stone", "oak", "birch", "pipe", "point", "tree"]
 FILLERS = "a an the of and said certain old ancient new large big small little found set marked".split()
 ENDINGS = "at on in by near beside along under from with being standing which where , ; (".split()
 FIGURES = ["15", "7", "1,320", "2.5", ".5", "5/8", "12 1/2", "2-1/2", "1,320.25", "¼", "2½"]
@@ -65,7 +66,7 @@ SPACES = " " * 30 + "\u00a0\u202f" + "".join(map(chr, range(0x2000, 0x200B)))
 class Text(NamedTuple):
     written: str
     name: set
-    size: set
+    sizeless: set  # The name without its sizes.
     words: set
 
 
@@ -92,7 +93,7 @@ def draw_piece(rng):
 
 
 def draw_text(rng):
-    written, name, size, words, is_in_name, kind = "", set(), set(), set(), True, None
+    written, name, sizeless, words, is_in_name, kind = "", set(), set(), set(), True, None
     for _ in range(rng.choice([0, 1, 2, 3, 3, 4, 4, 5, 6, 9, 40])):
         previous, (kind, piece, meanings) = kind, draw_piece(rng)
         if previous == "distance" and piece == "by":
@@ -100,21 +101,21 @@ def draw_text(rng):
         has_begun = bool(words)
         if has_begun and kind in ("ending", "distance"):
             is_in_name = False
-        if has_begun and meanings == ["tree"]:
-            meanings = []
         for meaning in meanings:
             if meaning == "|":
                 is_in_name &= not has_begun
+                continue
+            if meaning == "tree" and (sizeless or not is_in_name):
                 continue
             word = meaning.lstrip("*")
             words.add(word)
             if is_in_name:
                 name.add(word)
-            if is_in_name and word != meaning:
-                size.add(word)
+            if is_in_name and word == meaning:
+                sizeless.add(word)
         case = rng.choice([str.lower, str.lower, str.upper, str.capitalize])
         written += (rng.choice(GAPS) if written else "") + case(piece)
-    return Text(re.sub(" ", lambda _: rng.choice(SPACES), written), name, size, words)
+    return Text(re.sub(" ", lambda _: rng.choice(SPACES), written), name, sizeless, words)
 
 
 def share_most(a, b):
@@ -123,9 +124,7 @@ def share_most(a, b):
 
 def score(a, b):
     """Returns None if one isn't a candidate for the other."""
-    kinds = a.name - a.size, b.name - b.size
-    if {"point"} in kinds:
-        return None
-    if not share_most(a.name, b.name) or all(kinds) and not share_most(*kinds):
+    sizeless = a.sizeless, b.sizeless
+    if {"point"} in sizeless or not share_most(*sizeless if all(sizeless) else (a.name, b.name)):
         return None
     return math.ceil(100 * Fraction(2 * len(a.words & b.words), len(a.words) + len(b.words)))
