@@ -3,9 +3,8 @@
 ## Open questions about the spec
 - **Is the S of "a stake 15'S of an oak" south?** It's taken so, since no possessive has "of" next.
   With anything else after a lone S, as in "15'S.W. of an oak", it's a possessive and ends no name.
-- **Should a different size rule a monument out?** It can, since a size's words are in the name. A
-  24" oak is no 26" oak and no white oak, so a tree that has grown may be missed as a rival. If sizes
-  were left out, a 1/2" pipe would fit a 3/4" pipe.
+- **Is "a 24 inch tree" more than a size?** It's taken so. Like "a tree", it fits a "26 inch tree" and
+  no oak. If "tree" were dropped as in "an oak tree", it would fit a 24 inch oak, or a 24 inch pipe.
 - **Should a lookup have a time limit?** It has none, so a library that hangs stops the run until
   someone kills it. A limit could cut off a long search in a large catalog.
 - **Is "201/2 feet" a slip for "20 1/2"?** It's read as 100.5 feet. It could be refused.
@@ -27,6 +26,7 @@
 7. Words that come after a name and a distance never make a monument a candidate, whether they're in
    the deed or in the catalog, and whether the distance has a unit's word or the foot mark.
 8. A call to the beginning gets the same answer with or without the acreage after it.
+9. Where both names have more than a size, the size that opens either never decides whether they fit.
 
 ## Other rules
 - Distance alone decides whether a candidate agrees. One on the wrong bearing can be accepted, or
@@ -68,8 +68,8 @@
   "between two oaks". So can one whose distance has no name before it, as in "to 15 feet west of an
   oak" or the catalog's "5/8 rod north of an oak".
 - A size is a fraction, figures with "inch", "in.", "foot", "ft" or their marks, or several joined
-  by "by" or "x". Two names have to fit without their sizes too, unless one is only a size, so a
-  1/2 inch pipe is no 1/2 inch rebar.
+  by "by" or "x". Sizes are left out when names are fitted, though they count in the score. But if
+  either name is only a size, both keep theirs, so "a 4x4" fits a "4x4 post" and no "6x6 post".
 - Nothing inside a size ends the name that it opens, so "a 2 in. pipe" and "a 2 in pipe" are pipes.
   Later in a name, "in" and "by" end it as usual. So "a stake 6 in. west of an oak" is no oak, but
   nor is "a dead 24 in. oak".

@@ -36,7 +36,9 @@ than the call says, or clockwise of its bearing.
 - **A monument's name** ends at a comma, at a word such as "near", or where a distance begins, in
   the deed and the catalog alike. So "a stone 20 links west of a white oak" is a stone, and the oak
   is only its witness. A distance or a size that comes first, as in "a 2 foot iron pipe" or "a 2 in.
-  iron pipe", ends nothing. Having the same size doesn't make a pipe a candidate for a pin.
+  iron pipe", ends nothing.
+- **Sizes** only count in the score. A 24" oak fits a 26" oak, and a 1/2 inch pipe fits an iron pipe
+  but no 1/2 inch rebar. A name that's only a size, such as "a 4x4", fits by that size.
 - **A witness can still be taken for the corner** unless its distance is in figures, with a foot
   mark or a unit that a call may use. "A stake just west of an oak" can accept the oak, and so can
   "a stake 15± feet west of an oak" or "between two oaks". To keep the oak out, put a comma after
@@ -82,10 +84,11 @@ again. Standard error shows the crash, and the report goes on.
 
 ## What's only tested, or checked at run time
 - **The C library** is compared with a model of the word rules on generated phrases and catalogs,
-  for its candidates, scores and order. Apart from the model, it's tested that a size makes no
-  candidate, and that case and plurals hide none. All that runs under ASan and UBSan, as do damaged
-  phrases and catalogs. The glue in src/catalog.c is tested with no sanitizer. The ranges of the
-  library's coordinates and scores are checked on every call.
+  for its candidates, scores and order. Apart from the model, it's tested that a size or a word
+  such as "found" neither makes a candidate nor hides one, that a mere point fits nothing, and that
+  case and plurals hide none. All that runs under ASan and UBSan, as do damaged phrases and
+  catalogs. The glue in src/catalog.c is tested with no sanitizer. The ranges of the library's
+  coordinates and scores are checked on every call.
 - **Witnesses and acreage.** That nothing after a name and a distance makes a candidate is tested
   with every unit word that a call may use and each foot mark, and on generated texts. That the
   acreage changes nothing is tested on generated closing calls.

@@ -281,7 +281,7 @@ static bool add(county_words *words, county_word word) {
 // A sign has the same two words as its figures, which is how a deed's phrase arrives.
 static bool add_fraction(county_words *words, const char *sign, bool is_in_name) {
   const char *figures = sign[1] == '\xbc' ? "1/4" : sign[1] == '\xbd' ? "1/2" : "3/4";
-  county_word above = {.start = figures, .size = 1, .is_in_name = is_in_name, .is_size = is_in_name};
+  county_word above = {.start = figures, .size = 1, .is_in_name = is_in_name};
   county_word below = above;
   below.start += 2;
   return add(words, above) && add(words, below);
@@ -294,7 +294,7 @@ static void sort_and_merge(county_words *words) {
   for (size_t i = 1; i < words->count; i++) {
     if (by_spelling(last, &words->items[i]) == 0) {
       last->is_in_name |= words->items[i].is_in_name;
-      last->is_size |= words->items[i].is_size;
+      last->is_in_kind |= words->items[i].is_in_kind;
     } else {
       *++last = words->items[i];
     }
@@ -304,7 +304,7 @@ static void sort_and_merge(county_words *words) {
 
 bool county_split(county_words *words, const char *text, size_t size) {
   words->count = 0;
-  bool is_in_name = true;
+  bool is_in_name = true, has_kind = false;
   const char *end = text + size, *last_distance_end = text, *size_end = text, *opening_end = text;
   span distance = next_distance(text, end);
   for (const char *at = text; at < end;) {
@@ -322,7 +322,7 @@ bool county_split(county_words *words, const char *text, size_t size) {
     if (is_opening) opening_end = size_end;
     bool has_begun = !is_opening && word.start >= opening_end;
     if (is_in_name && word.start >= distance.start) {
-      if (has_begun) is_in_name = false;
+      if (has_begun && distance.start >= opening_end) is_in_name = false;
       last_distance_end = distance.end;
       distance = next_distance(distance.end, end);
     }
@@ -338,8 +338,11 @@ bool county_split(county_words *words, const char *text, size_t size) {
     } else if (!is_one_of(word, fillers)) {
       word = usual_form(word);
       word.is_in_name = is_in_name;
-      word.is_size = is_in_name && is_size;
-      bool is_implied = has_begun && is(word, "tree");  // An oak tree is an oak.
+      word.is_in_kind = is_in_name && !is_size;
+
+      // An oak tree is an oak, but a 24 inch tree is a tree.
+      bool is_implied = (has_kind || !is_in_name) && is(word, "tree");
+      has_kind |= word.is_in_kind;
       if (!is_implied && !add(words, word)) return false;
     }
   }
@@ -371,7 +374,7 @@ static bool share_most(const county_words *a, const county_words *b, bool (*coun
 
 static bool in_text(county_word word) { return (void)word, true; }
 static bool in_name(county_word word) { return word.is_in_name; }
-static bool in_kind(county_word word) { return word.is_in_name && !word.is_size; }
+static bool in_kind(county_word word) { return word.is_in_kind; }
 static bool in_kind_and_no_point(county_word word) { return in_kind(word) && !is(word, "point"); }
 
 // "A point in the road" is a place, and names no kind of monument.
@@ -380,11 +383,10 @@ static bool is_mere_point(const county_words *words) {
 }
 
 int county_score(const county_words *a, const county_words *b) {
-  if (!share_most(a, b, in_name)) return 0;
-
-  // A pipe and a rebar can have the same size. A name that's only a size could be either.
+  // Trees grow, and a pipe and a rebar can have the same size. So a size decides only where a name
+  // has nothing else.
   bool have_kinds = count_words(a, in_kind) > 0 && count_words(b, in_kind) > 0;
-  if (have_kinds && !share_most(a, b, in_kind)) return 0;
+  if (!(have_kinds ? share_most(a, b, in_kind) : share_most(a, b, in_name))) return 0;
   if (is_mere_point(a) || is_mere_point(b)) return 0;
 
   size_t total = a->count + b->count;

@@ -12,7 +12,7 @@ typedef struct {
   size_t size;
   bool ends_in_y;  // That "y", or a plural's "ies", comes after the `size` bytes.
   bool is_in_name;
-  bool is_size;  // It's in the name as part of a size, such as "24 inch".
+  bool is_in_kind;  // It's in the name, other than as part of a size such as "24 inch".
 } county_word;
 
 // The words that matter in a text, sorted, and each one once. Start with {0}, and free `items`.
@@ -21,9 +21,9 @@ typedef struct { county_word *items; size_t count, room; } county_words;
 // Replaces the words with those of `text`, which they point into. Returns false if memory runs out.
 bool county_split(county_words *words, const char *text, size_t size);
 
-// Returns 0 unless the two names share more than half of the shorter one's words, both with their
-// sizes and without, and neither is just "point". Otherwise it's the percentage of all their words
-// that the two texts share, rounded up.
+// Returns 0 unless the two names share more than half of the shorter one's words, and neither is
+// just "point". Sizes are left out of that, unless a name is only a size. Otherwise it's the
+// percentage of all their words that the two texts share, rounded up.
 int county_score(const county_words *a, const county_words *b);
 
 #endif
