@@ -569,3 +569,35 @@ test "a pipe fits a pipe of any size or none, and no rebar" with scenarios {
 
     """)
 }
+
+test "a distance whose fraction has lost its space is refused" with scenarios {
+  calls = """
+    thence N 45 E 201/2 feet to a point
+    """
+  expect_report("one_post", calls, 1, """
+    Beginning at A (granite bound)
+      corner: E 1000.00 N 1000.00
+
+    Line 1: thence N 45 E 201/2 feet to a point
+      unreadable: expected a distance in chains, rods, feet or links, largest unit first
+
+    1 call, 1 unresolved: line 1
+
+    """)
+}
+
+test "a bearing whose fraction has lost its space is refused" with scenarios {
+  calls = """
+    thence N 51/2 E 20 chains to a point
+    """
+  expect_report("one_post", calls, 1, """
+    Beginning at A (granite bound)
+      corner: E 1000.00 N 1000.00
+
+    Line 1: thence N 51/2 E 20 chains to a point
+      unreadable: expected a bearing, such as north 45 degrees east
+
+    1 call, 1 unresolved: line 1
+
+    """)
+}
