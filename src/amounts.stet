@@ -16,6 +16,9 @@ pub fn Amount.read(text: Str) -> Amount? {
 
   claim if 1 <= text.size <= 18 and text.bytes.all(byte => byte.is_digit()) { result is not none }
 
+  // A fraction is read only if it's less than 1, so "201/2" can't stand in for "20 1/2".
+  claim if text.has('/') and result is some(amount) { amount.numerator < amount.denominator }
+
   if text.cut('/') is (above, some(below)) {
     numerator = try above.parse_digits(10)
     denominator = try below.parse_digits(10)

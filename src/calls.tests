@@ -270,6 +270,31 @@ test "a call is read as it's written, whatever its figures and punctuation" (
   }
 }
 
+test "a fraction is read just if it's less than 1, wherever a course has one" (
+  above: u8,
+  below: u8,
+) {
+  for numerator in [Int(above), Int(below), Int(below) + 1, max(Int(below) - 1, 0)] {
+    fraction = "{numerator}/{below}"
+    is_proper = numerator < below
+    expect (read_length("{fraction} links") is not none) == is_proper
+    for angle in ["{fraction}", "{fraction}°", "1° {fraction}'", "1° 2' {fraction}\""] {
+      if is_proper {
+        expect is_course("N {angle} E 1 rod")
+      } else {
+        expect read_call("N {angle} E 1 rod") fails :bad_bearing
+      }
+    }
+
+    for course in ["north", "east", "N 1 E", "N 1 E 2 chains", "N 1 E 2 chains and"] {
+      expect is_course("{course} {fraction} feet") == is_proper
+    }
+
+    phrase = "a {fraction} inch pipe {fraction} feet west of an oak"
+    expect read_call("N 1 E 2 rods to {phrase}").target == :phrase(phrase)
+  }
+}
+
 test "a point starts a number after a comma, but not after an abbreviation" {
   expect read_call("N 45 E{each(",", ";", " ")}.5 chains").course.distance == 33 * foot
   expect read_call("N 45 E.5 chains").course.distance == 330 * foot
