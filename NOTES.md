@@ -7,7 +7,8 @@
   no oak. If "tree" were dropped as in "an oak tree", it would fit a 24 inch oak, or a 24 inch pipe.
 - **Should a lookup have a time limit?** It has none, so a library that hangs stops the run until
   someone kills it. A limit could cut off a long search in a large catalog.
-- **Is "201/2 feet" a slip for "20 1/2"?** It's read as 100.5 feet. It could be refused.
+- **Is "to a post; then east 201/2 feet to a stone" a second call?** It isn't taken for one, since no
+  call may write that distance. So it's a remark on the post, and gets no entry.
 - **Does a second distance end a name that so far is only a distance?** It does, so the catalog's
   "5/8 rod 10 ft north of a white oak" is no oak. But then "a 1 rod 5 link stone wall" is no wall.
 - **Is a point right after a letter or a sign a decimal point?** It's taken to end an abbreviation,
@@ -38,6 +39,8 @@
 - Each part of a length, the tolerance among them, is rounded up to a millionth of a foot, and a
   catalog's coordinates are cut off at six decimal places. None may be over a billion feet. Each part
   of an angle is rounded up to a millionth of a second.
+- In a bearing, a distance or the tolerance, a fraction of 1 or more is refused as "1/0" is, since
+  "201/2" may be "20 1/2" with its space lost. A phrase may have any fraction.
 - A no-break or fixed-width space, such as a word processor's, is a space in a call or a description.
 - A pole or a perch is a rod. The parts of a distance go from the largest unit to the smallest.
 - A call may also say "thence", "a distance of" and "more or less". Any other word before its "to"

@@ -24,7 +24,8 @@ than the call says, or clockwise of its bearing.
 
 - **The deed** is a file or standard input, with one call on each line: a bearing, a distance in
   figures, and then "to" and the monument. `S 12°30'15" W 1,320.5 feet`, `N. 45 E. 12 1/2 rods` and
-  `due east 3 chains and 20 links` are all read. Blank lines and those that start with # are skipped.
+  `due east 3 chains and 20 links` are all read, but a fraction of 1 or more, such as `201/2`, is
+  refused. Blank lines and those that start with # are skipped.
 - **A second call on a line,** as in "to a post; then east 9 chains to a stone", makes it unreadable.
   It's known by "thence", or by a bearing, a distance and a "to" that a call could have. One in any
   other form, such as "then northeast nine chains to a stone", is taken for a remark on the post. It
@@ -67,7 +68,8 @@ again. Standard error shows the crash, and the report goes on.
   chain is 66 feet, 4 rods or 100 links, and each part of a distance converts to within a millionth
   of a foot. The angle is from 0 to 90 degrees. The proof starts from the line's numbers and words.
   Splitting it into those, which word is which unit, the quadrant, the phrase, and that a good call
-  isn't refused are only tested.
+  isn't refused are only tested. The reader of figures gives no value to a fraction of 1 or more.
+  That the call or the tolerance is then refused is only tested.
 - **The first corner** is the monument that the library gives for the id in `--from`. Only if it
   gives none is `--from` read as coordinates, and reading those is only tested.
 - **The chain of corners.** A call that can be read is run from the corner that was last reported,

@@ -22,7 +22,7 @@ pub fn Amount.read(text: Str) -> Amount? {
   if text.cut('/') is (above, some(below)) {
     numerator = try above.parse_digits(10)
     denominator = try below.parse_digits(10)
-    return if denominator == 0 { none } else { Amount { numerator, denominator } }
+    return if numerator >= denominator { none } else { Amount { numerator, denominator } }
   }
 
   (grouped, after_point) = text.cut('.')

@@ -223,7 +223,7 @@ fn Figures.spelled(self) -> (Text, Int) {
     :hundredths(n, digit) => ("{n}.0{digit}", 400 * n + 4 * digit)
     :bare_point(digit) => (".{digit}", 40 * digit)
     :thousands(digit, n) => ("{digit},{n.zero_pad(3)}", 400 * (1000 * digit + n))
-    :fraction(digit) => ("{digit}/8", 50 * digit)
+    :fraction(digit) => ("{digit}/16", 25 * digit)
     :mixed(n, digit) => ("{n} {digit}/16", 400 * n + 25 * digit)
     :with_sign(n, quarters) => ("{n}{quarters.sign}", 400 * n + 100 * quarters.count)
   }

@@ -103,7 +103,8 @@ fn in_figures(number: u16) -> List<Text> {
   ]
 }
 
-// Writes a distance in each of the ways that a call may, in turn.
+// Writes a distance in each of the ways that a call may, in turn. But its eighths may come to 1 or
+// more, which only a phrase allows.
 fn spellings(number: u16, unit: Str) -> List<Text> {
   var distances = List<Text>()
   for amount in in_figures(number) {
@@ -112,7 +113,10 @@ fn spellings(number: u16, unit: Str) -> List<Text> {
     }
   }
 
-  expect distances.all(distance => read_length(distance) is not none)
+  for distance in distances {
+    expect (read_length(distance) is none) == (number >= 8 and distance.starts_with("{number}/8"))
+  }
+
   distances
 }
 

@@ -17,7 +17,7 @@ test "each word for a unit has its own length" {
 
 test "parts of a unit are exact" {
   expect converted("0.0001", "link") == 66
-  expect converted("100/3", "rods") == 550 * foot
+  expect converted("2/3", "rods") == 11 * foot
 }
 
 test "a length over a billion feet is refused" {
