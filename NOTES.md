@@ -5,15 +5,8 @@
   With anything else after a lone S, as in "15'S.W. of an oak", it's a possessive and ends no name.
 - **Is "a 24 inch tree" more than a size?** It's taken so. Like "a tree", it fits a "26 inch tree" and
   no oak. If "tree" were dropped as in "an oak tree", it would fit a 24 inch oak, or a 24 inch pipe.
-- **Should a lookup have a time limit?** It has none, so a library that hangs stops the run until
-  someone kills it. A limit could cut off a long search in a large catalog.
 - **Is "to a post; then east 201/2 feet to a stone" a second call?** It isn't taken for one, since no
   call may write that distance. So it's a remark on the post, and gets no entry.
-- **Does a second distance end a name that so far is only a distance?** It does, so the catalog's
-  "5/8 rod 10 ft north of a white oak" is no oak. But then "a 1 rod 5 link stone wall" is no wall.
-- **Is a point right after a letter or a sign a decimal point?** It's taken to end an abbreviation,
-  as in "N.45 E". So "E.5 chains" is 5 chains, and "45°.5'" has 5 minutes. After a space, a comma or
-  a semicolon, ".5" is a half.
 
 ## Rules that must always hold
 1. No monument is accepted unless its distance from the previous corner is within the tolerance of
@@ -42,6 +35,8 @@
 - In a bearing, a distance or the tolerance, a fraction of 1 or more is refused as "1/0" is, since
   "201/2" may be "20 1/2" with its space lost. A phrase may have any fraction.
 - A no-break or fixed-width space, such as a word processor's, is a space in a call or a description.
+- A point right after a letter or a sign ends an abbreviation, as in "N.45 E". So "E.5 chains" is 5
+  chains, and "45°.5'" has 5 minutes. After a space, a comma or a semicolon, ".5" is a half.
 - A pole or a perch is a rod. The parts of a distance go from the largest unit to the smallest.
 - A call may also say "thence", "a distance of" and "more or less". Any other word before its "to"
   makes it unreadable, as do 60 or more minutes or seconds.
@@ -65,6 +60,8 @@
 - A distance that comes before a name has any word is part of the name. One that begins inside a
   word, as in "N45E20ft", ends the name after that word. A comma parts a number from a fraction or
   a unit, so "post 7, 1/2 rod west" is post 7. A sign may follow the unit, as in "15 feet±".
+- A second distance ends a name that so far is only a distance. So the catalog's "5/8 rod 10 ft north
+  of a white oak" is no oak, and "a 1 rod 5 link stone wall" is no wall.
 - One foot mark (', ’ or ′) right after figures is "feet" in a name, but not in a call's own distance.
   Two together are inches. The possessive in "Lot 12's stone" is neither, so that 12 is no size.
 - A witness given in any other form can be accepted, as with "15± feet", "15-feet", "6 inches" or
@@ -81,7 +78,7 @@
 - Candidates are sought on every bearing, out to twice the sum of the distance and the tolerance. If
   none agrees, the one nearest the call's end is shown.
 - A lookup is tried three times. If the library crashes on all three, or the catalog can't be
-  reloaded, that call is unresolved and the next one tries again. One that hangs is waited for.
+  reloaded, that call is unresolved and the next one tries again. A lookup has no time limit.
 - If the catalog's file has changed when it's reloaded, no phrase is resolved against it. Putting the
   old one back doesn't help, unless the library crashes again.
 - A catalog has to be a regular file. One malformed line or repeated id gets all of it refused.

@@ -53,7 +53,8 @@ than the call says, or clockwise of its bearing.
   first loaded the catalog.
 
 The library runs in a sandboxed process. If it crashes, the catalog is reloaded and the call is asked
-again. Standard error shows the crash, and the report goes on.
+again. Standard error shows the crash, and the report goes on. A lookup has no time limit, so a
+library that hangs stops the run until someone kills its process.
 
 ## What's proved
 - **The tolerance.** Whatever candidates the library returns, a monument is accepted only if the
@@ -82,7 +83,8 @@ again. Standard error shows the crash, and the report goes on.
   run and names none. The closing line is made from the count of entries, and from a list that has
   an entry's line exactly when it's unresolved. A run on a deed exits with 0 only if it reached the
   end with every call resolved, and with 1 only if it reached the end otherwise. That no call is
-  lost at a line break, the lines' numbers, the misfits and the report's wording are only tested.
+  lost at a line break or in another's phrase, the lines' numbers, the misfits and the report's
+  wording are only tested.
 
 ## What's only tested, or checked at run time
 - **The C library** is compared with a model of the word rules on generated phrases and catalogs,
@@ -95,7 +97,8 @@ again. Standard error shows the crash, and the report goes on.
   with every unit word that a call may use and each foot mark, and on generated texts. That the
   acreage changes nothing is tested on generated closing calls.
 - **Reading and running a call.** Generated calls, in each kind of figures and with varied
-  punctuation, are read back exactly. A course's end is compared with a series in whole numbers.
+  punctuation, are read back exactly, and are refused as a second call on a line. A course's end is
+  compared with a series in whole numbers.
 - **Crashes.** The library's process is killed between calls, and up to three times in the middle of
   one search. It's also killed with the catalog's file missing, malformed or changed, and the first
   two are then put right. That a reloaded catalog is the same one is checked on every search, by a
