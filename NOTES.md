@@ -1,30 +1,38 @@
 # Notes
 
 ## Open questions about the spec
-- **Is the S of "a stake 15'S of an oak" south?** It's taken so, since no possessive has "of" next.
-  With anything else after a lone S, as in "15'S.W. of an oak", it's a possessive and ends no name.
-- **Is "a 24 inch tree" more than a size?** It's taken so. Like "a tree", it fits a "26 inch tree" and
-  no oak. If "tree" were dropped as in "an oak tree", it would fit a 24 inch oak, or a 24 inch pipe.
-- **Is "to a post; then east 201/2 feet to a stone" a second call?** It isn't taken for one, since no
-  call may write that distance. So it's a remark on the post, and gets no entry.
+- **Should `--bearing-tolerance "90 minutes"` be read?** It's refused, in either option, since the
+  angle is written as in a bearing, where minutes and seconds are under 60. Write `1°30'`.
 
 ## Rules that must always hold
 1. No monument is accepted unless its distance from the previous corner is within the tolerance of
-   the call's distance.
+   the call's distance. No bearing ever excuses that.
 2. A distance is the same length whether it's written in chains, rods, links or feet.
 3. A bearing is never read with an angle below 0 or above 90 degrees.
-4. No monument is accepted unless it's the only candidate whose distance agrees with the call. When
-   two agree, the call is reported as ambiguous and neither is picked.
+4. No monument is accepted unless it's the only candidate that agrees with the call: in distance, and
+   with a bearing tolerance in bearing too. When two agree, the call is reported as ambiguous and
+   neither is picked.
 5. A crash of the catalog library never loses the chain of corners.
 6. Every call is in the report, and one that wasn't resolved is never passed off as resolved.
 7. Words that come after a name and a distance never make a monument a candidate, whether they're in
    the deed or in the catalog, and whether the distance has a unit's word or the foot mark.
 8. A call to the beginning gets the same answer with or without the acreage after it.
 9. Where both names have more than a size, the size that opens either never decides whether they fit.
+10. A declination gives the same verdicts, misfits and corners as the same deed with its bearings
+    turned by hand.
+11. A candidate that agrees in distance is always in the call's entry.
 
 ## Other rules
-- Distance alone decides whether a candidate agrees. One on the wrong bearing can be accepted, or
-  make a call ambiguous.
+- With no bearing tolerance, distance alone decides whether a candidate agrees. One on the wrong
+  bearing can then be accepted, or make a call ambiguous.
+- A bearing misfit is judged as it's shown, to the nearest second, and one of exactly the bearing
+  tolerance agrees. So does a monument that's exactly `--tolerance` from the call's computed end. A
+  course that runs off the grid has no computed end to be near.
+- A call is read, or refused, before it's turned. It's run on the exact turned bearing, which is only
+  rounded to be shown, with half a second going up. Where either letter would do for the rounded
+  angle, it's N or E. A declination of 0 still gives each call its "run as".
+- Of two middle turns, the declination that fits is the more westerly. A turn that rounds to 0 or 180
+  degrees is east. With no bearing tolerance the advice can be over 90 degrees, which no option takes.
 - After an unresolved call, the chain goes on from the corner that its bearing and distance lead to.
   After an unreadable one there's no corner, so no later call is resolved.
 - Angles of exactly 0 and 90 degrees are read.
@@ -42,7 +50,8 @@
   makes it unreadable, as do 60 or more minutes or seconds.
 - A line has a second call, and is unreadable, if "thence" comes anywhere after its "to", or a
   bearing, a distance and another "to" do, as a call may write them. That refuses "to a post, east 9
-  links to a witness oak" too. The "s" of "Miller's" is no bearing.
+  links to a witness oak" too. The "s" of "Miller's" is no bearing. "To a post; then east 201/2 feet
+  to a stone" has no second call, since no call may write that distance, so the stone gets no entry.
 - A deed's lines end in LF or CR LF. Any other line break inside one, such as a CR alone, ends the
   run there with code 2.
 - A call with no "to", or to "a point", ends at a computed corner and doesn't count as unresolved.
@@ -64,12 +73,15 @@
   of a white oak" is no oak, and "a 1 rod 5 link stone wall" is no wall.
 - One foot mark (', ’ or ′) right after figures is "feet" in a name, but not in a call's own distance.
   Two together are inches. The possessive in "Lot 12's stone" is neither, so that 12 is no size.
+- The S of "a stake 15'S of an oak" is south. With anything but "of" after a lone S, as in "15'S.W. of
+  an oak", it's a possessive and ends no name.
 - A witness given in any other form can be accepted, as with "15± feet", "15-feet", "6 inches" or
   "between two oaks". So can one whose distance has no name before it, as in "to 15 feet west of an
   oak" or the catalog's "5/8 rod north of an oak".
 - A size is a fraction, figures with "inch", "in.", "foot", "ft" or their marks, or several joined
   by "by" or "x". Sizes are left out when names are fitted, though they count in the score. But if
   either name is only a size, both keep theirs, so "a 4x4" fits a "4x4 post" and no "6x6 post".
+- "A 24 inch tree" is more than a size. Like "a tree", it fits a "26 inch tree" and no oak.
 - Nothing inside a size ends the name that it opens, so "a 2 in. pipe" and "a 2 in pipe" are pipes.
   Later in a name, "in" and "by" end it as usual. So "a stake 6 in. west of an oak" is no oak, but
   nor is "a dead 24 in. oak".
