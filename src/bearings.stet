@@ -10,6 +10,9 @@ pub type Meridian = north | south
 pub type Side = east | west
 pub data Bearing { meridian: Meridian, angle: Angle, side: Side }
 
+// How far the deed's north is from the grid's, and to which side.
+pub data Declination { angle: Angle, side: Side }
+
 // Returns none if the angle is over 90 degrees, or has 60 or more minutes or seconds.
 pub fn angle_of(degrees: Amount, minutes: Amount, seconds: Amount) -> Angle? {
   spec total = degrees.in_parts(degree) + minutes.in_parts(minute) + seconds.in_parts(second)

@@ -2,7 +2,7 @@
 // Whatever it doesn't know is refused, since a word that's skipped could change the course.
 import scan
 import ./amounts { Amount }
-import ./bearings { Bearing, Meridian, Side, angle_of, degree }
+import ./bearings { Angle, Bearing, Declination, Meridian, Side, angle_of, degree }
 import ./figures { Sums, are_words, is_angle_as_written, is_as_written, plus_angle, read_so_far }
 import ./grid { Course }
 import ./lengths { Length, Unit, length_of, unit_named }
@@ -71,6 +71,31 @@ pub fn read_length(text: Str) -> Length? {
   if tokens.is_at_end() and rest is none { length } else { none }
 }
 
+// Reads an angle by itself, such as "1°30'" or "30 minutes".
+pub fn read_angle(text: Str) -> Angle? {
+  claim if result is some(angle) {
+    spec list = split_at_to(text).0.list
+    figures.sums_before(list, list.size) == Sums { length: 0, angle }
+  }
+
+  var (tokens, rest) = split_at_to(text)
+  angle = try angle_with_units(edit tokens)
+  if tokens.is_at_end() and rest is none { angle } else { none }
+}
+
+// Reads an angle and its side, such as "2°15' W".
+pub fn read_declination(text: Str) -> Declination? {
+  claim if result is some(declination) {
+    spec list = split_at_to(text).0.list
+    figures.sums_before(list, list.size) == Sums { length: 0, angle: declination.angle }
+  }
+
+  var (tokens, rest) = split_at_to(text)
+  angle = try angle_with_units(edit tokens)
+  side = try tokens.word(side_named)
+  if tokens.is_at_end() and rest is none { Declination { angle, side } } else { none }
+}
+
 table meridian_named(word: Str) -> Meridian? {
   "north" or "n" => :north
   "south" or "s" => :south
@@ -92,6 +117,8 @@ pub table angle_unit_named(word: Str) -> AngleUnit? {
   else                                         => none
 }
 
+const zero = Amount { numerator: 0, denominator: 1 }
+
 fn read_bearing(edit tokens: Tokens) -> Bearing {
   proved require are_words(tokens.list, 0, tokens.at)
 
@@ -111,7 +138,6 @@ fn read_bearing(edit tokens: Tokens) -> Bearing {
   if is_distance_next(tokens) { return Bearing { meridian, angle: 0, side: :east } }
 
   degrees = angle_part(edit tokens, :degrees) else tokens.amount() else fail Unreadable.bad_bearing
-  zero = Amount { numerator: 0, denominator: 1 }
   minutes = angle_part(edit tokens, :minutes) else zero
   seconds = angle_part(edit tokens, :seconds) else zero
   side = tokens.word(side_named) else fail Unreadable.bad_bearing
@@ -122,6 +148,21 @@ fn read_bearing(edit tokens: Tokens) -> Bearing {
 fn is_distance_next(tokens: Tokens) -> Bool {
   var ahead = copy tokens
   ahead.eat("a distance of") or ahead.measure(unit_named) is not none
+}
+
+// Unlike a bearing's angle, this one may have no degrees, and never has a bare number for them.
+fn angle_with_units(edit tokens: Tokens) -> Angle? {
+  spec start = read_so_far(old tokens)
+  claim tokens.list == old tokens.list
+  claim if result is some(angle) {
+    read_so_far(tokens) == Sums { ..start, angle: start.angle + angle }
+  }
+
+  degrees = angle_part(edit tokens, :degrees)
+  minutes = angle_part(edit tokens, :minutes)
+  seconds = angle_part(edit tokens, :seconds)
+  if degrees is none and minutes is none and seconds is none { return none }
+  angle_of(degrees else zero, minutes else zero, seconds else zero)
 }
 
 fn angle_part(edit tokens: Tokens, unit: AngleUnit) -> Amount? {
