@@ -1,9 +1,10 @@
 // Quadrant bearings, such as north 45 degrees east. Angles are in millionths of a second of arc.
 import ./amounts { Amount }
 
-const second = 1_000_000
+pub const second = 1_000_000
 const minute = 60 * second
 pub const degree = 60 * minute
+const circle = 360 * degree
 
 pub type Angle = Int where 0 <= it <= 90 * degree
 pub type Meridian = north | south
@@ -56,4 +57,65 @@ pub fn Bearing.azimuth(self) -> F64 {
 pub fn Bearing.turn_to(self, azimuth: F64) -> F64 {
   clockwise = (azimuth - @azimuth()).floor_mod(360.0)
   if clockwise > 180.0 { clockwise - 360.0 } else { clockwise }
+}
+
+// Turns the bearing clockwise by an east declination, and the other way by a west one.
+pub fn Bearing.turned(self, declination: Declination) -> Bearing {
+  claim is_turned(result, self, declination) and prefers_north_and_east(result)
+
+  turn = if declination.side is :east { declination.angle } else { -declination.angle }
+  bearing_at(@exact_azimuth() + turn)
+}
+
+// Rounds the angle to the nearest second.
+pub fn Bearing.rounded(self) -> Bearing {
+  claim result.angle % second == 0 and prefers_north_and_east(result)
+  claim 2 * (from_north(result) - from_north(self)).abs() <= second
+    or (from_north(result) == 180 * degree and 2 * (from_north(self) + 180 * degree) <= second)
+
+  bearing_at(Bearing { ..self, angle: (@angle + second / 2) / second * second }.exact_azimuth())
+}
+
+fn Bearing.exact_azimuth(self) -> Int {
+  match (@meridian, @side) {
+    (:north, :east) => @angle
+    (:south, :east) => 180 * degree - @angle
+    (:south, :west) => 180 * degree + @angle
+    (:north, :west) => circle - @angle
+  }
+}
+
+fn bearing_at(azimuth: Int) -> Bearing {
+  clockwise = azimuth.floor_mod(circle)
+  (side, turn) = if clockwise <= 180 * degree {
+    (Side.east, clockwise)
+  } else {
+    (Side.west, circle - clockwise)
+  }
+
+  if turn <= 90 * degree { return Bearing { meridian: :north, angle: turn, side } }
+  Bearing { meridian: :south, angle: 180 * degree - turn, side }
+}
+
+// Whether `run` is exactly the declination away from `written`, on the side that's named.
+pub spec fn is_turned(run: Bearing, written: Bearing, declination: Declination) -> Bool {
+  turn = from_north(run) - from_north(written)
+  error = if declination.side is :east {
+    turn - declination.angle
+  } else {
+    turn + declination.angle
+  }
+
+  error == 0 or error.abs() == 360 * degree
+}
+
+// From -180 to 180 degrees, with east positive.
+spec fn from_north(bearing: Bearing) -> Int {
+  size = if bearing.meridian is :north { bearing.angle } else { 180 * degree - bearing.angle }
+  if bearing.side is :east { size } else { -size }
+}
+
+spec fn prefers_north_and_east(bearing: Bearing) -> Bool {
+  (bearing.angle > 0 or bearing.side is :east)
+    and (bearing.angle < 90 * degree or bearing.meridian is :north)
 }

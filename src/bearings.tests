@@ -33,3 +33,18 @@ test "a turn takes the short way across north" {
   expect Bearing { meridian: :north, angle: degree, side: :west }.turn_to(2.0) == 3.0
   expect Bearing { meridian: :north, angle: degree, side: :east }.turn_to(-2.0) == -3.0
 }
+
+fn bearing(meridian: Meridian, degrees: Int, side: Side) -> Bearing {
+  Bearing { meridian, angle: degrees * degree, side }
+}
+
+test "a declination turns a bearing into the next quadrant, and back" {
+  (before, after) = each(
+    (bearing(:north, 1, :west), bearing(:north, 2, :east)),
+    (bearing(:north, 89, :east), bearing(:south, 88, :east)),
+    (bearing(:south, 1, :east), bearing(:south, 2, :west)),
+    (bearing(:south, 89, :west), bearing(:north, 88, :west)),
+  )
+  expect before.turned(Declination { angle: 3 * degree, side: :east }) == after
+  expect after.turned(Declination { angle: 3 * degree, side: :west }) == before
+}

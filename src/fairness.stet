@@ -1,7 +1,14 @@
-// The terms in which claims say that no rival is overlooked. None of this runs.
-import ./grid { Point }
+// The terms in which claims say that a call is judged fairly. None of this runs.
+import ./bearings { is_turned }
+import ./grid { Course, Point }
 import ./matching { Candidate, Ring, is_within_tolerance }
-import ./traverse { Finding }
+import ./traverse { Finding, Settings }
+
+// Nothing comes between the course that's written and the one that's run but the declination.
+pub spec fn is_run_as_written(run: Course, written: Course, settings: Settings) -> Bool {
+  declination = settings.declination else return run == written
+  run.distance == written.distance and is_turned(run.bearing, written.bearing, declination)
+}
 
 // A candidate is accepted if it alone agrees, and all that agree are listed if there are several.
 pub spec fn is_fair(finding: Finding, candidates: [Candidate], ring: Ring) -> Bool {

@@ -1,4 +1,4 @@
-// monuments --catalog FILE --from CORNER --tolerance LENGTH [DEED]
+// monuments --catalog FILE --from CORNER --tolerance LENGTH [--declination ANGLE] [DEED]
 //
 // Each call's entry is written as soon as it's known, so the report holds the chain so far however
 // the run ends.
@@ -8,40 +8,41 @@ import cli
 import grants
 import io
 import system
-import ./calls { read_length }
+import ./calls { read_declination, read_length }
 import ./grid { Point }
 import ./lengths { Length }
 import ./lookup { Lookup }
 import ./matching { Monument }
 import ./report
-import ./traverse { Chain }
+import ./traverse { Chain, Settings }
 
 // Resolves the monuments in a deed's calls against a county catalog.
 data Options {
-  deed: cli.File?,    // the calls, one on each line (default: standard input)
-  catalog: cli.File,  // a CSV file of id,easting,northing,description, in feet
-  from: Text,         // the known corner: a monument's id, or EASTING,NORTHING in feet
-  tolerance: Text,    // how far a distance may be off, such as "2 links" or 1.5ft
+  deed: cli.File?,     // the calls, one on each line (default: standard input)
+  catalog: cli.File,   // a CSV file of id,easting,northing,description, in feet
+  from: Text,          // the known corner: a monument's id, or EASTING,NORTHING in feet
+  tolerance: Text,     // how far a distance may be off, such as "2 links" or 1.5ft
+  declination: Text?,  // turn every bearing by this much, such as "2°15' W"
 }
 
 Options is cli.Cli {
   deed as "DEED",
   catalog as "--catalog FILE",
   from as "--from CORNER",
-  tolerance as "--tolerance LENGTH"
+  tolerance as "--tolerance LENGTH",
+  declination as "--declination ANGLE"
 }
 
 type Failure = bad_input(Text) | output_lost(Text)
 
 // Returns whether every call was resolved.
 fn run(options: Options) -> Bool {
-  claim before retrace(_, _, _, used) { read_length(options.tolerance) == used }
+  claim before retrace(_, _, _, used) { is_as_given(used, options) }
   claim before retrace(_, _, start, _) {
     any known_corner(_, named) returned found { named == options.from and found == start }
   }
 
-  tolerance = read_length(options.tolerance)
-    else fail Failure.bad_input("--tolerance has to be a length with its unit, such as \"2 links\"")
+  settings = read_settings(options)
   check_catalog_file(options.catalog)
   catalog = Lookup.open(grants.readable(options.catalog.path())) catch e {
     fail Failure.bad_input("{options.catalog}: {e}")
@@ -50,10 +51,23 @@ fn run(options: Options) -> Bool {
   beginning = known_corner(catalog, options.from)
   {
     deed = io.reader_or_stdin(options.deed?.path())
-    retrace(deed, catalog, beginning, tolerance)
+    retrace(deed, catalog, beginning, settings)
   } catch io.Error(e) {
     fail Failure.bad_input("{e}")
   }
+}
+
+fn read_settings(options: Options) -> Settings {
+  claim if succeeds { is_as_given(result, options) }
+
+  tolerance = read_length(options.tolerance)
+    else fail Failure.bad_input("--tolerance has to be a length with its unit, such as \"2 links\"")
+  declination = options.declination.map(
+    text => read_declination(text) else fail Failure.bad_input(
+      "--declination has to be 0 to 90 degrees, with its units and E or W, such as \"2°15' W\""
+    )
+  )
+  Settings { tolerance, declination }
 }
 
 // A pipe couldn't be read again after a crash of the library.
@@ -82,9 +96,15 @@ fn known_corner(catalog: Lookup, corner: Str) -> Monument {
   Monument { id: corner, description: "the known corner", at }
 }
 
-fn retrace(take deed: io.Reader, catalog: Lookup, beginning: Monument, tolerance: Length) -> Bool {
-  claim before report.entry(_, line, step, _) { is_fairly_judged(line, step, tolerance) }
-  claim before report.entry(_, _, step, corner) { is_linked(step, corner, beginning, tolerance) }
+fn retrace(take deed: io.Reader, catalog: Lookup, beginning: Monument, settings: Settings) -> Bool {
+  claim before report.entry(_, line, step, _, _) { is_own_course(line, step, settings) }
+  claim before report.entry(_, line, step, _, _) {
+    is_fairly_judged(line, step, settings.tolerance)
+  }
+
+  claim before report.entry(_, _, step, corner, _) {
+    is_linked(step, corner, beginning, settings.tolerance)
+  }
 
   // The deed is read to its end, and each call's entry is written before the next line is read.
   claim if succeeds { last io.Reader.read_line returned none }
@@ -104,12 +124,12 @@ fn retrace(take deed: io.Reader, catalog: Lookup, beginning: Monument, tolerance
   }
 
   write(report.opening(beginning))
-  var chain = Chain.new(beginning, tolerance)
+  var chain = Chain.new(beginning, settings)
   var line_number = 0, call_count = 0, unresolved_lines = List<Int>()
   while deed.read_line() is some(line) {
     invariant stands_at(chain.corner, beginning)
     invariant lists(unresolved_lines) and every listed in unresolved_lines { listed <= line_number }
-    invariant every report.entry(number, _, _, _) returned _ { number <= line_number }
+    invariant every report.entry(number, _, _, _, _) returned _ { number <= line_number }
 
     line_number += 1
     check_one_line(line, line_number)
@@ -117,7 +137,7 @@ fn retrace(take deed: io.Reader, catalog: Lookup, beginning: Monument, tolerance
     step = chain.follow(line, (phrase, near, radius) => catalog.search(phrase, near, radius))
     call_count += 1
     if not step.is_resolved() { unresolved_lines.push(line_number) }
-    write(report.entry(line_number, line, step, chain.corner))
+    write(report.entry(line_number, line, step, chain.corner, settings))
   }
 
   write(report.closing(call_count, unresolved_lines))

@@ -122,6 +122,10 @@ test "every call has its entry, and the closing line and exit code agree with th
 test "a run that can't start says why, and exits with 2" with scenarios {
   (arguments, message) = each(
     ("--tolerance 2", "--tolerance has to be a length with its unit, such as \"2 links\""),
+    (
+      "--declination 2°",
+      "--declination has to be 0 to 90 degrees, with its units and E or W, such as \"2°15' W\"",
+    ),
     ("--from M-1", "--from M-1 isn't an id in the catalog, or EASTING,NORTHING"),
     (
       "--catalog testdata/refused/cells.csv",
@@ -600,4 +604,46 @@ test "a bearing whose fraction has lost its space is refused" with scenarios {
     1 call, 1 unresolved: line 1
 
     """)
+}
+
+type Degrees = Int where 0 <= it < 360
+type Turn = Int where -90 <= it <= 90
+
+// Writes a number of degrees clockwise from north as a quadrant bearing.
+fn by_hand(azimuth: Int) -> Text {
+  match azimuth.floor_mod(360) {
+    degrees if degrees <= 90 => "N {degrees}°00'00\" E"
+    degrees if degrees <= 180 => "S {180 - degrees}°00'00\" E"
+    degrees if degrees < 270 => "S {degrees - 180}°00'00\" W"
+    degrees => "N {360 - degrees}°00'00\" W"
+  }
+}
+
+type Azimuths = List<Degrees> where it.size <= 6
+
+test "a declination does what turning the deed's bearings by hand does" (
+  azimuths: Azimuths,
+  turn: Turn,
+) with scenarios {
+  rests = ["20 ch to a stone pile", "40 rods to an oak", "5 ch", "1,400 ft to the beginning"]
+  var written = "", turned = "", headings = List<(Text, Text)>()
+  for index, azimuth in azimuths {
+    rest = rests[index % rests.size]
+    written.add("{by_hand(azimuth)} {rest}\n")
+    turned.add("{by_hand(azimuth + turn)} {rest}\n")
+    headings.push(
+      (
+        "Line {index + 1}: {by_hand(azimuth + turn)} {rest}\n",
+        "Line {index + 1}: {by_hand(azimuth)} {rest}\n  run as: {by_hand(azimuth + turn)}\n",
+      )
+    )
+  }
+
+  declination = if turn < 0 { "{-turn}°W" } else { "{turn}°E" }
+  shared_options = "{options} --tolerance {each("2links", "3chains")}"
+  with_tool(() => {
+    var expected = run_command(shared_options, turned)
+    for (plain, shown) in headings { expected.stdout = expected.stdout.replace(plain, shown) }
+    expect run_command("{shared_options} --declination {declination}", written) == expected
+  })
 }

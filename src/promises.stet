@@ -2,9 +2,23 @@
 part of main
 
 import ./calls { read_call }
-import ./fairness { is_fair, takes_in }
+import ./fairness { is_fair, is_run_as_written, takes_in }
 import ./matching { Ring, is_within_tolerance }
 import ./traverse { Step }
+
+// Each setting is what its option says, and is left out only if the option is.
+spec fn is_as_given(settings: Settings, options: Options) -> Bool {
+  read_length(options.tolerance) == settings.tolerance and match options.declination {
+    some(text) => settings.declination is some(used) and read_declination(text) == used
+    none => settings.declination is none
+  }
+}
+
+// The course that's reported is the line's own, turned by any declination.
+spec fn is_own_course(line: [u8], step: Step, settings: Settings) -> Bool {
+  :ran(leg) = step else return true
+  read_call(line) returns call and is_run_as_written(leg.course, call.course, settings)
+}
 
 // What's reported of a phrase is fair to one whole answer from the catalog, which was asked about
 // that phrase as far out as a monument could agree.
@@ -40,7 +54,7 @@ spec fn is_linked(step: Step, corner: Point?, beginning: Monument, tolerance: Le
 
 spec fn stands_at(corner: Point?, beginning: Monument) -> Bool {
   (report.entry never called and corner == beginning.at)
-    or (last report.entry(_, _, _, reported) returned _ and corner == reported)
+    or (last report.entry(_, _, _, reported, _) returned _ and corner == reported)
 }
 
 // Any line is a call unless it's blank or a comment.
@@ -51,7 +65,7 @@ spec fn is_call(line: [u8]) -> Bool {
 // This line was the last to be followed, and the entry for what became of it was written.
 spec fn is_reported(line: [u8]) -> Bool {
   (last Chain.follow(_, followed, _) returned step and followed == line)
-    and (last report.entry(_, shown, told, _) returned text and shown == line and told == step)
+    and (last report.entry(_, shown, told, _, _) returned text and shown == line and told == step)
     and is_written_last(text)
 }
 
@@ -59,7 +73,7 @@ spec fn is_written_last(text: Str) -> Bool { last write(written) returned _ and 
 
 // Of the entries so far, these lines are just the ones that weren't resolved.
 spec fn lists(unresolved_lines: [Int]) -> Bool {
-  every report.entry(number, _, step, _) returned _ {
+  every report.entry(number, _, step, _, _) returned _ {
     unresolved_lines.has(number) != step.is_resolved()
   }
 }

@@ -1,17 +1,18 @@
 // Words what became of each call.
 import printf { replace_control_chars }
+import ./bearings { Bearing, second }
 import ./grid { Misfit, Point, to_feet }
 import ./matching { Candidate, Monument }
-import ./traverse { Leg, Step }
+import ./traverse { Leg, Settings, Step }
 
 pub fn opening(beginning: Monument) -> Text {
   "Beginning at {name(beginning)}\n  corner: {coordinates(beginning.at)}\n"
 }
 
 // `corner` is where the chain stands after this call.
-pub fn entry(line_number: Int, line: [u8], step: Step, corner: Point?) -> Text {
+pub fn entry(line_number: Int, line: [u8], step: Step, corner: Point?, settings: Settings) -> Text {
   details = match step {
-    :ran(leg) => findings(leg) + [corner_line(leg, corner)]
+    :ran(leg) => run_as(leg, settings) + findings(leg) + [corner_line(leg, corner)]
     :unreadable(why) => ["unreadable: {why.reason}"]
     :no_corner => ["not looked up: there's no previous corner to measure from"]
   }
@@ -28,6 +29,10 @@ pub fn closing(call_count: Int, unresolved_lines: [Int]) -> Text {
   if unresolved_lines.is_empty() { return "\n{calls}, none unresolved\n" }
   lines = unresolved_lines.map(line_number => "line {line_number}").join(", ")
   "\n{calls}, {unresolved_lines.size} unresolved: {lines}\n"
+}
+
+fn run_as(leg: Leg, settings: Settings) -> List<Text> {
+  if settings.declination is none { [] } else { ["run as: {bearing_text(leg.course.bearing)}"] }
 }
 
 fn findings(leg: Leg) -> List<Text> {
@@ -79,17 +84,24 @@ fn misfit_text(misfit: Misfit) -> Text {
   feet = in_hundredths(misfit.feet)
   length = "{sign(feet.units)}{feet.abs()} ft"
   degrees = misfit.degrees else return "{length}, with no bearing"
-  "{length} and {angle_text(rounded(degrees * 3600.0))}"
+  seconds = rounded(degrees * 3600.0)
+  "{length} and {sign(seconds)}{angle_text(seconds.abs())}"
+}
+
+fn bearing_text(bearing: Bearing) -> Text {
+  shown = bearing.rounded()
+  meridian = if shown.meridian is :north { "N" } else { "S" }
+  side = if shown.side is :east { "E" } else { "W" }
+  "{meridian} {angle_text(shown.angle / second)} {side}"
 }
 
 type Feet = Decimal(2)
 
 fn in_hundredths(feet: F64) -> Feet { Feet.units(rounded(feet * 100.0)) }
 
-fn angle_text(signed_seconds: Int) -> Text {
-  seconds = signed_seconds.abs()
+fn angle_text(seconds: Int) -> Text {
   minutes = seconds / 60
-  "{sign(signed_seconds)}{minutes / 60}°{(minutes % 60).zero_pad(2)}'{(seconds % 60).zero_pad(2)}\""
+  "{minutes / 60}°{(minutes % 60).zero_pad(2)}'{(seconds % 60).zero_pad(2)}\""
 }
 
 fn rounded(number: F64) -> Int {

@@ -1,6 +1,7 @@
 import ./calls { read_call }
 
 const origin = Point { east: 0, north: 0 }
+const plain = Settings { tolerance: 0 }
 
 test "a misfit is rounded to a hundredth of a foot and a second of arc" {
   expect misfit_text(Misfit { feet: 0.416, degrees: -0.0195 }) == `+0.42 ft and -0°01'10"`
@@ -9,19 +10,32 @@ test "a misfit is rounded to a hundredth of a foot and a second of arc" {
   expect misfit_text(Misfit { feet: -1.0, degrees: none }) == "-1.00 ft, with no bearing"
 }
 
+test "a bearing is shown to the nearest second, with N or E where either letter would do" {
+  (written, shown) = each(
+    (`S 12°30'15.49" W`, `S 12°30'15" W`),
+    (`N 12°59'59.5" W`, `N 13°00'00" W`),
+    (`N 0°0'0.4" W`, `N 0°00'00" E`),
+    (`S 0°0'0.4" W`, `S 0°00'00" E`),
+    (`S 89°59'59.6" E`, `N 90°00'00" E`),
+    (`S 89°59'59.6" W`, `N 90°00'00" W`),
+  )
+  expect bearing_text(read_call("{written} 1 rod").course.bearing) == shown
+}
+
 test "a coordinate that rounds to zero has no sign" {
   expect coordinates(Point { east: -1, north: -1_506_000 }) == "E 0.00 N -1.51"
 }
 
 test "a corner that isn't a monument says so" {
   step = Step.ran(Leg { from: origin, course: read_call("east 0 feet").course, finding: :unmarked })
-  expect entry(3, " east 0 feet", step, origin)
+  expect entry(3, " east 0 feet", step, origin, plain)
     == "\nLine 3: east 0 feet\n  the call names no monument\n  corner: E 0.00 N 0.00 (computed from the call)\n"
-  expect entry(3, "", step, none).ends_with("corner: none, since the course runs off the grid\n")
+  expect entry(3, "", step, none, plain)
+    .ends_with("corner: none, since the course runs off the grid\n")
 }
 
 test "a deed or a catalog can't put control characters in the report" {
-  expect entry(1, "\u{1b}[2J", :no_corner, none).starts_with("\nLine 1: \u{fffd}[2J\n")
+  expect entry(1, "\u{1b}[2J", :no_corner, none, plain).starts_with("\nLine 1: \u{fffd}[2J\n")
   expect name(Monument { id: "A\r", description: "oak", at: origin }) == "A\u{fffd} (oak)"
 }
 

@@ -1,10 +1,14 @@
 // Follows a deed's calls from corner to corner.
+import ./bearings { Declination }
 import ./calls { Unreadable, read_call }
-import ./fairness { is_fair, takes_in }
+import ./fairness { is_fair, is_run_as_written, takes_in }
 import ./grid { Course, Point }
 import ./lengths { Length }
 import ./lookup { Trouble }
 import ./matching { Candidate, Monument, Ring, choose, is_within_tolerance }
+
+// What the surveyor chose for the whole deed.
+pub data Settings { tolerance: Length, declination: Declination? = none }
 
 // What was found at the end of a course.
 pub type Finding =
@@ -14,6 +18,7 @@ pub type Finding =
   | unanswered(Trouble)
   | unmarked  // The call names no monument.
 
+// `course` is the one that was run, after any declination.
 pub data Leg { from: Point, course: Course, finding: Finding }
 
 // What became of one call.
@@ -24,12 +29,12 @@ pub fn Step.is_resolved(self) -> Bool {
 }
 
 // `corner` is where the next call starts. It's none once a call's end can't be placed.
-pub type Chain { beginning: Monument, tolerance: Length, pub readonly corner: Point? }
+pub type Chain { beginning: Monument, settings: Settings, pub readonly corner: Point? }
 
-pub fn Chain.new(take beginning: Monument, tolerance: Length) -> Chain {
-  claim result.corner == old beginning.at and result.tolerance == tolerance
+pub fn Chain.new(take beginning: Monument, settings: Settings) -> Chain {
+  claim result.corner == old beginning.at and result.settings == settings
 
-  Chain { corner: beginning.at, beginning, tolerance }
+  Chain { corner: beginning.at, beginning, settings }
 }
 
 // `search` gives the candidates for a phrase that are within a radius of a point.
@@ -38,19 +43,26 @@ pub fn Chain.follow(
   line: [u8],
   search: fn(Str, Point, Size) -> List<Candidate> fails Trouble,
 ) -> Step {
-  claim @tolerance == old @tolerance and @beginning == old @beginning
+  claim @settings == old @settings and @beginning == old @beginning
 
   // Whatever the library does, a call that can be read is run from the corner, if there is one.
   claim (result is :unreadable(_)) == (read_call(line) fails)
   claim if result is :no_corner { old @corner is none }
-  claim if result is :ran(leg) { leg.course == read_call(line).course }
+  claim if result is :ran(leg) {
+    is_run_as_written(leg.course, read_call(line).course, @settings)
+  }
 
   // Each call starts where the last one ended. It ends on a monument only if that's within the
   // tolerance, and otherwise where its own bearing and distance lead.
   claim if result is :ran(leg) {
     old @corner == leg.from
       and if leg.finding is :accepted(chosen) {
-        spec ring = Ring { corner: leg.from, distance: leg.course.distance, tolerance: @tolerance }
+        spec ring = Ring {
+          corner: leg.from,
+          distance: leg.course.distance,
+          tolerance: @settings.tolerance,
+        }
+
         is_within_tolerance(ring, chosen.monument.at) and @corner == chosen.monument.at
       } else {
         @corner == leg.course.end(leg.from)
@@ -70,7 +82,12 @@ pub fn Chain.follow(
   // finding is fair to all that come back.
   claim ask.calls.size <= 1
   claim if result is :ran(leg) {
-    spec ring = Ring { corner: leg.from, distance: leg.course.distance, tolerance: @tolerance }
+    spec ring = Ring {
+      corner: leg.from,
+      distance: leg.course.distance,
+      tolerance: @settings.tolerance,
+    }
+
     match read_call(line).target {
       :unmarked => leg.finding is :unmarked
       :beginning => is_fair(leg.finding, [Candidate { monument: @beginning, score: 100 }], ring)
@@ -87,14 +104,18 @@ pub fn Chain.follow(
   }
 
   from = @corner else return :no_corner
-  course = call.course
+  var course = call.course
+  if @settings.declination is some(declination) {
+    course.bearing = course.bearing.turned(declination)
+  }
+
   finding = match call.target {
     :unmarked => Finding.unmarked
     :beginning => @judge([Candidate { monument: @beginning, score: 100 }], from, course)
     :phrase(phrase) => {
       // The search is around the corner, and not the course's end, so that it misses no rival on
       // another bearing. It reaches past the tolerance, so that a near miss can be shown.
-      radius = 2 * (course.distance + @tolerance)
+      radius = 2 * (course.distance + @settings.tolerance)
       @judge(ask(search, phrase, from, radius), from, course) catch why { :unanswered(why) }
     }
   }
@@ -114,13 +135,13 @@ fn ask(
 }
 
 fn Chain.judge(self, candidates: [Candidate], from: Point, course: Course) -> Finding {
-  spec allowed = Ring { corner: from, distance: course.distance, tolerance: @tolerance }
+  spec allowed = Ring { corner: from, distance: course.distance, tolerance: @settings.tolerance }
   spec agreeing_count = candidates.count(each => is_within_tolerance(allowed, each.monument.at))
   claim (result is :accepted(_)) == (agreeing_count == 1)
   claim (result is :ambiguous(_)) == (agreeing_count >= 2)
   claim is_fair(result, candidates, allowed)
 
-  ring = Ring { corner: from, distance: course.distance, tolerance: @tolerance }
+  ring = Ring { corner: from, distance: course.distance, tolerance: @settings.tolerance }
   match choose(candidates, ring) {
     :accepted(chosen) => :accepted(chosen)
     :ambiguous(rivals) => :ambiguous(rivals)

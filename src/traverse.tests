@@ -1,3 +1,4 @@
+import ./bearings { degree }
 import ./lengths { foot }
 
 fn point(east: Int, north: Int) -> Point { Point { east: east * foot, north: north * foot } }
@@ -7,7 +8,9 @@ fn stone(east: Int, north: Int) -> Candidate {
   Candidate { monument: Monument { id: "{east},{north}", description: "stone", at }, score: 100 }
 }
 
-fn new_chain() -> Chain { Chain.new(stone(0, 0).monument, foot) }
+const plain = Settings { tolerance: foot }
+
+fn new_chain(settings: Settings = plain) -> Chain { Chain.new(stone(0, 0).monument, settings) }
 
 // Follows a call, with a catalog in which these stones fit every phrase.
 fn Chain.follow_among(edit self, line: Str, stones: [Candidate]) -> Step {
@@ -66,6 +69,14 @@ test "the chain goes on past a call that the library couldn't answer" {
   step = chain.follow("north 100 feet to a stone", (_, _, _) => fail Trouble.crashed)
   expect step.finding() == :unanswered(:crashed) and not step.is_resolved()
   expect chain.follow_among("east 50 feet to a stone", [stone(50, 100)]).is_resolved()
+}
+
+test "the nearest candidate and the computed corner are those of the turned bearing" {
+  var chain =
+    new_chain(Settings { ..plain, declination: Declination { angle: 90 * degree, side: :west } })
+  stones = [stone(-105, 0), stone(0, 102), stone(102, 0)]
+  expect chain.follow_among("north 100 feet to a stone", stones).finding() == :no_match(stones[0])
+  expect chain.corner == point(-100, 0)
 }
 
 type Spot = Int where -6 <= it <= 6
