@@ -1,8 +1,8 @@
 // The terms in which claims say that a call is judged fairly. None of this runs.
 import ./bearings { is_turned }
 import ./grid { Course, Point }
-import ./matching { Candidate, Ring, is_within_tolerance }
-import ./traverse { Finding, Settings }
+import ./matching { Candidate, Zone, agrees, agrees_in_distance_alone, is_within_tolerance }
+import ./traverse { Finding, Leg, Settings }
 
 // Nothing comes between the course that's written and the one that's run but the declination.
 pub spec fn is_run_as_written(run: Course, written: Course, settings: Settings) -> Bool {
@@ -10,47 +10,86 @@ pub spec fn is_run_as_written(run: Course, written: Course, settings: Settings) 
   run.distance == written.distance and is_turned(run.bearing, written.bearing, declination)
 }
 
+pub spec fn zone_of(leg: Leg, settings: Settings) -> Zone {
+  Zone {
+    corner: leg.from,
+    course: leg.course,
+    tolerance: settings.tolerance,
+    bearing_tolerance: settings.bearing_tolerance,
+  }
+}
+
 // A candidate is accepted if it alone agrees, and all that agree are listed if there are several.
-pub spec fn is_fair(finding: Finding, candidates: [Candidate], ring: Ring) -> Bool {
-  match finding {
-    :accepted(chosen) => agreeing(candidates, ring) == [chosen]
-    :ambiguous(rivals) => agreeing(candidates, ring) == rivals and rivals.size >= 2
-    :no_match(_) => agreeing(candidates, ring).is_empty()
+// Whatever the finding, so are all that agree in distance alone.
+pub spec fn is_fair(
+  finding: Finding,
+  off_bearing: [Candidate],
+  candidates: [Candidate],
+  zone: Zone,
+) -> Bool {
+  off_bearing == astray(candidates, zone) and match finding {
+    :accepted(chosen) => agreeing(candidates, zone) == [chosen]
+    :ambiguous(rivals) => agreeing(candidates, zone) == rivals and rivals.size >= 2
+    :no_match(_) => agreeing(candidates, zone).is_empty()
     :unanswered(_) | :unmarked => false
   }
 }
 
-// Whether a search around `near` reaches every point that agrees with the call, on any bearing.
-pub spec fn takes_in(near: Point, radius: Int, ring: Ring) -> Bool {
+// So a surveyor is told of every candidate at the call's distance, on whatever bearing.
+pub proof fn none_at_the_distance_is_dropped(
+  finding: Finding,
+  off_bearing: [Candidate],
+  candidates: [Candidate],
+  zone: Zone,
+) {
+  require is_fair(finding, off_bearing, candidates, zone)
+
+  claim every each in candidates {
+    if is_within_tolerance(zone, each.monument.at) {
+      finding == :accepted(each)
+        or (finding is :ambiguous(rivals) and rivals.has(each))
+        or off_bearing.has(each)
+    }
+  }
+}
+
+// Whether a search around `near` reaches every point at the call's distance, on any bearing.
+pub spec fn takes_in(near: Point, radius: Int, zone: Zone) -> Bool {
   every point: Point {
-    if is_within_tolerance(ring, point) { is_within_radius(near, radius, point) }
+    if is_within_tolerance(zone, point) { is_within_radius(near, radius, point) }
   }
 }
 
 // Such a search hides no rival. `fitting` stands for all the monuments in a catalog that fit a
 // phrase, however far away.
-pub proof fn no_rival_is_hidden(fitting: [Candidate], near: Point, radius: Size, ring: Ring) {
-  require takes_in(near, radius, ring)
+pub proof fn no_rival_is_hidden(fitting: [Candidate], near: Point, radius: Size, zone: Zone) {
+  require takes_in(near, radius, zone)
 
-  claim every finding: Finding {
-    is_fair(finding, found_among(fitting, near, radius), ring) == is_fair(finding, fitting, ring)
+  claim every finding: Finding, off_bearing: List<Candidate> {
+    is_fair(finding, off_bearing, found_among(fitting, near, radius), zone)
+      == is_fair(finding, off_bearing, fitting, zone)
   }
 
-  same_ones_agree(fitting, near, radius, ring)
+  same_ones_agree(fitting, near, radius, zone)
 }
 
-proof fn same_ones_agree(fitting: [Candidate], near: Point, radius: Size, ring: Ring) {
-  require takes_in(near, radius, ring)
+proof fn same_ones_agree(fitting: [Candidate], near: Point, radius: Size, zone: Zone) {
+  require takes_in(near, radius, zone)
 
-  claim agreeing(found_among(fitting, near, radius), ring) == agreeing(fitting, ring)
+  claim agreeing(found_among(fitting, near, radius), zone) == agreeing(fitting, zone)
+  claim astray(found_among(fitting, near, radius), zone) == astray(fitting, zone)
 
   if fitting.last() is some(last) {
-    same_ones_agree(fitting[..fitting.size - 1], near, radius, ring)
+    same_ones_agree(fitting[..fitting.size - 1], near, radius, zone)
   }
 }
 
-spec fn agreeing(candidates: [Candidate], ring: Ring) -> [Candidate] {
-  candidates.filter(each => is_within_tolerance(ring, each.monument.at))
+spec fn agreeing(candidates: [Candidate], zone: Zone) -> [Candidate] {
+  candidates.filter(each => agrees(zone, each.monument.at))
+}
+
+spec fn astray(candidates: [Candidate], zone: Zone) -> [Candidate] {
+  candidates.filter(each => agrees_in_distance_alone(zone, each.monument.at))
 }
 
 // What the library is meant to return, which is only tested.

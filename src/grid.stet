@@ -25,6 +25,13 @@ pub data Course { bearing: Bearing, distance: Length }
 // by which it's clockwise. A line of no length has no bearing.
 pub data Misfit { feet: F64, degrees: F64? }
 
+// The misfit in bearing to the nearest second, which is how it's both shown and judged.
+pub fn Misfit.seconds(self) -> Int? { rounded((try @degrees) * 3600.0) }
+
+pub fn rounded(number: F64) -> Int {
+  number.round().to_int() else panic("nothing on the grid is that large")
+}
+
 pub fn to_feet(length: Int) -> F64 { F64(length) / F64(lengths.foot) }
 
 // Where the course ends, or none if that's off the grid.

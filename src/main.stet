@@ -1,4 +1,5 @@
-// monuments --catalog FILE --from CORNER --tolerance LENGTH [--declination ANGLE] [DEED]
+// monuments --catalog FILE --from CORNER --tolerance LENGTH
+//           [--bearing-tolerance ANGLE] [--declination ANGLE] [DEED]
 //
 // Each call's entry is written as soon as it's known, so the report holds the chain so far however
 // the run ends.
@@ -8,7 +9,7 @@ import cli
 import grants
 import io
 import system
-import ./calls { read_declination, read_length }
+import ./calls { read_angle, read_declination, read_length }
 import ./grid { Point }
 import ./lengths { Length }
 import ./lookup { Lookup }
@@ -18,11 +19,12 @@ import ./traverse { Chain, Settings }
 
 // Resolves the monuments in a deed's calls against a county catalog.
 data Options {
-  deed: cli.File?,     // the calls, one on each line (default: standard input)
-  catalog: cli.File,   // a CSV file of id,easting,northing,description, in feet
-  from: Text,          // the known corner: a monument's id, or EASTING,NORTHING in feet
-  tolerance: Text,     // how far a distance may be off, such as "2 links" or 1.5ft
-  declination: Text?,  // turn every bearing by this much, such as "2°15' W"
+  deed: cli.File?,           // the calls, one on each line (default: standard input)
+  catalog: cli.File,         // a CSV file of id,easting,northing,description, in feet
+  from: Text,                // the known corner: a monument's id, or EASTING,NORTHING in feet
+  tolerance: Text,           // how far a distance may be off, such as "2 links" or 1.5ft
+  bearing_tolerance: Text?,  // how far a bearing may be off, such as "30 minutes"
+  declination: Text?,        // turn every bearing by this much, such as "2°15' W"
 }
 
 Options is cli.Cli {
@@ -30,6 +32,7 @@ Options is cli.Cli {
   catalog as "--catalog FILE",
   from as "--from CORNER",
   tolerance as "--tolerance LENGTH",
+  bearing_tolerance as "--bearing-tolerance ANGLE",
   declination as "--declination ANGLE"
 }
 
@@ -62,12 +65,17 @@ fn read_settings(options: Options) -> Settings {
 
   tolerance = read_length(options.tolerance)
     else fail Failure.bad_input("--tolerance has to be a length with its unit, such as \"2 links\"")
+  bearing_tolerance = options.bearing_tolerance.map(
+    text => read_angle(text) else fail Failure.bad_input(
+      "--bearing-tolerance has to be 0 to 90 degrees, with its units, such as \"30 minutes\""
+    )
+  )
   declination = options.declination.map(
     text => read_declination(text) else fail Failure.bad_input(
       "--declination has to be 0 to 90 degrees, with its units and E or W, such as \"2°15' W\""
     )
   )
-  Settings { tolerance, declination }
+  Settings { tolerance, bearing_tolerance, declination }
 }
 
 // A pipe couldn't be read again after a crash of the library.
@@ -98,13 +106,9 @@ fn known_corner(catalog: Lookup, corner: Str) -> Monument {
 
 fn retrace(take deed: io.Reader, catalog: Lookup, beginning: Monument, settings: Settings) -> Bool {
   claim before report.entry(_, line, step, _, _) { is_own_course(line, step, settings) }
-  claim before report.entry(_, line, step, _, _) {
-    is_fairly_judged(line, step, settings.tolerance)
-  }
+  claim before report.entry(_, line, step, _, _) { is_fairly_judged(line, step, settings) }
 
-  claim before report.entry(_, _, step, corner, _) {
-    is_linked(step, corner, beginning, settings.tolerance)
-  }
+  claim before report.entry(_, _, step, corner, _) { is_linked(step, corner, beginning, settings) }
 
   // The deed is read to its end, and each call's entry is written before the next line is read.
   claim if succeeds { last io.Reader.read_line returned none }

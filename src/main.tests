@@ -57,6 +57,16 @@ test "a tighter tolerance turns a match into a near miss" with scenarios {
   })
 }
 
+test "a bearing tolerance settles an ambiguous call, and the rival is still shown" with scenarios {
+  with_tool(() => {
+    expect run_command("{options} --bearing-tolerance 30min deed").stdout.contains("""
+        accepted: M-106 (iron pipe), score 100, misfit -0.50 ft and -0°01'15"
+          off the bearing: M-107 (iron pipe in concrete), score 80, misfit +0.48 ft and -2°29'33"
+        corner: E 6505.40 N 4778.60
+      """)
+  })
+}
+
 test "an unreadable call and those after it are all reported" with scenarios {
   with_tool(() => {
     result = run_command(options, input: "N 91 E 20 ch to a pile\n\nN 45 E 20 ch to a pile\n")
@@ -125,6 +135,10 @@ test "a run that can't start says why, and exits with 2" with scenarios {
     (
       "--declination 2°",
       "--declination has to be 0 to 90 degrees, with its units and E or W, such as \"2°15' W\"",
+    ),
+    (
+      "--bearing-tolerance 30",
+      "--bearing-tolerance has to be 0 to 90 degrees, with its units, such as \"30 minutes\"",
     ),
     ("--from M-1", "--from M-1 isn't an id in the catalog, or EASTING,NORTHING"),
     (
@@ -640,7 +654,8 @@ test "a declination does what turning the deed's bearings by hand does" (
   }
 
   declination = if turn < 0 { "{-turn}°W" } else { "{turn}°E" }
-  shared_options = "{options} --tolerance {each("2links", "3chains")}"
+  shared_options =
+    "{options} --tolerance {each("2links", "3chains")} {each("", "--bearing-tolerance 20°")}"
   with_tool(() => {
     var expected = run_command(shared_options, turned)
     for (plain, shown) in headings { expected.stdout = expected.stdout.replace(plain, shown) }

@@ -1,5 +1,6 @@
 // Decides which of the library's candidates a call means. The library's scores have no say here.
-import ./grid { Point }
+import ./bearings { Angle, second }
+import ./grid { Course, Point }
 import ./lengths { Length }
 
 pub data Monument { id: Text, description: Text, at: Point }
@@ -8,61 +9,115 @@ pub data Monument { id: Text, description: Text, at: Point }
 pub type Score = Int where 1 <= it <= 100
 pub data Candidate { monument: Monument, score: Score }
 
-// The points that are `distance` from `corner`, give or take `tolerance`.
-pub data Ring { corner: Point, distance: Length, tolerance: Length }
+// Where a call's monument may stand: at the course's distance from `corner`, give or take
+// `tolerance`, and on its bearing too if there's a `bearing_tolerance`.
+pub data Zone { corner: Point, course: Course, tolerance: Length, bearing_tolerance: Angle? }
 
 pub type Verdict = accepted(Candidate) | ambiguous(List<Candidate>) | no_match
 
 // Whether |d - distance| <= tolerance, where d is the straight line from the corner to the point.
 // It's stated in squares, since d is seldom a whole number.
-pub spec fn is_within_tolerance(ring: Ring, point: Point) -> Bool {
-  east = point.east - ring.corner.east
-  north = point.north - ring.corner.north
-  shortest = ring.distance - ring.tolerance
-  longest = ring.distance + ring.tolerance
+pub spec fn is_within_tolerance(zone: Zone, point: Point) -> Bool {
+  east = point.east - zone.corner.east
+  north = point.north - zone.corner.north
+  shortest = zone.course.distance - zone.tolerance
+  longest = zone.course.distance + zone.tolerance
   (shortest <= 0 or shortest * shortest <= east * east + north * north)
     and east * east + north * north <= longest * longest
 }
 
-fn Ring.has(self, point: Point) -> Bool {
+// Any bearing agrees if there's no bearing tolerance, and so does a point that has none.
+pub spec fn is_on_bearing(zone: Zone, point: Point) -> Bool {
+  allowed = zone.bearing_tolerance else return true
+  seconds = zone.course.misfit(zone.corner, point).seconds() else return true
+  -allowed <= seconds * second <= allowed or is_near_end(zone, point)
+}
+
+spec fn is_near_end(zone: Zone, point: Point) -> Bool {
+  end = zone.course.end(zone.corner) else return false
+  east = point.east - end.east
+  north = point.north - end.north
+  east * east + north * north <= zone.tolerance * zone.tolerance
+}
+
+pub spec fn agrees(zone: Zone, point: Point) -> Bool {
+  is_within_tolerance(zone, point) and is_on_bearing(zone, point)
+}
+
+pub spec fn agrees_in_distance_alone(zone: Zone, point: Point) -> Bool {
+  is_within_tolerance(zone, point) and not is_on_bearing(zone, point)
+}
+
+fn Zone.has(self, point: Point) -> Bool {
+  claim result == agrees(self, point)
+
+  @has_distance(point) and @has_bearing(point)
+}
+
+fn Zone.has_distance(self, point: Point) -> Bool {
   claim result == is_within_tolerance(self, point)
 
-  squared = square(point.east - @corner.east) + square(point.north - @corner.north)
-  square(max(@distance - @tolerance, 0)) <= squared <= square(@distance + @tolerance)
+  squared = squared_distance(@corner, point)
+  square(max(@course.distance - @tolerance, 0)) <= squared <= square(@course.distance + @tolerance)
+}
+
+fn Zone.has_bearing(self, point: Point) -> Bool {
+  claim result == is_on_bearing(self, point)
+
+  allowed = @bearing_tolerance else return true
+  seconds = @course.misfit(@corner, point).seconds() else return true
+  if seconds.abs() <= allowed / second { return true }
+
+  // On a short call, a small step aside is a large angle.
+  @course.end(@corner) is some(end) and squared_distance(end, point) <= square(@tolerance)
+}
+
+fn squared_distance(a: Point, b: Point) -> i128 {
+  square(b.east - a.east) + square(b.north - a.north)
 }
 
 fn square(n: Int) -> i128 { i128(n) * n }
 
-pub fn choose(candidates: [Candidate], ring: Ring) -> Verdict {
-  spec agreeing_count = candidates.count(each => is_within_tolerance(ring, each.monument.at))
+pub fn choose(candidates: [Candidate], zone: Zone) -> Verdict {
+  spec agreeing_count = candidates.count(each => agrees(zone, each.monument.at))
   claim (result is :no_match) == (agreeing_count == 0)
   claim (result is :accepted(_)) == (agreeing_count == 1)
   claim if result is :accepted(chosen) {
-    candidates.has(chosen) and is_within_tolerance(ring, chosen.monument.at)
+    candidates.has(chosen) and agrees(zone, chosen.monument.at)
   }
 
   claim if result is :ambiguous(rivals) {
-    rivals == candidates.filter(each => is_within_tolerance(ring, each.monument.at))
+    rivals == candidates.filter(each => agrees(zone, each.monument.at))
   }
 
   // No score or order of the list gets a monument picked over another that fits as well.
   claim if result is :accepted(chosen) {
-    every other in candidates {
-      other == chosen or not is_within_tolerance(ring, other.monument.at)
-    }
+    every other in candidates { other == chosen or not agrees(zone, other.monument.at) }
   }
+
+  // No bearing excuses a distance.
+  claim if result is :accepted(chosen) { is_within_tolerance(zone, chosen.monument.at) }
 
   // A monument that's accepted is never out of the call's reach, in any direction.
   claim if result is :accepted(chosen) {
-    spec reach = ring.distance + ring.tolerance
-    -reach <= chosen.monument.at.east - ring.corner.east <= reach
-      and -reach <= chosen.monument.at.north - ring.corner.north <= reach
+    spec reach = zone.course.distance + zone.tolerance
+    -reach <= chosen.monument.at.east - zone.corner.east <= reach
+      and -reach <= chosen.monument.at.north - zone.corner.north <= reach
   }
 
-  agreeing = candidates.filter(each => ring.has(each.monument.at))
+  agreeing = candidates.filter(each => zone.has(each.monument.at))
   match agreeing {
     [] => :no_match
     [only] => :accepted(only)
     else => :ambiguous(agreeing)
   }
+}
+
+// The candidates that agree in distance alone.
+pub fn off_bearing_among(candidates: [Candidate], zone: Zone) -> List<Candidate> {
+  claim result == candidates.filter(each => agrees_in_distance_alone(zone, each.monument.at))
+
+  candidates.filter(
+    each => zone.has_distance(each.monument.at) and not zone.has_bearing(each.monument.at)
+  )
 }

@@ -1,6 +1,14 @@
+import ./bearings { Bearing, degree }
 import ./lengths { foot, max_length }
 
-const ring = Ring { corner: Point { east: 0, north: 0 }, distance: 500 * foot, tolerance: foot }
+const due_north = Bearing { meridian: :north, angle: 0, side: :east }
+
+const zone = Zone {
+  corner: Point { east: 0, north: 0 },
+  course: Course { bearing: due_north, distance: 500 * foot },
+  tolerance: foot,
+  bearing_tolerance: none,
+}
 
 fn candidate(east: Int, north: Int, score: Score = 100) -> Candidate {
   at = Point { east, north }
@@ -8,35 +16,84 @@ fn candidate(east: Int, north: Int, score: Score = 100) -> Candidate {
 }
 
 test "the tolerance is met exactly, on both sides" {
-  expect ring.has(Point { east: 0, north: each(499, 500, 501) * foot })
-  expect ring.has(Point { east: -300_600_000, north: 400_800_000 })
-  expect not ring.has(Point { east: each(499 * foot - 1, 501 * foot + 1), north: 0 })
-  expect not ring.has(Point { east: 1, north: 501 * foot })
+  expect zone.has(Point { east: 0, north: each(499, 500, 501) * foot })
+  expect zone.has(Point { east: -300_600_000, north: 400_800_000 })
+  expect not zone.has(Point { east: each(499 * foot - 1, 501 * foot + 1), north: 0 })
+  expect not zone.has(Point { east: 1, north: 501 * foot })
 }
 
 test "a tolerance that's longer than the call takes in the corner itself" {
-  expect Ring { ..ring, tolerance: 600 * foot }.has(ring.corner)
+  expect Zone { ..zone, tolerance: 600 * foot }.has(zone.corner)
 }
 
 test "opposite ends of the grid can be compared" {
   corner = Point { east: -max_length, north: -max_length }
-  widest = Ring { corner, distance: max_length, tolerance: max_length }
+  widest = Zone {
+    ..zone,
+    corner,
+    course: Course { ..zone.course, distance: max_length },
+    tolerance: max_length,
+  }
+
   expect widest.has(Point { east: max_length, north: -max_length })
   expect not widest.has(Point { east: max_length, north: max_length })
 }
 
 test "the one candidate that agrees is accepted, even with the worst score" {
   fitting = candidate(300 * foot, 400 * foot, score: 1)
-  expect choose([candidate(0, 502 * foot), fitting], ring) == :accepted(fitting)
+  expect choose([candidate(0, 502 * foot), fitting], zone) == :accepted(fitting)
 }
 
 test "two that agree are ambiguous, even if one is better or they're in one place" {
   best = candidate(300 * foot, 400 * foot)
   other = each(candidate(0, -501 * foot, score: 1), best)
-  expect choose([best, candidate(0, 0), other], ring) == :ambiguous([best, other])
+  expect choose([best, candidate(0, 0), other], zone) == :ambiguous([best, other])
 }
 
 test "there's no match if none agrees" {
-  expect choose([], ring) == :no_match
-  expect choose([candidate(0, 498 * foot)], ring) == :no_match
+  expect choose([], zone) == :no_match
+  expect choose([candidate(0, 498 * foot)], zone) == :no_match
+}
+
+// The point that's 500 feet from the corner, and this many seconds clockwise of north.
+fn aside(seconds: F64) -> Point {
+  radians = (seconds / 3600.0).to_radians()
+  Point { east: grid.rounded(500e6 * radians.sin()), north: grid.rounded(500e6 * radians.cos()) }
+}
+
+test "a bearing is judged to the nearest second, on both sides" {
+  narrow = Zone { ..zone, bearing_tolerance: degree + each(0, second - 1) }
+  sign = each(1.0, -1.0)
+  expect narrow.has(aside(sign * 3600.4))
+  expect not narrow.has(aside(sign * 3600.6))
+}
+
+test "even the widest bearing tolerance takes in nothing behind the surveyor" {
+  widest = Zone { ..zone, bearing_tolerance: 90 * degree }
+  expect widest.has(Point { east: each(500, -500) * foot, north: 0 })
+  expect not widest.has(Point { east: 0, north: -500 * foot })
+}
+
+test "a point within the tolerance of the call's end agrees, whatever its bearing" {
+  due_east = Course { bearing: Bearing { ..due_north, angle: 90 * degree }, distance: 10 * foot }
+  short = Zone { ..zone, course: due_east, bearing_tolerance: 0 }
+  sign = each(1, -1)
+  expect short.has(Point { east: 10 * foot, north: sign * foot })
+  expect not short.has(Point { east: 10 * foot, north: sign * (foot + 1) })
+}
+
+test "the corner itself has no bearing to be off, but its distance still has to agree" {
+  strict = Zone { ..zone, bearing_tolerance: 0 }
+  expect Zone { ..strict, tolerance: 500 * foot }.has(zone.corner)
+  expect not strict.has(zone.corner)
+}
+
+test "one that agrees in both is accepted over those that agree in distance alone" {
+  narrow = Zone { ..zone, bearing_tolerance: degree }
+  (behind, ahead, beside) =
+    (candidate(0, -500 * foot), candidate(0, 501 * foot), candidate(500 * foot, 0))
+  candidates = [behind, candidate(0, 502 * foot), ahead, candidate(foot, -502 * foot), beside]
+  expect choose(candidates, narrow) == :accepted(ahead)
+  expect off_bearing_among(candidates, narrow) == [behind, beside]
+  expect off_bearing_among(candidates, zone) == []
 }

@@ -2,16 +2,19 @@
 part of main
 
 import ./calls { read_call }
-import ./fairness { is_fair, is_run_as_written, takes_in }
-import ./matching { Ring, is_within_tolerance }
+import ./fairness { is_fair, is_run_as_written, takes_in, zone_of }
+import ./matching { is_within_tolerance }
 import ./traverse { Step }
 
 // Each setting is what its option says, and is left out only if the option is.
 spec fn is_as_given(settings: Settings, options: Options) -> Bool {
-  read_length(options.tolerance) == settings.tolerance and match options.declination {
-    some(text) => settings.declination is some(used) and read_declination(text) == used
-    none => settings.declination is none
-  }
+  read_length(options.tolerance) == settings.tolerance
+    and (options.bearing_tolerance is none) == (settings.bearing_tolerance is none)
+    and (options.declination is none) == (settings.declination is none)
+    and (if options.bearing_tolerance is some(text) {
+      read_angle(text) == settings.bearing_tolerance
+    })
+    and (if options.declination is some(text) { read_declination(text) == settings.declination })
 }
 
 // The course that's reported is the line's own, turned by any declination.
@@ -22,12 +25,14 @@ spec fn is_own_course(line: [u8], step: Step, settings: Settings) -> Bool {
 
 // What's reported of a phrase is fair to one whole answer from the catalog, which was asked about
 // that phrase as far out as a monument could agree.
-spec fn is_fairly_judged(line: [u8], step: Step, tolerance: Length) -> Bool {
+spec fn is_fairly_judged(line: [u8], step: Step, settings: Settings) -> Bool {
   if step is :ran(leg) and read_call(line) returns call and call.target is :phrase(phrase) {
-    ring = Ring { corner: leg.from, distance: call.course.distance, tolerance }
+    zone = zone_of(leg, settings)
     leg.finding is :unanswered(_)
       or any Lookup.search(_, asked, near, radius) returned found {
-        asked == phrase and takes_in(near, radius, ring) and is_fair(leg.finding, found, ring)
+        asked == phrase
+          and takes_in(near, radius, zone)
+          and is_fair(leg.finding, leg.off_bearing, found, zone)
       }
   } else {
     true
@@ -36,13 +41,13 @@ spec fn is_fairly_judged(line: [u8], step: Step, tolerance: Length) -> Bool {
 
 // Whatever the library does, a call starts at the corner that was last reported. It ends on a
 // monument that's within the tolerance, or else where its own course leads.
-spec fn is_linked(step: Step, corner: Point?, beginning: Monument, tolerance: Length) -> Bool {
+spec fn is_linked(step: Step, corner: Point?, beginning: Monument, settings: Settings) -> Bool {
   match step {
     :ran(leg) => {
-      ring = Ring { corner: leg.from, distance: leg.course.distance, tolerance }
+      zone = zone_of(leg, settings)
       stands_at(leg.from, beginning)
         and if leg.finding is :accepted(chosen) {
-          corner == chosen.monument.at and is_within_tolerance(ring, chosen.monument.at)
+          corner == chosen.monument.at and is_within_tolerance(zone, chosen.monument.at)
         } else {
           corner == leg.course.end(leg.from)
         }

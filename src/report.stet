@@ -1,7 +1,7 @@
 // Words what became of each call.
 import printf { replace_control_chars }
 import ./bearings { Bearing, second }
-import ./grid { Misfit, Point, to_feet }
+import ./grid { Misfit, Point, rounded, to_feet }
 import ./matching { Candidate, Monument }
 import ./traverse { Leg, Settings, Step }
 
@@ -12,7 +12,10 @@ pub fn opening(beginning: Monument) -> Text {
 // `corner` is where the chain stands after this call.
 pub fn entry(line_number: Int, line: [u8], step: Step, corner: Point?, settings: Settings) -> Text {
   details = match step {
-    :ran(leg) => run_as(leg, settings) + findings(leg) + [corner_line(leg, corner)]
+    :ran(leg) => run_as(leg, settings)
+      + findings(leg, settings)
+      + off_bearing_lines(leg)
+      + [corner_line(leg, corner)]
     :unreadable(why) => ["unreadable: {why.reason}"]
     :no_corner => ["not looked up: there's no previous corner to measure from"]
   }
@@ -35,26 +38,31 @@ fn run_as(leg: Leg, settings: Settings) -> List<Text> {
   if settings.declination is none { [] } else { ["run as: {bearing_text(leg.course.bearing)}"] }
 }
 
-fn findings(leg: Leg) -> List<Text> {
+fn findings(leg: Leg, settings: Settings) -> List<Text> {
   claim result.size >= 1
   claim result[0].starts_with("accepted") == (leg.finding is :accepted(_))
   claim result[0].starts_with("ambiguous") == (leg.finding is :ambiguous(_))
 
+  checked = if settings.bearing_tolerance is none { "distance" } else { "distance and bearing" }
   match leg.finding {
     :accepted(chosen) => ["accepted: {measured(chosen, leg)}"]
     :ambiguous(rivals) => {
-      var lines: List<Text> = ["ambiguous: {rivals.size} candidates agree with the distance"]
+      var lines: List<Text> = ["ambiguous: {rivals.size} candidates agree with the {checked}"]
       for rival in rivals { lines.push("  {measured(rival, leg)}") }
       lines
     }
     :no_match(some(nearest)) => [
-      "no match: no candidate agrees with the distance",
+      "no match: no candidate agrees with the {checked}",
       "  nearest: {measured(nearest, leg)}",
     ]
     :no_match(none) => ["no match: no monument nearby fits the phrase"]
     :unanswered(trouble) => ["not looked up: {trouble.reason}"]
     :unmarked => ["the call names no monument"]
   }
+}
+
+fn off_bearing_lines(leg: Leg) -> List<Text> {
+  leg.off_bearing.map(each => "  off the bearing: {measured(each, leg)}")
 }
 
 fn corner_line(leg: Leg, corner: Point?) -> Text {
@@ -83,8 +91,7 @@ fn coordinates(at: Point) -> Text {
 fn misfit_text(misfit: Misfit) -> Text {
   feet = in_hundredths(misfit.feet)
   length = "{sign(feet.units)}{feet.abs()} ft"
-  degrees = misfit.degrees else return "{length}, with no bearing"
-  seconds = rounded(degrees * 3600.0)
+  seconds = misfit.seconds() else return "{length}, with no bearing"
   "{length} and {sign(seconds)}{angle_text(seconds.abs())}"
 }
 
@@ -102,10 +109,6 @@ fn in_hundredths(feet: F64) -> Feet { Feet.units(rounded(feet * 100.0)) }
 fn angle_text(seconds: Int) -> Text {
   minutes = seconds / 60
   "{minutes / 60}°{(minutes % 60).zero_pad(2)}'{(seconds % 60).zero_pad(2)}\""
-}
-
-fn rounded(number: F64) -> Int {
-  number.round().to_int() else panic("nothing on the grid is that large")
 }
 
 fn sign(number: Int) -> Str {

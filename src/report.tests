@@ -27,7 +27,8 @@ test "a coordinate that rounds to zero has no sign" {
 }
 
 test "a corner that isn't a monument says so" {
-  step = Step.ran(Leg { from: origin, course: read_call("east 0 feet").course, finding: :unmarked })
+  course = read_call("east 0 feet").course
+  step = Step.ran(Leg { from: origin, course, finding: :unmarked, off_bearing: [] })
   expect entry(3, " east 0 feet", step, origin, plain)
     == "\nLine 3: east 0 feet\n  the call names no monument\n  corner: E 0.00 N 0.00 (computed from the call)\n"
   expect entry(3, "", step, none, plain)

@@ -1,14 +1,20 @@
 // Follows a deed's calls from corner to corner.
-import ./bearings { Declination }
+import ./bearings { Angle, Declination }
 import ./calls { Unreadable, read_call }
-import ./fairness { is_fair, is_run_as_written, takes_in }
+import ./fairness { is_fair, is_run_as_written, takes_in, zone_of }
 import ./grid { Course, Point }
 import ./lengths { Length }
 import ./lookup { Trouble }
-import ./matching { Candidate, Monument, Ring, choose, is_within_tolerance }
+import ./matching {
+  Candidate, Monument, Zone, agrees, choose, is_within_tolerance, off_bearing_among,
+}
 
 // What the surveyor chose for the whole deed.
-pub data Settings { tolerance: Length, declination: Declination? = none }
+pub data Settings {
+  tolerance: Length,
+  bearing_tolerance: Angle? = none,
+  declination: Declination? = none,
+}
 
 // What was found at the end of a course.
 pub type Finding =
@@ -18,8 +24,12 @@ pub type Finding =
   | unanswered(Trouble)
   | unmarked  // The call names no monument.
 
-// `course` is the one that was run, after any declination.
-pub data Leg { from: Point, course: Course, finding: Finding }
+pub data Leg {
+  from: Point,
+  course: Course,  // As it was run, after any declination.
+  finding: Finding,
+  off_bearing: List<Candidate>,  // These agree in distance alone.
+}
 
 // What became of one call.
 pub type Step = ran(Leg) | unreadable(Unreadable) | no_corner
@@ -57,13 +67,8 @@ pub fn Chain.follow(
   claim if result is :ran(leg) {
     old @corner == leg.from
       and if leg.finding is :accepted(chosen) {
-        spec ring = Ring {
-          corner: leg.from,
-          distance: leg.course.distance,
-          tolerance: @settings.tolerance,
-        }
-
-        is_within_tolerance(ring, chosen.monument.at) and @corner == chosen.monument.at
+        is_within_tolerance(zone_of(leg, @settings), chosen.monument.at)
+          and @corner == chosen.monument.at
       } else {
         @corner == leg.course.end(leg.from)
       }
@@ -82,18 +87,20 @@ pub fn Chain.follow(
   // finding is fair to all that come back.
   claim ask.calls.size <= 1
   claim if result is :ran(leg) {
-    spec ring = Ring {
-      corner: leg.from,
-      distance: leg.course.distance,
-      tolerance: @settings.tolerance,
-    }
-
+    spec zone = zone_of(leg, @settings)
     match read_call(line).target {
       :unmarked => leg.finding is :unmarked
-      :beginning => is_fair(leg.finding, [Candidate { monument: @beginning, score: 100 }], ring)
+      :beginning => is_fair(
+        leg.finding,
+        leg.off_bearing,
+        [Candidate { monument: @beginning, score: 100 }],
+        zone,
+      )
       :phrase(_) if leg.finding is :unanswered(_) => ask failed _
       :phrase(phrase) => any ask(_, asked, near, radius) returned found {
-        asked == phrase and takes_in(near, radius, ring) and is_fair(leg.finding, found, ring)
+        asked == phrase
+          and takes_in(near, radius, zone)
+          and is_fair(leg.finding, leg.off_bearing, found, zone)
       }
     }
   }
@@ -109,19 +116,21 @@ pub fn Chain.follow(
     course.bearing = course.bearing.turned(declination)
   }
 
-  finding = match call.target {
-    :unmarked => Finding.unmarked
-    :beginning => @judge([Candidate { monument: @beginning, score: 100 }], from, course)
+  Settings { tolerance, bearing_tolerance, .. } = @settings
+  zone = Zone { corner: from, course, tolerance, bearing_tolerance }
+  (finding, off_bearing) = match call.target {
+    :unmarked => (Finding.unmarked, List<Candidate>())
+    :beginning => judge([Candidate { monument: @beginning, score: 100 }], zone)
     :phrase(phrase) => {
       // The search is around the corner, and not the course's end, so that it misses no rival on
       // another bearing. It reaches past the tolerance, so that a near miss can be shown.
-      radius = 2 * (course.distance + @settings.tolerance)
-      @judge(ask(search, phrase, from, radius), from, course) catch why { :unanswered(why) }
+      radius = 2 * (course.distance + tolerance)
+      judge(ask(search, phrase, from, radius), zone) catch why { (:unanswered(why), []) }
     }
   }
 
   @corner = if finding is :accepted(chosen) { chosen.monument.at } else { course.end(from) }
-  :ran(Leg { from, course, finding })
+  :ran(Leg { from, course, finding, off_bearing })
 }
 
 // This is here because a claim can name a function's calls, but not a closure's.
@@ -134,17 +143,19 @@ fn ask(
   search(phrase, near, radius)
 }
 
-fn Chain.judge(self, candidates: [Candidate], from: Point, course: Course) -> Finding {
-  spec allowed = Ring { corner: from, distance: course.distance, tolerance: @settings.tolerance }
-  spec agreeing_count = candidates.count(each => is_within_tolerance(allowed, each.monument.at))
-  claim (result is :accepted(_)) == (agreeing_count == 1)
-  claim (result is :ambiguous(_)) == (agreeing_count >= 2)
-  claim is_fair(result, candidates, allowed)
+// Returns the finding, and the candidates that are off the bearing.
+fn judge(candidates: [Candidate], zone: Zone) -> (Finding, List<Candidate>) {
+  spec agreeing_count = candidates.count(each => agrees(zone, each.monument.at))
+  claim (result.0 is :accepted(_)) == (agreeing_count == 1)
+  claim (result.0 is :ambiguous(_)) == (agreeing_count >= 2)
+  claim is_fair(result.0, result.1, candidates, zone)
 
-  ring = Ring { corner: from, distance: course.distance, tolerance: @settings.tolerance }
-  match choose(candidates, ring) {
+  finding: Finding = match choose(candidates, zone) {
     :accepted(chosen) => :accepted(chosen)
     :ambiguous(rivals) => :ambiguous(rivals)
-    :no_match => :no_match(candidates.min_by(each => course.gap(from, each.monument.at)))
+    :no_match =>
+      :no_match(candidates.min_by(each => zone.course.gap(zone.corner, each.monument.at)))
   }
+
+  (finding, off_bearing_among(candidates, zone))
 }

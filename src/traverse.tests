@@ -1,4 +1,4 @@
-import ./bearings { degree }
+import ./bearings { Side, degree }
 import ./lengths { foot }
 
 fn point(east: Int, north: Int) -> Point { Point { east: east * foot, north: north * foot } }
@@ -56,6 +56,14 @@ test "a call back to the beginning has to agree like any other" {
   expect chain.follow_among("south {feet} feet to the beginning", []).finding() == finding
 }
 
+test "so does its bearing, if there's a bearing tolerance" {
+  var chain = new_chain(Settings { ..plain, bearing_tolerance: degree })
+  expect chain.follow_among("north 100 feet", []).is_resolved()
+  expect chain.follow_among("S 2 W 100 feet to the beginning", []) is :ran(leg)
+    and leg.finding == :no_match(stone(0, 0))
+    and leg.off_bearing == [stone(0, 0)]
+}
+
 test "nothing is accepted after a call that can't be read" {
   var chain = new_chain()
   stones = [stone(0, 100)]
@@ -89,23 +97,63 @@ table Heading | eastward: Int | northward: Int {
   west        | -1            | 0
 }
 
-test "a chain agrees with a plain model" (spots: List<(Spot, Spot)>, deed: List<(Heading, Feet)>) {
-  stones = spots.map(((east, north)) => stone(east, north))
-  var chain = new_chain(), here = (0, 0)
-  for (heading, feet) in deed {
-    agreeing = spots.filter(((east, north)) => {
-      squared = (east - here.0).pow(2) + (north - here.1).pow(2)
-      (F64(squared).sqrt() - F64(feet)).abs() <= 1.0
-    })
+// On a grid of whole feet, these bearing tolerances need no trigonometry.
+table Slack | angle: Angle? {
+  unchecked | none
+  exact     | 0
+  diagonal  | 45 * degree
+  square    | 90 * degree
+}
 
-    finding = chain.follow_among("{heading} {feet} feet to a stone", stones).finding()
+// `along` and `across` are the feet from the corner, in the call's direction and to either side.
+fn Slack.allows(self, along: Int, across: Int, feet: Int) -> Bool {
+  (along - feet).pow(2) + across.pow(2) <= 1 or match self {
+    :unchecked => true
+    :exact => along >= 0 and across == 0
+    :diagonal => along >= across.abs()
+    :square => along >= 0
+  }
+}
+
+test "a chain agrees with a plain model" (
+  spots: List<(Spot, Spot)>,
+  deed: List<(Heading, Feet)>,
+  side: Side?,
+) {
+  slack = each(Slack.all)
+  declination = side.map(toward => Declination { angle: 90 * degree, side: toward })
+  stones = spots.map(((east, north)) => stone(east, north))
+  var chain = new_chain(Settings { ..plain, bearing_tolerance: slack.angle, declination })
+  var here = (0, 0)
+  for (heading, feet) in deed {
+    (eastward, northward) = match side {
+      none => (heading.eastward, heading.northward)
+      some(:east) => (heading.northward, -heading.eastward)
+      some(:west) => (-heading.northward, heading.eastward)
+    }
+
+    var agreeing = List<(Int, Int)>(), off_bearing = List<Candidate>()
+    for (east, north) in spots {
+      along = (east - here.0) * eastward + (north - here.1) * northward
+      across = (east - here.0) * northward - (north - here.1) * eastward
+      if (F64(along.pow(2) + across.pow(2)).sqrt() - F64(feet)).abs() > 1.0 { continue }
+      if slack.allows(along, across, feet) {
+        agreeing.push((east, north))
+      } else {
+        off_bearing.push(stone(east, north))
+      }
+    }
+
+    step = chain.follow_among("{heading} {feet} feet to a stone", stones)
+    finding = step.finding()
     here = if agreeing is [only] {
       only
     } else {
-      (here.0 + heading.eastward * feet, here.1 + heading.northward * feet)
+      (here.0 + eastward * feet, here.1 + northward * feet)
     }
 
     expect chain.corner == point(here.0, here.1)
+    expect step is :ran(leg) and leg.off_bearing == off_bearing
     match agreeing.size {
       0 => expect finding is some(:no_match(_))
       1 => expect finding == :accepted(stone(here.0, here.1))
