@@ -9,6 +9,7 @@ import cli
 import grants
 import io
 import system
+import ./advice { Advice }
 import ./calls { read_angle, read_declination, read_length }
 import ./grid { Point }
 import ./lengths { Length }
@@ -128,7 +129,8 @@ fn retrace(take deed: io.Reader, catalog: Lookup, beginning: Monument, settings:
   }
 
   write(report.opening(beginning))
-  var chain = Chain.new(beginning, settings)
+  var chain = Chain.new(beginning, settings), advice = Advice.new()
+  is_advised = settings.bearing_tolerance is not none or settings.declination is not none
   var line_number = 0, call_count = 0, unresolved_lines = List<Int>()
   while deed.read_line() is some(line) {
     invariant stands_at(chain.corner, beginning)
@@ -140,10 +142,12 @@ fn retrace(take deed: io.Reader, catalog: Lookup, beginning: Monument, settings:
     if line.trim() is [] | ['#', ..] { continue }
     step = chain.follow(line, (phrase, near, radius) => catalog.search(phrase, near, radius))
     call_count += 1
+    if is_advised { advice.note(step) }
     if not step.is_resolved() { unresolved_lines.push(line_number) }
     write(report.entry(line_number, line, step, chain.corner, settings))
   }
 
+  if is_advised { write(report.declination_that_fits(advice)) }
   write(report.closing(call_count, unresolved_lines))
   unresolved_lines.is_empty()
 }

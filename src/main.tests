@@ -67,6 +67,22 @@ test "a bearing tolerance settles an ambiguous call, and the rival is still show
   })
 }
 
+test "the advice is measured from the bearings as written, whatever the declination"
+    with scenarios {
+  (declination, unresolved) = each(
+    ("", "1 unresolved: line 5"),
+    ("--declination 0°E", "1 unresolved: line 5"),
+    ("--declination '0.7 sec W'", "1 unresolved: line 5"),
+
+    // This moves the stump's computed corner 8 feet, so that the closing call misses.
+    ("--declination '20 min E'", "2 unresolved: line 5, line 6"),
+  )
+  with_tool(() => {
+    expect run_command("{options} --bearing-tolerance 1° {declination} deed").stdout
+      .ends_with("\n\nDeclination that fits: 0°00'55\" E (3 lines)\n\n5 calls, {unresolved}\n")
+  })
+}
+
 test "an unreadable call and those after it are all reported" with scenarios {
   with_tool(() => {
     result = run_command(options, input: "N 91 E 20 ch to a pile\n\nN 45 E 20 ch to a pile\n")
@@ -133,7 +149,7 @@ test "a run that can't start says why, and exits with 2" with scenarios {
   (arguments, message) = each(
     ("--tolerance 2", "--tolerance has to be a length with its unit, such as \"2 links\""),
     (
-      "--declination 2°",
+      `--declination "2°15'"`,
       "--declination has to be 0 to 90 degrees, with its units and E or W, such as \"2°15' W\"",
     ),
     (
@@ -162,11 +178,13 @@ test "a report that nobody can read exits with 3" with scenarios {
 }
 
 // Retraces calls from monument A of a small catalog in testdata/lots/.
-fn expect_report(lot: Str, calls: Str, exit_code: u8, stdout: Str) {
+fn expect_report(lot: Str, calls: Str, exit_code: u8, stdout: Str, more_options: Str = "") {
   catalog = "testdata/lots/{lot}.csv"
   scenarios.run(main, autostart: false, files: [(catalog, "")], () => {
-    expect run_command("--catalog {catalog} --from A --tolerance 2links", input: "{calls}\n")
-      == CommandResult { exit_code, stdout }
+    expect run_command(
+      "--catalog {catalog} --from A --tolerance 2links {more_options}",
+      input: "{calls}\n",
+    ) == CommandResult { exit_code, stdout }
   })
 }
 
@@ -633,6 +651,12 @@ fn by_hand(azimuth: Int) -> Text {
   }
 }
 
+// The advice is measured from the bearings as written, so it's the one thing that turning changes.
+fn without_advice(result: CommandResult) -> CommandResult {
+  kept = result.stdout.split_text("\n\n").filter(each => not each.starts_with("Declination that"))
+  CommandResult { ..result, stdout: kept.join("\n\n") }
+}
+
 type Azimuths = List<Degrees> where it.size <= 6
 
 test "a declination does what turning the deed's bearings by hand does" (
@@ -657,8 +681,260 @@ test "a declination does what turning the deed's bearings by hand does" (
   shared_options =
     "{options} --tolerance {each("2links", "3chains")} {each("", "--bearing-tolerance 20°")}"
   with_tool(() => {
-    var expected = run_command(shared_options, turned)
+    var expected = without_advice(run_command(shared_options, turned))
     for (plain, shown) in headings { expected.stdout = expected.stdout.replace(plain, shown) }
-    expect run_command("{shared_options} --declination {declination}", written) == expected
+    expect without_advice(run_command("{shared_options} --declination {declination}", written))
+      == expected
   })
+}
+
+test "a stone pile behind the surveyor is off the bearing" with scenarios {
+  calls = """
+    thence north 10 chains to the old stone pile
+    thence east 5 chains to a post
+    """
+  more = `--bearing-tolerance "1 degree"`
+  expect_report(
+    "pile_behind",
+    calls,
+    1,
+    """
+      Beginning at A (granite bound)
+        corner: E 1000.00 N 1000.00
+
+      Line 1: thence north 10 chains to the old stone pile
+        no match: no candidate agrees with the distance and bearing
+          nearest: B (stone pile), score 100, misfit +0.00 ft and +180°00'00"
+          off the bearing: B (stone pile), score 100, misfit +0.00 ft and +180°00'00"
+        corner: E 1000.00 N 1660.00 (computed from the call)
+
+      Line 2: thence east 5 chains to a post
+        accepted: C (cedar post), score 67, misfit +0.00 ft and +0°00'00"
+        corner: E 1330.00 N 1660.00
+
+      Declination that fits: unknown
+
+      2 calls, 1 unresolved: line 1
+
+      """,
+    more,
+  )
+}
+
+test "the mill lot's two pipes are told apart by their bearings" with scenarios {
+  calls = """
+    thence north 45 degrees east 20 chains to the old stone pile
+    thence S 60° E 40 rods to a large white oak
+    thence due south 12 chains 50 links to an iron pipe
+    thence west 1,435 feet to a chestnut stump
+    thence N 17° 35' W 3.53 chains to the place of beginning
+    """
+  stdout = """
+    Beginning at M-101 (iron pin at the fork of Mill Road)
+      corner: E 5000.00 N 5000.00
+
+    Line 1: thence north 45 degrees east 20 chains to the old stone pile
+      accepted: M-102 (pile of stones), score 100, misfit +0.38 ft and +0°00'55"
+      corner: E 5933.90 N 5933.40
+
+    Line 2: thence S 60° E 40 rods to a large white oak
+      accepted: M-104 (white oak, blazed), score 80, misfit -0.18 ft and +0°02'20"
+      corner: E 6505.10 N 5603.10
+
+    Line 3: thence due south 12 chains 50 links to an iron pipe
+      accepted: M-106 (iron pipe), score 100, misfit -0.50 ft and -0°01'15"
+        off the bearing: M-107 (iron pipe in concrete), score 80, misfit +0.48 ft and -2°29'33"
+      corner: E 6505.40 N 4778.60
+
+    Line 4: thence west 1,435 feet to a chestnut stump
+      no match: no monument nearby fits the phrase
+      corner: E 5070.40 N 4778.60 (computed from the call)
+
+    Line 5: thence N 17° 35' W 3.53 chains to the place of beginning
+      accepted: M-101 (iron pin at the fork of Mill Road), score 100, misfit -0.66 ft and -0°03'22"
+      corner: E 5000.00 N 5000.00
+
+    Declination that fits: 0°00'55" E (3 lines)
+
+    5 calls, 1 unresolved: line 4
+
+    """
+  with_tool(() => {
+    expect run_command("{options} --bearing-tolerance '30 minutes'", calls)
+      == CommandResult { exit_code: 1, stdout }
+  })
+}
+
+test "each call that's run shows its turned bearing" with scenarios {
+  calls = """
+    thence N 89 E 10 chains to an iron pipe
+    thence S 3 E 100 feet to a point
+    thence S 87 W 100 feet
+    thence N 1°30' W 2 chains to a point
+    thence N 91 W 1 chain to a post
+    thence north 1 chain to a post
+    """
+  more = `--declination "3 degrees east"`
+  expect_report(
+    "turned_pipe",
+    calls,
+    1,
+    """
+      Beginning at A (granite bound)
+        corner: E 1000.00 N 1000.00
+
+      Line 1: thence N 89 E 10 chains to an iron pipe
+        run as: S 88°00'00" E
+        accepted: B (iron pipe), score 100, misfit +0.00 ft and -0°00'01"
+        corner: E 1659.60 N 976.97
+
+      Line 2: thence S 3 E 100 feet to a point
+        run as: S 0°00'00" E
+        the call names no monument
+        corner: E 1659.60 N 876.97 (computed from the call)
+
+      Line 3: thence S 87 W 100 feet
+        run as: N 90°00'00" W
+        the call names no monument
+        corner: E 1559.60 N 876.97 (computed from the call)
+
+      Line 4: thence N 1°30' W 2 chains to a point
+        run as: N 1°30'00" E
+        the call names no monument
+        corner: E 1563.06 N 1008.92 (computed from the call)
+
+      Line 5: thence N 91 W 1 chain to a post
+        unreadable: the angle has to be from 0 to 90 degrees, with minutes and seconds under 60
+
+      Line 6: thence north 1 chain to a post
+        not looked up: there's no previous corner to measure from
+
+      Declination that fits: 2°59'59" E (1 line)
+
+      6 calls, 2 unresolved: line 5, line 6
+
+      """,
+    more,
+  )
+}
+
+test "rivals on the turned bearing come before those that are off it" with scenarios {
+  calls = """
+    thence north 10 chains to an iron pin
+    thence east 5 chains to a white oak
+    """
+  more = `--declination "2°15' W" --bearing-tolerance "30'"`
+  expect_report(
+    "four_pins",
+    calls,
+    1,
+    """
+      Beginning at A (granite bound)
+        corner: E 1000.00 N 1000.00
+
+      Line 1: thence north 10 chains to an iron pin
+        run as: N 2°15'00" W
+        ambiguous: 2 candidates agree with the distance and bearing
+          B (iron pin), score 100, misfit +0.50 ft and -0°10'00"
+          C (iron pin), score 100, misfit -0.40 ft and +0°15'00"
+          off the bearing: F (iron pin), score 100, misfit +0.00 ft and -157°45'01"
+          off the bearing: D (iron pin), score 100, misfit +0.00 ft and +2°15'00"
+        corner: E 974.09 N 1659.49 (computed from the call)
+
+      Line 2: thence east 5 chains to a white oak
+        run as: N 87°45'00" E
+        accepted: G (white oak), score 100, misfit +0.20 ft and +0°00'03"
+        corner: E 1304.03 N 1672.45
+
+      Declination that fits: unknown
+
+      2 calls, 1 unresolved: line 1
+
+      """,
+    more,
+  )
+}
+
+test "a bearing agrees to the nearest second, or by being near the call's end" with scenarios {
+  calls = """
+    thence north 100 chains to a stone
+    thence east 10 feet to a post
+    thence south 10 chains to an iron pipe
+    """
+  more = `--bearing-tolerance "0°30'00\""`
+  expect_report(
+    "narrow_misses",
+    calls,
+    1,
+    """
+      Beginning at A (granite bound)
+        corner: E 1000.00 N 1000.00
+
+      Line 1: thence north 100 chains to a stone
+        accepted: B (stone), score 100, misfit +0.00 ft and +0°30'00"
+          off the bearing: X (stone), score 100, misfit +0.00 ft and -0°30'01"
+        corner: E 1057.60 N 7599.75
+
+      Line 2: thence east 10 feet to a post
+        accepted: C (post), score 100, misfit +0.07 ft and -6°50'34"
+          off the bearing: Y (post), score 100, misfit +0.10 ft and +7°58'11"
+        corner: E 1067.60 N 7600.95
+
+      Line 3: thence south 10 chains to an iron pipe
+        no match: no candidate agrees with the distance and bearing
+          nearest: D (iron pipe), score 100, misfit +2.00 ft and +0°00'00"
+        corner: E 1067.60 N 6940.95 (computed from the call)
+
+      Declination that fits: 0°30'00" E (1 line)
+
+      3 calls, 1 unresolved: line 3
+
+      """,
+    more,
+  )
+}
+
+test "the declination that fits is the more westerly of two middle turns" with scenarios {
+  calls = """
+    thence north 10 chains to a stone pile
+    thence east 10 chains to a white oak
+    thence south 10 chains to an iron pipe
+    thence west 10 chains to the point of beginning, containing 10 acres
+    """
+  more = `--declination "1° w" --bearing-tolerance "2 1/2 degrees"`
+  expect_report(
+    "ten_acres",
+    calls,
+    0,
+    """
+      Beginning at A (granite bound)
+        corner: E 1000.00 N 1000.00
+
+      Line 1: thence north 10 chains to a stone pile
+        run as: N 1°00'00" W
+        accepted: B (stone pile), score 100, misfit +0.00 ft and -2°05'59"
+        corner: E 964.31 N 1659.03
+
+      Line 2: thence east 10 chains to a white oak
+        run as: N 89°00'00" E
+        accepted: C (white oak), score 100, misfit +0.00 ft and -1°54'00"
+        corner: E 1623.46 N 1692.42
+
+      Line 3: thence south 10 chains to an iron pipe
+        run as: S 1°00'00" E
+        accepted: D (iron pipe), score 100, misfit +0.00 ft and -1°59'59"
+        corner: E 1658.00 N 1033.32
+
+      Line 4: thence west 10 chains to the point of beginning, containing 10 acres
+        run as: S 89°00'00" W
+        accepted: A (granite bound), score 100, misfit -1.16 ft and -1°53'56"
+        corner: E 1000.00 N 1000.00
+
+      Declination that fits: 2°59'59" W (4 lines)
+
+      4 calls, none unresolved
+
+      """,
+    more,
+  )
 }

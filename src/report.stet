@@ -1,5 +1,6 @@
 // Words what became of each call.
 import printf { replace_control_chars }
+import ./advice { Advice }
 import ./bearings { Bearing, second }
 import ./grid { Misfit, Point, rounded, to_feet }
 import ./matching { Candidate, Monument }
@@ -22,6 +23,13 @@ pub fn entry(line_number: Int, line: [u8], step: Step, corner: Point?, settings:
 
   call = replace_control_chars(line.utf8_lossy().trim().replace("\t", " "))
   "\nLine {line_number}: {call}\n  {details.join("\n  ")}\n"
+}
+
+pub fn declination_that_fits(advice: Advice) -> Text {
+  seconds = advice.declination() else return "\nDeclination that fits: unknown\n"
+  side = if seconds < 0 { "W" } else { "E" }
+  lines = advice.turns.size.with_noun("line", "lines")
+  "\nDeclination that fits: {angle_text(seconds.abs())} {side} ({lines})\n"
 }
 
 pub fn closing(call_count: Int, unresolved_lines: [Int]) -> Text {

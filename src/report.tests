@@ -1,4 +1,5 @@
 import ./calls { read_call }
+import ./traverse { Finding }
 
 const origin = Point { east: 0, north: 0 }
 const plain = Settings { tolerance: 0 }
@@ -28,7 +29,14 @@ test "a coordinate that rounds to zero has no sign" {
 
 test "a corner that isn't a monument says so" {
   course = read_call("east 0 feet").course
-  step = Step.ran(Leg { from: origin, course, finding: :unmarked, off_bearing: [] })
+  step = Step.ran(Leg {
+    from: origin,
+    written: course.bearing,
+    course,
+    finding: :unmarked,
+    off_bearing: [],
+  })
+
   expect entry(3, " east 0 feet", step, origin, plain)
     == "\nLine 3: east 0 feet\n  the call names no monument\n  corner: E 0.00 N 0.00 (computed from the call)\n"
   expect entry(3, "", step, none, plain)
@@ -43,4 +51,16 @@ test "a deed or a catalog can't put control characters in the report" {
 test "the closing line lists the unresolved calls" {
   expect closing(1, []) == "\n1 call, none unresolved\n"
   expect closing(9, [2, 7]) == "\n9 calls, 2 unresolved: line 2, line 7\n"
+}
+
+test "the declination that fits is east if it's 0" {
+  var advice = Advice.new()
+  expect declination_that_fits(advice) == "\nDeclination that fits: unknown\n"
+
+  (bearing, shown) = each((`N 0°0'0.4" E`, `0°00'00" E`), (`N 0°0'0.6" E`, `0°00'01" W`))
+  course = read_call("{bearing} 100 feet").course
+  monument = Monument { id: "A", description: "oak", at: Point { east: 0, north: course.distance } }
+  finding = Finding.accepted(Candidate { monument, score: 100 })
+  advice.note(:ran(Leg { from: origin, written: course.bearing, course, finding, off_bearing: [] }))
+  expect declination_that_fits(advice) == "\nDeclination that fits: {shown} (1 line)\n"
 }

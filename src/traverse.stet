@@ -1,5 +1,5 @@
 // Follows a deed's calls from corner to corner.
-import ./bearings { Angle, Declination }
+import ./bearings { Angle, Bearing, Declination }
 import ./calls { Unreadable, read_call }
 import ./fairness { is_fair, is_run_as_written, takes_in, zone_of }
 import ./grid { Course, Point }
@@ -26,6 +26,7 @@ pub type Finding =
 
 pub data Leg {
   from: Point,
+  written: Bearing,
   course: Course,  // As it was run, after any declination.
   finding: Finding,
   off_bearing: List<Candidate>,  // These agree in distance alone.
@@ -60,6 +61,7 @@ pub fn Chain.follow(
   claim if result is :no_corner { old @corner is none }
   claim if result is :ran(leg) {
     is_run_as_written(leg.course, read_call(line).course, @settings)
+      and leg.written == read_call(line).course.bearing
   }
 
   // Each call starts where the last one ended. It ends on a monument only if that's within the
@@ -130,7 +132,7 @@ pub fn Chain.follow(
   }
 
   @corner = if finding is :accepted(chosen) { chosen.monument.at } else { course.end(from) }
-  :ran(Leg { from, course, finding, off_bearing })
+  :ran(Leg { from, written: call.course.bearing, course, finding, off_bearing })
 }
 
 // This is here because a claim can name a function's calls, but not a closure's.
