@@ -108,7 +108,6 @@ fn known_corner(catalog: Lookup, corner: Str) -> Monument {
 fn retrace(take deed: io.Reader, catalog: Lookup, beginning: Monument, settings: Settings) -> Bool {
   claim before report.entry(_, line, step, _, _) { is_own_course(line, step, settings) }
   claim before report.entry(_, line, step, _, _) { is_fairly_judged(line, step, settings) }
-
   claim before report.entry(_, _, step, corner, _) { is_linked(step, corner, beginning, settings) }
 
   // The deed is read to its end, and each call's entry is written before the next line is read.
@@ -144,6 +143,8 @@ fn retrace(take deed: io.Reader, catalog: Lookup, beginning: Monument, settings:
     call_count += 1
     if is_advised { advice.note(step) }
     if not step.is_resolved() { unresolved_lines.push(line_number) }
+    prove is_fairly_judged(line, step, settings)
+    prove is_linked(step, chain.corner, beginning, settings)
     write(report.entry(line_number, line, step, chain.corner, settings))
   }
 

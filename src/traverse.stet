@@ -113,11 +113,7 @@ pub fn Chain.follow(
   }
 
   from = @corner else return :no_corner
-  var course = call.course
-  if @settings.declination is some(declination) {
-    course.bearing = course.bearing.turned(declination)
-  }
-
+  course = as_run(call.course, @settings)
   Settings { tolerance, bearing_tolerance, .. } = @settings
   zone = Zone { corner: from, course, tolerance, bearing_tolerance }
   (finding, off_bearing) = match call.target {
@@ -133,6 +129,13 @@ pub fn Chain.follow(
 
   @corner = if finding is :accepted(chosen) { chosen.monument.at } else { course.end(from) }
   :ran(Leg { from, written: call.course.bearing, course, finding, off_bearing })
+}
+
+fn as_run(written: Course, settings: Settings) -> Course {
+  claim is_run_as_written(result, written, settings)
+
+  declination = settings.declination else return written
+  Course { ..written, bearing: written.bearing.turned(declination) }
 }
 
 // This is here because a claim can name a function's calls, but not a closure's.
