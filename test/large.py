@@ -1,14 +1,17 @@
 #!/usr/bin/env python3
 """Retraces 900 calls among half a million monuments, and checks each one against a plain model.
 
-That covers its verdict, the monuments shown, their misfits, its corner and the closing line."""
+That covers its verdict, the monuments shown, their misfits, its corner and the closing line. The
+deed is run as it is, and then with a declination to find and to allow for."""
 import math
 import os
 import random
 import re
+import statistics
 import subprocess
 
 TOLERANCE = 2.0
+DECLINATION = -8_105  # In seconds, with east positive.
 FEET_IN = {"chains": 66, "rods": 16.5, "links": 0.66, "feet": 1}
 OTHER_KINDS = ["iron pin", "white oak, blazed", "stone wall corner", "cedar post by the stone pile"]
 START = (75_000.0, 75_000.0)
@@ -59,25 +62,25 @@ with open("county.csv", "w", encoding="utf-8") as catalog:
         east, north = anywhere()
         catalog.write(f'X{i},{east},{north},"{witnessed(rng.choice(OTHER_KINDS))}"\n')
 
-options = ["--catalog", "county.csv", "--from", "%s,%s" % START, "--tolerance", f"{TOLERANCE} feet"]
-run = subprocess.run(
-    [os.environ["PROGRAM"], *options], input="".join(lines), capture_output=True, encoding="utf-8"
-)
-assert (run.returncode, run.stderr) == (1, ""), run.stderr
-_, *entries, closing = run.stdout.split("\n\n")
-assert len(entries) == len(lines), len(entries)
+
+def is_on_bearing(corner, azimuth, feet, at, allowed):
+    if allowed is None or at == corner or math.dist(end_of(corner, azimuth, feet), at) <= TOLERANCE:
+        return True
+    return abs(round(misfit(corner, azimuth, feet, at)[1])) <= allowed
 
 
-def judge(corner, azimuth, feet):
-    """Returns a call's verdict, the piles that it shows, and where it ends."""
+def judge(corner, azimuth, feet, allowed):
+    """Returns a call's verdict, the piles that it shows, those off the bearing, and where it ends."""
     end = end_of(corner, azimuth, feet)
-    agreeing = [i for i, at in enumerate(piles) if abs(math.dist(corner, at) - feet) <= TOLERANCE]
+    in_ring = [i for i, at in enumerate(piles) if abs(math.dist(corner, at) - feet) <= TOLERANCE]
+    agreeing = [i for i in in_ring if is_on_bearing(corner, azimuth, feet, piles[i], allowed)]
+    off = [i for i in in_ring if i not in agreeing]
     if len(agreeing) == 1:
-        return "accepted", agreeing, piles[agreeing[0]]
+        return "accepted", agreeing, off, piles[agreeing[0]]
     if agreeing:
-        return f"ambiguous: {len(agreeing)} candidates", agreeing, end
+        return f"ambiguous: {len(agreeing)} candidates", agreeing, off, end
     sought = [i for i, at in enumerate(piles) if math.dist(corner, at) <= 2 * (feet + TOLERANCE)]
-    return "no match", sorted(sought, key=lambda i: math.dist(end, piles[i]))[:1], end
+    return "no match", sorted(sought, key=lambda i: math.dist(end, piles[i]))[:1], off, end
 
 
 def misfit(corner, azimuth, feet, at):
@@ -114,16 +117,72 @@ def check_corner(entry, end, is_accepted):
     assert source == ("" if is_accepted else " (computed from the call)"), entry
 
 
-corner, kinds, unresolved = START, set(), []
-for number, (line, course, entry) in enumerate(zip(lines, courses, entries), 1):
-    verdict, shown, end = judge(corner, *course)
-    assert entry.startswith(f"Line {number}: {line}  {verdict}"), (entry, verdict)
-    check_candidates(entry, shown, corner, *course)
-    check_corner(entry, end, verdict == "accepted")
-    corner = end
-    kinds.add(verdict.split(":")[0])
-    if verdict != "accepted":
-        unresolved.append(f"line {number}")
+def angle_text(seconds):
+    return f"{seconds // 3600}°{seconds // 60 % 60:02}'{seconds % 60:02}\""
 
+
+def declination_text(seconds):
+    return f"{angle_text(abs(seconds))} {'W' if seconds < 0 else 'E'}"
+
+
+def bearing_text(azimuth):
+    seconds, right = round(azimuth * 3600) % 1_296_000, 324_000
+    east, north = end_of((0, 0), seconds / 3600, 1)
+    angle = min(seconds % (2 * right), -seconds % (2 * right))
+    return f"{'S' if north < -1e-9 else 'N'} {angle_text(angle)} {'W' if east < -1e-9 else 'E'}"
+
+
+def check_run(lines, courses, declination=None, allowed=None):
+    """Takes both options in seconds. Returns the kinds of verdict, and the declination that fits."""
+    options = ["--catalog", "county.csv", "--from", "%s,%s" % START, "--tolerance", f"{TOLERANCE} feet"]
+    if declination is not None:
+        options += ["--declination", declination_text(declination)]
+    if allowed is not None:
+        options += ["--bearing-tolerance", angle_text(allowed)]
+    run = subprocess.run(
+        [os.environ["PROGRAM"], *options], input="".join(lines), capture_output=True, encoding="utf-8"
+    )
+    assert (run.returncode, run.stderr) == (1, ""), run.stderr
+    _, *entries, closing = run.stdout.split("\n\n")
+    advice = None if (declination, allowed) == (None, None) else entries.pop()
+    assert len(entries) == len(lines), len(entries)
+
+    corner, is_computed, kinds, unresolved, turns = START, False, set(), [], []
+    for number, (line, (written, feet), entry) in enumerate(zip(lines, courses, entries), 1):
+        azimuth = written + (declination or 0) / 3600
+        verdict, shown, off, end = judge(corner, azimuth, feet, allowed)
+        run_as = "" if declination is None else f"  run as: {bearing_text(azimuth)}\n"
+        assert entry.startswith(f"Line {number}: {line}{run_as}  {verdict}"), (entry, verdict)
+        findings, _, rest = entry.partition("\n    off the bearing: ")
+        check_candidates(findings, shown, corner, azimuth, feet)
+        check_candidates(rest, off, corner, azimuth, feet)
+        check_corner(entry, end, verdict == "accepted")
+        if verdict != "accepted":
+            unresolved.append(f"line {number}")
+        elif feet >= 100 and end != corner and not is_computed:
+            turns.append(round(misfit(corner, written, feet, end)[1]))
+        corner, is_computed = end, verdict != "accepted"
+        kinds.add(verdict.split(":")[0])
+
+    assert closing == f"900 calls, {len(unresolved)} unresolved: {', '.join(unresolved)}\n", closing
+    median = statistics.median_low(turns)
+    assert advice in (None, f"Declination that fits: {declination_text(median)} ({len(turns)} lines)"), advice
+    return kinds, median
+
+
+kinds, _ = check_run(lines, courses)
 assert len(kinds) == 3, "the deed lacks a kind of outcome"
-assert closing == f"900 calls, {len(unresolved)} unresolved: {', '.join(unresolved)}\n", closing
+
+# The same deed by an old compass: a first run finds its declination, and a second one uses that.
+old_courses = [(azimuth - DECLINATION / 3600, feet) for azimuth, feet in courses]
+old_lines = [
+    re.sub(r"[NS] .*?\" [EW]", bearing_text(azimuth), line, count=1)
+    for line, (azimuth, _) in zip(lines, old_courses)
+]
+_, found = check_run(old_lines, old_courses, allowed=10 * 3600)
+assert abs(found - DECLINATION) <= 60, found
+check_run(old_lines, old_courses, declination=found, allowed=3 * 60)
+
+# It takes a wide bearing tolerance to make a stray a rival.
+kinds, _ = check_run(old_lines, old_courses, declination=found, allowed=30 * 3600)
+assert len(kinds) == 3, "the deed lacks a kind of outcome"
