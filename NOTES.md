@@ -40,7 +40,7 @@
 - Each part of a length, the tolerance among them, is rounded up to a millionth of a foot, and a
   catalog's coordinates are cut off at six decimal places. None may be over a billion feet. Each part
   of an angle is rounded up to a millionth of a second.
-- In a bearing, a distance or the tolerance, a fraction of 1 or more is refused as "1/0" is, since
+- In a bearing, a distance or an option, a fraction of 1 or more is refused as "1/0" is, since
   "201/2" may be "20 1/2" with its space lost. A phrase may have any fraction.
 - A no-break or fixed-width space, such as a word processor's, is a space in a call or a description.
 - A point right after a letter or a sign ends an abbreviation, as in "N.45 E". So "E.5 chains" is 5

@@ -2,7 +2,8 @@
 
 Follows a deed's calls from a known corner, and works out which monument in the county catalog each
 one means. A C library (county/) proposes candidates for a phrase such as "the old stone pile". One
-is accepted only if it's the only one whose distance from the previous corner agrees with the call.
+is accepted only if it's the only one whose distance from the previous corner agrees with the call,
+or with `--bearing-tolerance`, the only one whose distance and bearing both do.
 
     stet release -o out/monuments    # needs a C compiler; ship the whole of out/
     out/monuments --catalog testdata/county.csv --from M-101 --tolerance "2 links" testdata/deed.txt
@@ -31,7 +32,7 @@ than the call says, or clockwise of its bearing.
   other form, such as "then northeast nine chains to a stone", is taken for a remark on the post. It
   gets no entry, and the run can exit with 0.
 - **The closing call,** such as "to the point of beginning, containing 40 acres, more or less", runs
-  to the known corner. Its distance has to agree like any other's.
+  to the known corner. It has to agree like any other call.
 - **The catalog** is a UTF-8 CSV file with the header `id,easting,northing,description`, in feet on a
   plane grid, with one monument on each line.
 - **A monument's name** ends at a comma, at a word such as "near", or where a distance begins, in
@@ -56,21 +57,64 @@ The library runs in a sandboxed process. If it crashes, the catalog is reloaded 
 again. Standard error shows the crash, and the report goes on. A lookup has no time limit, so a
 library that hangs stops the run until someone kills its process.
 
+## Bearings and the declination
+An old compass's north isn't the grid's, and deeds seldom say by how much. So run once with a wide
+bearing tolerance, and read the advice just before the closing count.
+
+    out/monuments --catalog testdata/county.csv --from M-101 --tolerance "2 links" \
+      --bearing-tolerance "5 degrees" testdata/deed.txt
+
+    Declination that fits: 0°00'55" E (2 lines)
+
+Then run again with that declination, and a narrow bearing tolerance.
+
+    out/monuments --catalog testdata/county.csv --from M-101 --tolerance "2 links" \
+      --bearing-tolerance "30 minutes" --declination "0°00'55\" E" testdata/deed.txt
+
+    Line 4: thence due south 12 chains 50 links to an iron pipe
+      run as: S 0°00'55" W
+      accepted: M-106 (iron pipe), score 100, misfit -0.50 ft and -0°02'10"
+        off the bearing: M-107 (iron pipe in concrete), score 80, misfit +0.48 ft and -2°30'28"
+      corner: E 6505.40 N 4778.60
+
+- **Both options** take an angle from 0 to 90 degrees, and either can be used alone. It's written as
+  in a bearing, but every part needs its unit and the degrees may be left out: `1°30'`,
+  `2 1/2 degrees` or `30 minutes`.
+- **`--declination`** also needs E, W, east or west. East turns every call's bearing clockwise, and
+  west the other way. Corners, misfits and the nearest candidate all go by the turned bearing.
+- **`--bearing-tolerance`** is how large a candidate's bearing misfit may be, to the nearest second.
+  One that's within `--tolerance` of the call's computed end also agrees in bearing, as does one that
+  has no bearing. Those that agree in distance alone are listed as "off the bearing".
+- **The declination that fits** comes with either option, and changes no verdict. It's the median
+  turn from a bearing as written to its accepted monument, so it replaces a declination that you
+  gave, and isn't added to it. Only calls of 100 feet or more count, and none that starts at a
+  computed corner. In the first run a computed corner drifts, and the monuments after it may all be
+  missed, so the advice can rest on few lines.
+
 ## What's proved
 - **The tolerance.** Whatever candidates the library returns, a monument is accepted only if the
   position given for it is at the call's distance from the previous corner, give or take the
-  tolerance.
+  tolerance. That's so whatever its bearing.
 - **Rivals.** The library is asked about a call's phrase as far out as a monument could agree, on
   every bearing. Of all that it returns, one is accepted exactly when it alone agrees, and the call
   is ambiguous exactly when several do. That holds of the whole catalog too, if the library returns
   just the monuments in reach that fit the phrase, which is only tested.
+- **Bearings.** With a bearing tolerance, agreeing is by the rule above, in both distance and bearing.
+  Every candidate that agrees in distance is handed to the report as accepted, as a rival or as off
+  the bearing. Working out the bearing misfit and the computed end that the rule goes by is only
+  tested, as is that the report prints each of those candidates.
+- **The declination.** A call is run at its written distance, on its written bearing turned by exactly
+  the declination, and it's judged by that course. That the whole report matches the one for a deed
+  turned by hand is only tested. The declination that fits is the median of the turns that were
+  noted, or the more westerly of two. Which calls count, and their turns, are only tested.
 - **Distances and angles.** If a call is read, every number before its "to" counts once, at the
-  value of its figures and in the unit written after it. So does every number in the tolerance. A
-  chain is 66 feet, 4 rods or 100 links, and each part of a distance converts to within a millionth
-  of a foot. The angle is from 0 to 90 degrees. The proof starts from the line's numbers and words.
-  Splitting it into those, which word is which unit, the quadrant, the phrase, and that a good call
-  isn't refused are only tested. The reader of figures gives no value to a fraction of 1 or more.
-  That the call or the tolerance is then refused is only tested.
+  value of its figures and in the unit written after it. So does every number in either tolerance or
+  the declination. A chain is 66 feet, 4 rods or 100 links, and each part of a distance converts to
+  within a millionth of a foot. An angle is from 0 to 90 degrees. The proof starts from the line's
+  numbers and words. Splitting it into those, which word is which unit, the quadrant, the
+  declination's side, the phrase, that an option's angle needs its units, and that a good call isn't
+  refused are only tested. The reader of figures gives no value to a fraction of 1 or more. That the
+  call or the option is then refused is only tested.
 - **The first corner** is the monument that the library gives for the id in `--from`. Only if it
   gives none is `--from` read as coordinates, and reading those is only tested.
 - **The chain of corners.** A call that can be read is run from the corner that was last reported,
@@ -104,6 +148,7 @@ library that hangs stops the run until someone kills its process.
   two are then put right. That a reloaded catalog is the same one is checked on every search, by a
   checksum.
 - **A deed of 900 calls** among half a million monuments is compared with a plain model, for each
-  verdict, misfit and corner. The program takes a few seconds on it.
+  verdict, misfit and corner. So are the two runs that find and use its declination, with the advice
+  and the candidates that are off the bearing. The program takes a few seconds on each.
 
 The scripts in test/ need Python 3, and a C compiler that has both sanitizers.
