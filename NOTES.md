@@ -1,8 +1,12 @@
 # Notes
 
 ## Open questions about the spec
-- **Should `--bearing-tolerance "90 minutes"` be read?** It's refused, in either option, since the
-  angle is written as in a bearing, where minutes and seconds are under 60. Write `1°30'`.
+- **Should a note get a monument accepted that doesn't agree with its call?** It doesn't. The ticket
+  says that the call is accepted at the surveyor's monument, but it doesn't lift rule 1, which is
+  SPEC.md's, or rule 4. So if that monument is off in distance, or off the bearing tolerance, the
+  entry shows its misfit under "no match", and the call is unresolved and ends at its computed corner.
+- **Should `[use`, a tab and an id be a note?** It isn't, by rule 13, so its phrase is looked up. The
+  entry shows the tab as a space, and has a score where a note would give "by id".
 
 ## Rules that must always hold
 1. No monument is accepted unless its distance from the previous corner is within the tolerance of
@@ -15,14 +19,25 @@
 5. A crash of the catalog library never loses the chain of corners.
 6. Every call is in the report, and one that wasn't resolved is never passed off as resolved.
 7. Words that come after a name and a distance never make a monument a candidate, whether they're in
-   the deed or in the catalog, and whether the distance has a unit's word or the foot mark.
+   the deed or in the catalog, and whether the distance has a unit's word or the foot mark. A note
+   such as `[use M-108]` is no part of those words.
 8. A call to the beginning gets the same answer with or without the acreage after it.
 9. Where both names have more than a size, the size that opens either never decides whether they fit.
 10. A declination gives the same verdicts, misfits and corners as the same deed with its bearings
     turned by hand.
 11. A candidate that agrees in distance is always in the call's entry.
+12. A call with a note never ends on any monument but the one that the note names.
+13. A deed with no `[use ` in it, in capitals or not, gets the report that it got before there were
+    notes.
 
 ## Other rules
+- A note's monument is its call's one candidate, however far away, and even if the call is to the
+  beginning or names no monument. It's shown "by id" wherever it's listed.
+- A note's id has to be the catalog's exactly, capitals and inner spaces included. It's never read
+  as coordinates, even those of `--from`. An id that's empty or isn't UTF-8 makes the line unreadable.
+- Only spaces and one period, comma or semicolon may follow a note, so it goes after any acreage. A
+  note on a line of its own is an unreadable call, and one in a comment is skipped with it.
+- A note doesn't bring back a corner that was lost, since there's no distance to check it by.
 - With no bearing tolerance, distance alone decides whether a candidate agrees. One on the wrong
   bearing can then be accepted, or make a call ambiguous.
 - A bearing misfit is judged as it's shown, to the nearest second, and one of exactly the bearing
@@ -35,14 +50,16 @@
   degrees is east. With no bearing tolerance the advice can be over 90 degrees, which no option takes.
 - After an unresolved call, the chain goes on from the corner that its bearing and distance lead to.
   After an unreadable one there's no corner, so no later call is resolved.
-- Angles of exactly 0 and 90 degrees are read.
+- Angles of exactly 0 and 90 degrees are read. Minutes and seconds are under 60 in either option too,
+  so "90 minutes" is refused.
 - A distance that's off by exactly the tolerance agrees. The tolerance needs a unit.
 - Each part of a length, the tolerance among them, is rounded up to a millionth of a foot, and a
   catalog's coordinates are cut off at six decimal places. None may be over a billion feet. Each part
   of an angle is rounded up to a millionth of a second.
 - In a bearing, a distance or an option, a fraction of 1 or more is refused as "1/0" is, since
   "201/2" may be "20 1/2" with its space lost. A phrase may have any fraction.
-- A no-break or fixed-width space, such as a word processor's, is a space in a call or a description.
+- A no-break or fixed-width space, such as a word processor's, is a space in a call or a description,
+  and after `[use` or around a note's id.
 - A point right after a letter or a sign ends an abbreviation, as in "N.45 E". So "E.5 chains" is 5
   chains, and "45°.5'" has 5 minutes. After a space, a comma or a semicolon, ".5" is a half.
 - A pole or a perch is a rod. The parts of a distance go from the largest unit to the smallest.
@@ -54,11 +71,13 @@
   to a stone" has no second call, since no call may write that distance, so the stone gets no entry.
 - A deed's lines end in LF or CR LF. Any other line break inside one, such as a CR alone, ends the
   run there with code 2.
-- A call with no "to", or to "a point", ends at a computed corner and doesn't count as unresolved.
+- Unless it has a note, a call with no "to", or to "a point", ends at a computed corner and doesn't
+  count as unresolved.
 - A call to the "beginning", or to the "point" or "place of beginning", has the known corner as its
   one candidate, if the line ends there or goes on with a comma, a semicolon, a period, "(",
   "containing" or "and containing". The rest is then ignored, even if it isn't UTF-8, except that a
-  second call makes the line unreadable. With anything else next, the phrase is looked up.
+  second call makes the line unreadable and a note is read as on any line. With anything else next,
+  the phrase is looked up.
 - A monument is a candidate if its name and the phrase's share more than half of the shorter one's
   words. Case, plurals and words such as "old" don't matter, and county/words.c has a few synonyms.
   A plural ends in -s, -es or -ies, though "gases" and "lenses" miss their singulars, and "lease"
@@ -91,7 +110,7 @@
   none agrees, the one nearest the call's end is shown.
 - A lookup is tried three times. If the library crashes on all three, or the catalog can't be
   reloaded, that call is unresolved and the next one tries again. A lookup has no time limit.
-- If the catalog's file has changed when it's reloaded, no phrase is resolved against it. Putting the
-  old one back doesn't help, unless the library crashes again.
+- If the catalog's file has changed when it's reloaded, no phrase or id is resolved against it.
+  Putting the old one back doesn't help, unless the library crashes again.
 - A catalog has to be a regular file. One malformed line or repeated id gets all of it refused.
 - A crash while the catalog is first loaded ends the run with code 101, before any call is read.
