@@ -9,7 +9,9 @@ pub foreign type Catalog
 pub port Catalogs {
   Catalog.open(file: grants.Readable) -> Catalog fails glue.LibraryError
   Catalog.checksum(self) readonly -> u64
+
   Catalog.find(self, id: Str) readonly -> Monument?
+    guarded claim if result is some(monument) { monument.id == id }
 
   // Every monument within `radius` of `near` whose description fits the phrase, from west to east.
   Catalog.search(self, phrase: Str, near: Point, radius: Size) readonly -> List<Candidate>

@@ -28,7 +28,7 @@ pub fn Lookup.open(file: grants.Readable) -> Lookup {
   Lookup { catalog, checksum }
 }
 
-pub fn Lookup.find(self, id: Str) -> Monument? { despite_crashes(() => @catalog.find(id)) }
+pub fn Lookup.find(self, id: Str) -> Monument? { @ask_unchanged(() => @catalog.find(id)) }
 
 pub fn Lookup.search(self, phrase: Str, near: Point, radius: Size) -> List<Candidate> {
   // The result is the whole of one answer from the library, to the very question that was asked.
@@ -38,12 +38,15 @@ pub fn Lookup.search(self, phrase: Str, near: Point, radius: Size) -> List<Candi
     }
   }
 
-  // A file that was edited or cut short may lack a rival, and one deed mustn't mix two catalogs.
-  // The checksum is asked for last, so that it shows any reload that came before the search.
-  (candidates, checksum) =
-    despite_crashes(() => (@catalog.search(phrase, near, radius), @catalog.checksum()))
+  @ask_unchanged(() => @catalog.search(phrase, near, radius))
+}
+
+// A file that was edited or cut short may lack a rival, and one deed mustn't mix two catalogs.
+fn Lookup.ask_unchanged<R: Copy + Owned>(self, ask: concurrent fn() -> R) -> R {
+  // The checksum is asked for last, so that it shows any reload that came before the answer.
+  (answer, checksum) = despite_crashes(() => (ask(), @catalog.checksum()))
   if checksum != @checksum { fail Trouble.changed }
-  candidates
+  answer
 }
 
 fn despite_crashes<R: Copy + Owned>(ask: concurrent fn() -> R) -> R {

@@ -19,7 +19,12 @@ Crashes is Fate {
 type Flaky {}
 
 Flaky is Catalogs {
-  forward open, checksum, find
+  forward open, checksum
+
+  fn find(self, catalog: Catalog, id: Str) -> Monument? {
+    if Fate.is_crash_next() { panic("the library crashed") }
+    catalog.find(id)
+  }
 
   fn search(self, catalog: Catalog, phrase: Str, near: Point, radius: Size) -> List<Candidate> {
     if Fate.is_crash_next() { panic("the library crashed") }
@@ -54,4 +59,34 @@ test "no candidates are taken from a catalog that has changed" {
   other = Catalog.open(grants.readable("testdata/spreadsheet.csv"))
   Catalogs.checksum.answer_next(other.checksum())
   expect lookup.oaks() fails :changed
+}
+
+test "an id is asked for three times" {
+  sim.allow_panics(5)
+  lookup = Lookup.open(grants.readable("testdata/county.csv"))
+  with Fate = Crashes { left: 5 }, Catalogs = Flaky {} {
+    expect lookup.find("M-105") fails :crashed
+    expect lookup.find("M-105")?.description == "red oak"
+  }
+}
+
+test "a catalog that has changed isn't trusted to have an id, or to lack one" {
+  lookup = Lookup.open(grants.readable("testdata/county.csv"))
+  other = Catalog.open(grants.readable("testdata/spreadsheet.csv"))
+  Catalogs.checksum.answer_next(other.checksum())
+  expect lookup.find(each("M-105", "M-999")) fails :changed
+}
+
+type Confused {}
+
+Confused is Catalogs {
+  forward open, checksum, search
+
+  fn find(self, catalog: Catalog, _id: Str) -> Monument? { catalog.find("M-104") }
+}
+
+test "a monument with another id is never taken for the one that was asked for" {
+  sim.allow_panics(3)
+  lookup = Lookup.open(grants.readable("testdata/county.csv"))
+  with Catalogs = Confused {} { expect lookup.find("M-105") fails :crashed }
 }
