@@ -21,6 +21,7 @@ pub table Unreadable | reason: Str {
   too_long           | "the distance is over a billion feet"
   bad_target         | "expected \"to\" and a monument after the distance"
   two_calls          | "each call needs a line of its own"
+  bad_note           | "a note has to be written as [use ID], at the end of the line"
 }
 
 pub fn read_call(line: [u8]) -> Call {

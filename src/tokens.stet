@@ -57,12 +57,17 @@ fn in_plain_form(line: Str) -> Text {
       '¼' => text.add(" 1/4")
       '½' => text.add(" 1/2")
       '¾' => text.add(" 3/4")
-      '\u{a0}' | '\u{2000}'..='\u{200a}' | '\u{202f}' => text.push(' ')
+      _ if is_space(char) => text.push(' ')
       else => text.push_char(char.lower_ascii())
     }
   }
 
   text
+}
+
+// A word processor's no-break and fixed-width spaces count.
+pub fn is_space(char: Char) -> Bool {
+  char is ' ' | '\u{a0}' | '\u{2000}'..='\u{200a}' | '\u{202f}'
 }
 
 // The point in " .5" or ",.5" starts a number, but the one in "N.45" ends an abbreviation.

@@ -1,0 +1,47 @@
+// Takes the surveyor's note, such as "[use M-108]", off the end of a call.
+import ./calls { Unreadable }
+import ./tokens { is_space }
+
+const opening = "[use"
+
+// `rest` is the line as it would be without the note.
+pub data Note { id: Text, rest: List<u8> }
+
+// Returns none if the line has no "[use ". One that opens anything but a note is refused, since a
+// note that's passed over could let the call end on another monument.
+pub fn read_note(line: [u8]) -> Note? {
+  start = try note_start(line)
+  text = line[start + opening.size..].utf8() else fail Unreadable.not_utf8
+  (inside, some(after)) = text.cut(']') else fail Unreadable.bad_note
+  id = trim_spaces(inside)
+  if id.is_empty() or id.has('[') or trim_spaces(after) is not "" | "." | "," | ";" {
+    fail Unreadable.bad_note
+  }
+
+  Note { id, rest: concat([line[..start], after]) }
+}
+
+fn note_start(line: [u8]) -> Size? {
+  for at, byte in line {
+    if byte == '[' and opens_note(line[at..]) { return at }
+  }
+
+  none
+}
+
+fn opens_note(text: [u8]) -> Bool {
+  text.starts_with_no_case_ascii(opening)
+    and text.decode_char(opening.size) is some((char, _))
+    and is_space(char)
+}
+
+// Tabs go too, as they do around an id in the catalog.
+fn trim_spaces(text: Str) -> Str {
+  var kept = text, rest = text
+  while rest.next_char() is some(char) and is_gap(char) { kept = rest }
+  rest = kept
+  while rest.next_back() is some(char) and is_gap(char) { kept = rest }
+  kept
+}
+
+fn is_gap(char: Char) -> Bool { is_space(char) or char == '\t' }
