@@ -6,10 +6,11 @@ import ./bearings { Angle, Bearing, Declination, Meridian, Side, angle_of, degre
 import ./figures { Sums, are_words, is_angle_as_written, is_as_written, plus_angle, read_so_far }
 import ./grid { Course }
 import ./lengths { Length, Unit, length_of, unit_named }
+import ./notes { read_note }
 import ./tokens { Tokens, split_at_to }
 
-// What a call runs to.
-pub type Target = phrase(Text) | beginning | unmarked
+// What a call runs to. A note's id takes the place of whatever the call's own words say.
+pub type Target = phrase(Text) | beginning | unmarked | noted(id: Text)
 
 pub data Call { course: Course, target: Target }
 
@@ -25,6 +26,12 @@ pub table Unreadable | reason: Str {
 }
 
 pub fn read_call(line: [u8]) -> Call {
+  note = read_note(line) else return read_wording(line)
+  Call { course: read_wording(note.rest).course, target: :noted(note.id) }
+}
+
+// Reads a line that has no note.
+fn read_wording(line: [u8]) -> Call {
   claim if succeeds {
     is_as_written(result.course, split_at_to(line.utf8() else line.utf8_lossy()).0.list)
   }

@@ -116,25 +116,34 @@ fn may_hold_call(text: [u8]) -> Bool {
   false
 }
 
-test "a call to the beginning is the same whatever follows it, but for a second call" (
-  rest: List<u8>,
+test "a call to the beginning is the same whatever follows it, but for a second call or a note" (
+  acreage: List<u8>,
 ) {
+  rest = concat([acreage, each("", " [use A]", "[use ")])
   bare = "N 1 E 2 rods to {sim.one_of(beginnings)}"
   expect read_call(bare).target == :beginning
   for lead_in in lead_ins {
     expect read_call("{bare}{lead_in} 4 acres; Thence S 1 W 2 rods") fails :two_calls
     expect read_call("{bare}{lead_in} 4 acres; E0rod to") fails :two_calls
 
+    // A well-made note comes off, and what's left is held to the same rule.
+    note = read_note(rest) catch why {
+      expect read_call(concat([bare, lead_in, rest])) fails refusal and refusal == why
+      continue
+    }
+
+    remark = note?.rest else rest
+    target = if note is some(found) { Target.noted(found.id) } else { Target.beginning }
     line = concat([bare, lead_in, rest])
-    if rest.lower_ascii().contains("thence") {
+    if remark.lower_ascii().contains("thence") {
       expect read_call(line) fails _
     } else {
       call = read_call(line) catch _ {
-        expect may_hold_call(rest)
+        expect may_hold_call(remark)
         continue
       }
 
-      expect call == read_call(bare)
+      expect call == Call { ..read_call(bare), target }
     }
   }
 }
@@ -437,4 +446,36 @@ test "a phrase may have anything less than a bearing, a distance and a \"to\"" (
     expect read_call("N 1 E 2 rods to a post, {remark}").target is :phrase(_)
     expect read_call("N 1 E 2 rods to the beginning, {remark}").target == :beginning
   }
+}
+
+test "with a note, the rest of a line is read or refused as it is without one" (
+  position: u8,
+  damage: List<u8>,
+) {
+  whole = each(
+    "N 1 E 2 rods",
+    "N 1 E 2 rods to ",
+    "N 91 E 2 rods to a post",
+    "N 1 E 2 rods to a post [sic];",
+    "N 1 E 2 rods to a post; thence S 1 W 2 rods",
+    "N 1 E 2 rods to the beginning, containing 4 acres",
+    "",
+  ).bytes
+  at = Int(position) % (whole.size + 1)
+  for bare in [copy whole, concat([whole[..at], damage, whole[at..]])] {
+    noted = concat([bare, "[use Thence 9 to ½]"])
+    if bare.utf8_lossy().lower_ascii().contains("[use") { continue }
+    call = read_call(bare) catch why {
+      expect read_call(noted) fails refusal and refusal == why
+      continue
+    }
+
+    expect read_call(noted) == Call { ..call, target: :noted("Thence 9 to ½") }
+  }
+}
+
+test "a note may follow an acreage that isn't UTF-8" {
+  latin1_half: [u8] = [0xbd]
+  line = concat(["N 1 E 2 rods to the beginning, containing 40", latin1_half, " acres [use A]."])
+  expect read_call(line) == read_call("N 1 E 2 rods to the beginning [use A]")
 }

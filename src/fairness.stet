@@ -1,7 +1,9 @@
 // The terms in which claims say that a call is judged fairly. None of this runs.
 import ./bearings { is_turned }
 import ./grid { Course, Point }
-import ./matching { Candidate, Zone, agrees, agrees_in_distance_alone, is_within_tolerance }
+import ./matching {
+  Candidate, Monument, Zone, agrees, agrees_in_distance_alone, is_within_tolerance,
+}
 import ./traverse { Finding, Leg, Settings }
 
 // Nothing comes between the course that's written and the one that's run but the declination.
@@ -33,6 +35,12 @@ pub spec fn is_fair(
     :no_match(_) => agreeing(candidates, zone).is_empty()
     :unanswered(_) | :unmarked => false
   }
+}
+
+// The monument that a note names is accepted exactly when the catalog has it and it agrees.
+pub spec fn is_fair_to_note(leg: Leg, found: Monument?, zone: Zone) -> Bool {
+  monument = found else return leg.finding == :no_match(none) and leg.off_bearing.is_empty()
+  is_fair(leg.finding, leg.off_bearing, [Candidate { monument, score: 100 }], zone)
 }
 
 // So a surveyor is told of every candidate at the call's distance, on whatever bearing.

@@ -124,7 +124,7 @@ fn retrace(take deed: io.Reader, catalog: Lookup, beginning: Monument, settings:
 
   // The result is true exactly when every call was resolved.
   claim if succeeds {
-    result == every Chain.follow(_, _, _) returned step { step.is_resolved() }
+    result == every Chain.follow(_, _, _, _) returned step { step.is_resolved() }
   }
 
   write(report.opening(beginning))
@@ -139,7 +139,11 @@ fn retrace(take deed: io.Reader, catalog: Lookup, beginning: Monument, settings:
     line_number += 1
     check_one_line(line, line_number)
     if line.trim() is [] | ['#', ..] { continue }
-    step = chain.follow(line, (phrase, near, radius) => catalog.search(phrase, near, radius))
+    step = chain.follow(
+      line,
+      (phrase, near, radius) => catalog.search(phrase, near, radius),
+      id => catalog.find(id),
+    )
     call_count += 1
     if is_advised { advice.note(step) }
     if not step.is_resolved() { unresolved_lines.push(line_number) }

@@ -69,7 +69,7 @@ spec fn is_call(line: [u8]) -> Bool {
 
 // This line was the last to be followed, and the entry for what became of it was written.
 spec fn is_reported(line: [u8]) -> Bool {
-  (last Chain.follow(_, followed, _) returned step and followed == line)
+  (last Chain.follow(_, followed, _, _) returned step and followed == line)
     and (last report.entry(_, shown, told, _, _) returned text and shown == line and told == step)
     and is_written_last(text)
 }

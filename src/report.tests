@@ -48,6 +48,20 @@ test "a deed or a catalog can't put control characters in the report" {
   expect name(Monument { id: "A\r", description: "oak", at: origin }) == "A\u{fffd} (oak)"
 }
 
+test "nor can a note's id" {
+  course = read_call("east 0 feet").course
+  leg = Leg {
+    from: origin,
+    written: course.bearing,
+    course,
+    finding: :no_match(none),
+    off_bearing: [],
+    noted_id: "\u{1b}[2J",
+  }
+
+  expect findings(leg, plain) == ["no match: the catalog has no monument \u{fffd}[2J"]
+}
+
 test "the closing line lists the unresolved calls" {
   expect closing(1, []) == "\n1 call, none unresolved\n"
   expect closing(9, [2, 7]) == "\n9 calls, 2 unresolved: line 2, line 7\n"

@@ -1,7 +1,7 @@
 // Follows a deed's calls from corner to corner.
 import ./bearings { Angle, Bearing, Declination }
 import ./calls { Unreadable, read_call }
-import ./fairness { is_fair, is_run_as_written, takes_in, zone_of }
+import ./fairness { is_fair, is_fair_to_note, is_run_as_written, takes_in, zone_of }
 import ./grid { Course, Point }
 import ./lengths { Length }
 import ./lookup { Trouble }
@@ -30,6 +30,7 @@ pub data Leg {
   course: Course,  // As it was run, after any declination.
   finding: Finding,
   off_bearing: List<Candidate>,  // These agree in distance alone.
+  noted_id: Text? = none,        // If there is one, no other monument was a candidate.
 }
 
 // What became of one call.
@@ -48,11 +49,13 @@ pub fn Chain.new(take beginning: Monument, settings: Settings) -> Chain {
   Chain { corner: beginning.at, beginning, settings }
 }
 
-// `search` gives the candidates for a phrase that are within a radius of a point.
+// `search` gives the candidates for a phrase that are within a radius of a point, and `find`
+// gives the monument that has an id.
 pub fn Chain.follow(
   edit self,
   line: [u8],
   search: fn(Str, Point, Size) -> List<Candidate> fails Trouble,
+  find: fn(Str) -> Monument? fails Trouble,
 ) -> Step {
   claim @settings == old @settings and @beginning == old @beginning
 
@@ -86,7 +89,7 @@ pub fn Chain.follow(
 
   // Only a call that names no monument goes unjudged. The beginning is its call's one candidate.
   // Any other phrase is asked about as it was read, as far out as a monument could agree, and the
-  // finding is fair to all that come back.
+  // finding is fair to all that come back. With a note, the one candidate is the id's monument.
   claim ask.calls.size <= 1
   claim if result is :ran(leg) {
     spec zone = zone_of(leg, @settings)
@@ -98,6 +101,10 @@ pub fn Chain.follow(
         [Candidate { monument: @beginning, score: 100 }],
         zone,
       )
+      :noted(_) if leg.finding is :unanswered(_) => ask_id failed _
+      :noted(id) => any ask_id(_, asked) returned found {
+        asked == id and is_fair_to_note(leg, found, zone)
+      }
       :phrase(_) if leg.finding is :unanswered(_) => ask failed _
       :phrase(phrase) => any ask(_, asked, near, radius) returned found {
         asked == phrase
@@ -125,10 +132,13 @@ pub fn Chain.follow(
       radius = 2 * (course.distance + tolerance)
       judge(ask(search, phrase, from, radius), zone) catch why { (:unanswered(why), []) }
     }
+    // A note says which monument is meant. That one has to agree with the call like any other.
+    :noted(id) => judge(sole_candidate(ask_id(find, id)), zone) catch why { (:unanswered(why), []) }
   }
 
   @corner = if finding is :accepted(chosen) { chosen.monument.at } else { course.end(from) }
-  :ran(Leg { from, written: call.course.bearing, course, finding, off_bearing })
+  noted_id: Text? = if call.target is :noted(id) { id } else { none }
+  :ran(Leg { from, written: call.course.bearing, course, finding, off_bearing, noted_id })
 }
 
 fn as_run(written: Course, settings: Settings) -> Course {
@@ -138,7 +148,7 @@ fn as_run(written: Course, settings: Settings) -> Course {
   Course { ..written, bearing: written.bearing.turned(declination) }
 }
 
-// This is here because a claim can name a function's calls, but not a closure's.
+// These two are here because a claim can name a function's calls, but not a closure's.
 fn ask(
   search: fn(Str, Point, Size) -> List<Candidate> fails Trouble,
   phrase: Str,
@@ -146,6 +156,12 @@ fn ask(
   radius: Size,
 ) -> List<Candidate> {
   search(phrase, near, radius)
+}
+
+fn ask_id(find: fn(Str) -> Monument? fails Trouble, id: Str) -> Monument? { find(id) }
+
+fn sole_candidate(found: Monument?) -> List<Candidate> {
+  if found is some(monument) { [Candidate { monument, score: 100 }] } else { [] }
 }
 
 // Returns the finding, and the candidates that are off the bearing.

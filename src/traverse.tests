@@ -14,10 +14,14 @@ fn new_chain(settings: Settings = plain) -> Chain { Chain.new(stone(0, 0).monume
 
 // Follows a call, with a catalog in which these stones fit every phrase.
 fn Chain.follow_among(edit self, line: Str, stones: [Candidate]) -> Step {
-  @follow(line, (_, near, radius) => stones.filter(each => {
-    at = each.monument.at
-    F64(at.east - near.east).hypot(F64(at.north - near.north)) <= F64(radius)
-  }))
+  @follow(
+    line,
+    (_, near, radius) => stones.filter(each => {
+      at = each.monument.at
+      F64(at.east - near.east).hypot(F64(at.north - near.north)) <= F64(radius)
+    }),
+    id => stones.first_where(each => each.monument.id == id)?.monument,
+  )
 }
 
 fn Step.finding(self) -> Finding? {
@@ -74,7 +78,8 @@ test "nothing is accepted after a call that can't be read" {
 
 test "the chain goes on past a call that the library couldn't answer" {
   var chain = new_chain()
-  step = chain.follow("north 100 feet to a stone", (_, _, _) => fail Trouble.crashed)
+  line = "north 100 feet to a stone{each("", " [use 0,100]")}"
+  step = chain.follow(line, (_, _, _) => fail Trouble.crashed, _ => fail Trouble.crashed)
   expect step.finding() == :unanswered(:crashed) and not step.is_resolved()
   expect chain.follow_among("east 50 feet to a stone", [stone(50, 100)]).is_resolved()
 }
@@ -85,6 +90,50 @@ test "the nearest candidate and the computed corner are those of the turned bear
   stones = [stone(-105, 0), stone(0, 102), stone(102, 0)]
   expect chain.follow_among("north 100 feet to a stone", stones).finding() == :no_match(stones[0])
   expect chain.corner == point(-100, 0)
+}
+
+test "a note picks one of two rivals, without a search" {
+  var chain = new_chain()
+  step = chain.follow(
+    "north 100 feet to a stone [use 1,100]",
+    (_, _, _) => panic("the phrase was looked up"),
+    _ => stone(1, 100).monument,
+  )
+  expect step.finding() == :accepted(stone(1, 100)) and chain.corner == point(1, 100)
+}
+
+test "a note excuses no distance, and no other monument is taken instead" {
+  var chain = new_chain()
+  north = each(98, 102, 9000)
+  target = each("", "to a point", "to a stone", "to the beginning")
+  stones = [stone(0, 101), stone(0, north)]
+  step = chain.follow_among("north 100 feet {target} [use 0,{north}]", stones)
+  expect step.finding() == :no_match(stones[1]) and not step.is_resolved()
+  expect chain.corner == point(0, 100)
+}
+
+test "nor does it excuse a bearing, if there's a bearing tolerance" {
+  var chain = new_chain(Settings { ..plain, bearing_tolerance: degree })
+  stones = [stone(0, 101), stone(100, 0)]
+  expect chain.follow_among("north 100 feet to a stone [use 100,0]", stones) is :ran(leg)
+    and leg.finding == :no_match(stones[1])
+    and leg.off_bearing == [stones[1]]
+  expect chain.corner == point(0, 100)
+}
+
+test "a note on the closing call takes the place of the known corner" {
+  var chain = new_chain()
+  expect chain.follow_among("north 100 feet", []).is_resolved()
+  (id, finding) = each(("1,0", Finding.accepted(stone(1, 0))), ("0,0", Finding.no_match(none)))
+  expect chain.follow_among("south 100 feet to the beginning [use {id}]", [stone(1, 0)]).finding()
+    == finding
+}
+
+test "a note doesn't bring back a lost corner" {
+  var chain = new_chain()
+  stones = [stone(0, 100)]
+  expect chain.follow_among("north 100 feet [use 0,100", stones) == :unreadable(:bad_note)
+  expect chain.follow_among("north 100 feet [use 0,100]", stones) == :no_corner
 }
 
 type Spot = Int where -6 <= it <= 6
@@ -117,7 +166,7 @@ fn Slack.allows(self, along: Int, across: Int, feet: Int) -> Bool {
 
 test "a chain agrees with a plain model" (
   spots: List<(Spot, Spot)>,
-  deed: List<(Heading, Feet)>,
+  deed: List<(Heading, Feet, u8?)>,
   side: Side?,
 ) {
   slack = each(Slack.all)
@@ -125,7 +174,15 @@ test "a chain agrees with a plain model" (
   stones = spots.map(((east, north)) => stone(east, north))
   var chain = new_chain(Settings { ..plain, bearing_tolerance: slack.angle, declination })
   var here = (0, 0)
-  for (heading, feet) in deed {
+  for (heading, feet, pick) in deed {
+    var in_question = spots, note = ""
+    if pick is some(number) {
+      // The note names one of the stones, or else one that the catalog lacks.
+      named = spots.get(Int(number) % (spots.size + 1))
+      in_question = if named is some(spot) { [spot] } else { [] }
+      note = if named is some((east, north)) { " [use {east},{north}]" } else { " [use X]" }
+    }
+
     (eastward, northward) = match side {
       none => (heading.eastward, heading.northward)
       some(:east) => (heading.northward, -heading.eastward)
@@ -133,7 +190,7 @@ test "a chain agrees with a plain model" (
     }
 
     var agreeing = List<(Int, Int)>(), off_bearing = List<Candidate>()
-    for (east, north) in spots {
+    for (east, north) in in_question {
       along = (east - here.0) * eastward + (north - here.1) * northward
       across = (east - here.0) * northward - (north - here.1) * eastward
       if (F64(along.pow(2) + across.pow(2)).sqrt() - F64(feet)).abs() > 1.0 { continue }
@@ -144,7 +201,7 @@ test "a chain agrees with a plain model" (
       }
     }
 
-    step = chain.follow_among("{heading} {feet} feet to a stone", stones)
+    step = chain.follow_among("{heading} {feet} feet to a stone{note}", stones)
     finding = step.finding()
     here = if agreeing is [only] {
       only
