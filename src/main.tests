@@ -100,14 +100,18 @@ test "an unreadable call and those after it are all reported" with scenarios {
 }
 
 // Each line starts and ends at M-101, unless it loses the corner.
-table Line   | words: Str                      | entry: Str                   | is_resolved: Bool {
-  blank      | " \t"                           | ""                           | true
-  comment    | "  # north 1 rod"               | ""                           | true
-  unmarked   | "north 0 feet"                  | "the call names no monument" | true
-  accepted   | "north 0 feet to an iron pin"   | "accepted: M-101"            | true
-  closing    | "north 0 feet to the beginning" | "accepted: M-101"            | true
-  unmatched  | "north 0 feet to a chestnut"    | "no match: "                 | false
-  unreadable | "north 0 cubits"                | "unreadable: "               | false
+table Line   | words: Str                      | entry: Str                     | is_resolved: Bool {
+  blank      | " \t"                           | ""                             | true
+  comment    | "  # north 1 rod [use "         | ""                             | true
+  unmarked   | "north 0 feet"                  | "the call names no monument"   | true
+  accepted   | "north 0 feet to an iron pin"   | "accepted: M-101"              | true
+  closing    | "north 0 feet to the beginning" | "accepted: M-101"              | true
+  noted      | "north 0 feet [use M-101]"      | "accepted: M-101"              | true
+  lacking    | "north 0 feet [use 5000,5000]"  | "no match: the catalog has no" | false
+  too_far    | "north 0 feet [use M-108]"      | "no match: no candidate"       | false
+  bare_note  | "[use M-101]"                   | "unreadable: "                 | false
+  unmatched  | "north 0 feet to a chestnut"    | "no match: "                   | false
+  unreadable | "north 0 cubits"                | "unreadable: "                 | false
 }
 
 type Lines = List<Line> where it.size <= 12
@@ -120,8 +124,9 @@ test "every call has its entry, and the closing line and exit code agree with th
   var entries = List<Text>(), unresolved = List<Text>(), has_corner = true
   for index, line in lines {
     if line is :blank | :comment { continue }
-    if line is :unreadable { has_corner = false }
-    entry = if has_corner or line is :unreadable { line.entry } else { "not looked up: " }
+    is_unreadable = line is :unreadable | :bare_note
+    if is_unreadable { has_corner = false }
+    entry = if has_corner or is_unreadable { line.entry } else { "not looked up: " }
     entries.push("Line {index + 1}: {line.words}\n  {entry}")
     if not (has_corner and line.is_resolved) { unresolved.push("line {index + 1}") }
   }
@@ -936,5 +941,223 @@ test "the declination that fits is the more westerly of two middle turns" with s
 
       """,
     more,
+  )
+}
+
+test "notes settle the mill lot's two pipes and its chestnut stump" with scenarios {
+  calls = """
+    thence north 45 degrees east 20 chains to the old stone pile
+    thence S 60° E 40 rods to a large white oak
+    thence due south 12 chains 50 links to an iron pipe [use M-106]
+    thence west 1,435 feet to a chestnut stump [use M-108]
+    thence N 17° 35' W 3.53 chains to the place of beginning
+    """
+  stdout = """
+    Beginning at M-101 (iron pin at the fork of Mill Road)
+      corner: E 5000.00 N 5000.00
+
+    Line 1: thence north 45 degrees east 20 chains to the old stone pile
+      accepted: M-102 (pile of stones), score 100, misfit +0.38 ft and +0°00'55"
+      corner: E 5933.90 N 5933.40
+
+    Line 2: thence S 60° E 40 rods to a large white oak
+      accepted: M-104 (white oak, blazed), score 80, misfit -0.18 ft and +0°02'20"
+      corner: E 6505.10 N 5603.10
+
+    Line 3: thence due south 12 chains 50 links to an iron pipe [use M-106]
+      accepted: M-106 (iron pipe), by id, misfit -0.50 ft and -0°01'15"
+      corner: E 6505.40 N 4778.60
+
+    Line 4: thence west 1,435 feet to a chestnut stump [use M-108]
+      accepted: M-108 (cedar post), by id, misfit -0.60 ft and -0°01'26"
+      corner: E 5071.00 N 4778.00
+
+    Line 5: thence N 17° 35' W 3.53 chains to the place of beginning
+      accepted: M-101 (iron pin at the fork of Mill Road), score 100, misfit +0.10 ft and -0°09'07"
+      corner: E 5000.00 N 5000.00
+
+    5 calls, none unresolved
+
+    """
+  with_tool(() => {
+    expect run_command(options, calls) == CommandResult { stdout }
+  })
+}
+
+test "the next call starts from the surveyor's monument" with scenarios {
+  calls = """
+    thence north 10 chains to an iron pipe [use C];
+    thence east 5 chains to a post
+    """
+  expect_report("two_pipes", calls, 0, """
+    Beginning at A (granite bound)
+      corner: E 1000.00 N 1000.00
+
+    Line 1: thence north 10 chains to an iron pipe [use C];
+      accepted: C (iron pipe in concrete), by id, misfit -0.27 ft and +0°31'16"
+      corner: E 1006.00 N 1659.70
+
+    Line 2: thence east 5 chains to a post
+      accepted: D (cedar post), score 67, misfit +0.00 ft and +0°00'00"
+      corner: E 1336.00 N 1659.70
+
+    2 calls, none unresolved
+
+    """)
+}
+
+test "an id that the catalog lacks leaves its call unresolved, and case counts" with scenarios {
+  calls = """
+    thence north 10 chains to an iron pipe [use M-999]
+    thence east 5 chains to a post [use c]
+    thence south 10 chains to a stake [use D]
+    """
+  expect_report("pipe_post_pin", calls, 1, """
+    Beginning at A (granite bound)
+      corner: E 1000.00 N 1000.00
+
+    Line 1: thence north 10 chains to an iron pipe [use M-999]
+      no match: the catalog has no monument M-999
+      corner: E 1000.00 N 1660.00 (computed from the call)
+
+    Line 2: thence east 5 chains to a post [use c]
+      no match: the catalog has no monument c
+      corner: E 1330.00 N 1660.00 (computed from the call)
+
+    Line 3: thence south 10 chains to a stake [use D]
+      accepted: D (iron pin), by id, misfit -0.40 ft and +0°00'00"
+      corner: E 1330.00 N 1000.40
+
+    3 calls, 2 unresolved: line 1, line 2
+
+    """)
+}
+
+test "any call may have a note, and an id may have a space or a comma" with scenarios {
+  calls = """
+    thence north 10 chains [USE  T4 R2 ]
+    thence east 20 rods to a point [use 17,2],
+    thence south 660 feet to a stake, 20 links west of an oak; [Use D]
+    thence west 5 chains to the point of beginning, containing 5 acres [use A].
+    """
+  expect_report("odd_ids", calls, 0, """
+    Beginning at A (granite bound)
+      corner: E 1000.00 N 1000.00
+
+    Line 1: thence north 10 chains [USE  T4 R2 ]
+      accepted: T4 R2 (brass cap), by id, misfit +0.50 ft and +0°00'00"
+      corner: E 1000.00 N 1660.50
+
+    Line 2: thence east 20 rods to a point [use 17,2],
+      accepted: 17,2 (railroad spike), by id, misfit +0.00 ft and +0°05'13"
+      corner: E 1330.00 N 1660.00
+
+    Line 3: thence south 660 feet to a stake, 20 links west of an oak; [Use D]
+      accepted: D (iron pin), by id, misfit -0.40 ft and +0°00'00"
+      corner: E 1330.00 N 1000.40
+
+    Line 4: thence west 5 chains to the point of beginning, containing 5 acres [use A].
+      accepted: A (granite bound), by id, misfit +0.00 ft and -0°04'10"
+      corner: E 1000.00 N 1000.00
+
+    4 calls, none unresolved
+
+    """)
+}
+
+test "a call with a note is turned, and counts toward the declination that fits" with scenarios {
+  calls = """
+    thence north 10 chains to the old stone pile [use B]
+    thence east 5 chains to a post
+    """
+  more = `--bearing-tolerance "30 minutes" --declination "2° W"`
+  expect_report(
+    "pin_by_piles",
+    calls,
+    0,
+    """
+      Beginning at A (granite bound)
+        corner: E 1000.00 N 1000.00
+
+      Line 1: thence north 10 chains to the old stone pile [use B]
+        run as: N 2°00'00" W
+        accepted: B (iron pin), by id, misfit +0.30 ft and -0°00'17"
+        corner: E 976.90 N 1659.90
+
+      Line 2: thence east 5 chains to a post
+        run as: N 88°00'00" E
+        accepted: C (cedar post), score 67, misfit +0.01 ft and -0°02'57"
+        corner: E 1306.70 N 1671.70
+
+      Declination that fits: 2°02'57" W (2 lines)
+
+      2 calls, none unresolved
+
+      """,
+    more,
+  )
+}
+
+test "other words in brackets are no note, and a note mends no unreadable call" with scenarios {
+  calls = """
+    thence north 10 chains to an iron pipe [sic]
+    thence east 5 chains to a cedar post [used as a gate]
+    thence S 95° E 10 chains to an iron pin [use D]
+    """
+  expect_report("pipe_post_pin", calls, 1, """
+    Beginning at A (granite bound)
+      corner: E 1000.00 N 1000.00
+
+    Line 1: thence north 10 chains to an iron pipe [sic]
+      accepted: B (iron pipe), score 80, misfit +0.50 ft and +0°00'00"
+      corner: E 1000.00 N 1660.50
+
+    Line 2: thence east 5 chains to a cedar post [used as a gate]
+      accepted: C (cedar post), score 58, misfit +0.00 ft and +0°05'13"
+      corner: E 1330.00 N 1660.00
+
+    Line 3: thence S 95° E 10 chains to an iron pin [use D]
+      unreadable: the angle has to be from 0 to 90 degrees, with minutes and seconds under 60
+
+    3 calls, 1 unresolved: line 3
+
+    """)
+}
+
+test "a noted monument that doesn't agree is shown with its misfit, and isn't accepted"
+    with scenarios {
+  calls = """
+    thence north 10 chains to an iron pipe [use C]
+    thence east 10 chains to a post [use A]
+    thence south 1 chain to a post [use D] by the road
+    """
+  expect_report(
+    "pipe_post_pin",
+    calls,
+    1,
+    """
+      Beginning at A (granite bound)
+        corner: E 1000.00 N 1000.00
+
+      Line 1: thence north 10 chains to an iron pipe [use C]
+        no match: no candidate agrees with the distance and bearing
+          nearest: C (cedar post), by id, misfit +77.90 ft and +26°33'54"
+        corner: E 1000.00 N 1660.00 (computed from the call)
+
+      Line 2: thence east 10 chains to a post [use A]
+        no match: no candidate agrees with the distance and bearing
+          nearest: A (granite bound), by id, misfit +0.00 ft and +90°00'00"
+          off the bearing: A (granite bound), by id, misfit +0.00 ft and +90°00'00"
+        corner: E 1660.00 N 1660.00 (computed from the call)
+
+      Line 3: thence south 1 chain to a post [use D] by the road
+        unreadable: a note has to be written as [use ID], at the end of the line
+
+      Declination that fits: unknown
+
+      3 calls, 3 unresolved: line 1, line 2, line 3
+
+      """,
+    "--bearing-tolerance 1°",
   )
 }
