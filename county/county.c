@@ -13,6 +13,7 @@ struct county_catalog {
   size_t text_size;
   uint64_t checksum;
   county_monument *monuments;  // From west to east.
+  const county_monument **ranked;  // The same ones, in the order of their ids.
   size_t count;
 };
 
@@ -90,22 +91,34 @@ static bool check_ids(county_catalog *catalog, county_error *error) {
   return true;
 }
 
+// Takes the monuments in the order of their ids, as check_ids leaves them.
+static bool arrange(county_catalog *catalog, county_error *error) {
+  county_monument *monuments = catalog->monuments;
+  catalog->ranked = calloc(catalog->count + 1, sizeof *catalog->ranked);  // calloc(0) may be NULL.
+  if (!catalog->ranked) return refuse(error, 0, strerror(ENOMEM));
+
+  for (size_t i = 0; i < catalog->count; i++) monuments[i].rank = i;
+  qsort(monuments, catalog->count, sizeof *monuments, by_easting);
+  for (size_t i = 0; i < catalog->count; i++) catalog->ranked[monuments[i].rank] = &monuments[i];
+  return true;
+}
+
 county_catalog *county_load(const char *path, county_error *error) {
   county_catalog *catalog = calloc(1, sizeof *catalog);
   FILE *file = catalog ? fopen(path, "rb") : NULL;
   bool is_read = file ? read_text(catalog, file, error) : refuse(error, 0, strerror(errno));
   if (file) fclose(file);
   if (is_read) catalog->checksum = fnv1a(catalog->text, catalog->text_size);
-  if (!is_read || !read_rows(catalog, error) || !check_ids(catalog, error)) {
+  if (!is_read || !read_rows(catalog, error) || !check_ids(catalog, error) || !arrange(catalog, error)) {
     county_free(catalog);
     return NULL;
   }
-  qsort(catalog->monuments, catalog->count, sizeof *catalog->monuments, by_easting);
   return catalog;
 }
 
 void county_free(county_catalog *catalog) {
   if (!catalog) return;
+  free(catalog->ranked);
   free(catalog->monuments);
   free(catalog->text);
   free(catalog);
@@ -114,9 +127,16 @@ void county_free(county_catalog *catalog) {
 uint64_t county_checksum(const county_catalog *catalog) { return catalog->checksum; }
 
 const county_monument *county_find(const county_catalog *catalog, const char *id, size_t id_size) {
-  for (size_t i = 0; i < catalog->count; i++) {
-    const county_monument *monument = &catalog->monuments[i];
-    if (strlen(monument->id) == id_size && memcmp(monument->id, id, id_size) == 0) return monument;
+  size_t low = 0, high = catalog->count;
+  while (low < high) {
+    size_t middle = low + (high - low) / 2;
+    const county_monument *monument = catalog->ranked[middle];
+
+    // This is strcmp's order, for an id that needn't end in a zero byte and may have one inside.
+    size_t size = strlen(monument->id);
+    int order = memcmp(monument->id, id, size < id_size ? size : id_size);
+    if (order == 0 && size == id_size) return monument;
+    if (order ? order < 0 : size < id_size) low = middle + 1; else high = middle;
   }
   return NULL;
 }

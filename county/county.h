@@ -15,6 +15,7 @@ typedef struct {
   const char *id, *description;
   county_point at;
   size_t line;
+  size_t rank;  // Its place in the order of the ids.
 } county_monument;
 
 typedef struct county_catalog county_catalog;

@@ -78,6 +78,18 @@ def searches_agree_with_the_model():
         assert answer.split() == expected, "they aren't in order from west to east, once each"
 
 
+def an_id_finds_its_own_monument_and_no_other():
+    """Many of these ids start with another, and some have bytes over 127."""
+    ids = ["".join(chars) for size in range(5) for chars in product("Aa1é\0", repeat=size)]
+    allowed = [id for id in ids if id and "\0" not in id]
+    for count in [0, 1, 2, 3, 100, len(allowed)]:
+        chosen = rng.sample(allowed, count)
+        write_catalog((id, draw_point(), "stone") for id in chosen)
+        lines = {id: line for line, id in enumerate(chosen, 2)}
+        answers = ask(["load county.csv", *(f"find x{id.encode().hex()}" for id in ids)])
+        assert answers == ["loaded", *(str(lines.get(id, 0)) for id in ids)], count
+
+
 def scores_among(texts):
     """Searches for each text in a catalog of them all. Returns the score of each pair that fits."""
     write_catalog((f"M{i}", (0, 0), text) for i, text in enumerate(texts))
@@ -192,6 +204,7 @@ def no_catalog_upsets_the_sanitizers():
 
 build()
 searches_agree_with_the_model()
+an_id_finds_its_own_monument_and_no_other()
 a_word_for_how_a_monument_was_left_changes_nothing()
 a_mere_point_fits_nothing()
 a_size_never_decides_whether_two_names_fit()

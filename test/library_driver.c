@@ -1,6 +1,7 @@
 // Lets library.py call the county library directly. Each line of input gets one line of output:
 //   load PATH                      "loaded", or "refused"
 //   search EAST NORTH RADIUS xHEX  each candidate as ID:EAST:NORTH:SCORE, for the phrase in HEX
+//   find xHEX                      the line of the monument with that id, or 0
 #include <inttypes.h>
 #include <stdio.h>
 #include <stdlib.h>
@@ -13,17 +14,30 @@ static void print_candidate(const county_monument *monument, int score, void *ca
   printf("%s:%" PRId64 ":%" PRId64 ":%d ", monument->id, monument->at.east, monument->at.north, score);
 }
 
+// The bytes have none to spare, so the sanitizer sees any read past their end.
+static char *read_hex(const char *question, size_t *size) {
+  const char *hex = strchr(question, 'x') + 1;
+  *size = strlen(hex) / 2;
+  char *bytes = malloc(*size);
+  for (size_t i = 0; i < *size; i++) bytes[i] = strtol((char[]){hex[2 * i], hex[2 * i + 1], 0}, NULL, 16);
+  return bytes;
+}
+
+static void find(county_catalog *catalog, const char *question) {
+  size_t size;
+  char *id = read_hex(question, &size);
+  const county_monument *monument = county_find(catalog, id, size);
+  printf("%zu", monument ? monument->line : 0);
+  free(id);
+}
+
 static void search(county_catalog *catalog, const char *question) {
   county_point near;
   int64_t radius;
   if (sscanf(question, "%" SCNd64 "%" SCNd64 "%" SCNd64, &near.east, &near.north, &radius) != 3) abort();
 
-  // The phrase has no byte to spare, so the sanitizer sees any read past its end.
-  const char *hex = strchr(question, 'x') + 1;
-  size_t size = strlen(hex) / 2;
-  char *phrase = malloc(size);
-  for (size_t i = 0; i < size; i++) phrase[i] = strtol((char[]){hex[2 * i], hex[2 * i + 1], 0}, NULL, 16);
-
+  size_t size;
+  char *phrase = read_hex(question, &size);
   if (!county_search(catalog, phrase, size, near, radius, print_candidate, catalog)) abort();
   free(phrase);
 }
@@ -38,6 +52,8 @@ int main(void) {
       county_free(catalog);
       catalog = county_load(line + 5, &error);
       fputs(catalog ? "loaded" : "refused", stdout);
+    } else if (catalog && strncmp(line, "find ", 5) == 0) {
+      find(catalog, line + 5);
     } else if (catalog) {
       search(catalog, line + strlen("search "));
     }
