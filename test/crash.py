@@ -80,6 +80,10 @@ class Run:
     def send(self, line):
         self.program.stdin.write(DEED[line - 1].encode())
 
+    def follow_noted(self, line, id):
+        self.program.stdin.write(f"{DEED[line - 1].rstrip()} [use {id}]\n".encode())
+        wait_for(f"line {line}'s entry", lambda: self.entry(line))
+
     def follow(self, *lines):
         for line in lines:
             self.send(line)
@@ -238,6 +242,22 @@ def a_rival_that_is_gone_by_the_reload_gets_no_other_accepted():
         assert "accepted: M-101" in run.entry(6), run.report()
 
 
+def a_note_is_followed_after_a_crash_but_not_in_a_catalog_that_has_changed():
+    with Run() as run:
+        run.follow(2, 3)
+        run.crash_library()
+        run.follow_noted(4, "M-106")
+        CATALOG.write_text(CATALOG.read_text().replace("5071.00", "5070.50"))
+        run.crash_library()
+        run.follow_noted(5, "M-108")
+        run.follow(6)
+        run.finish()
+        assert "accepted: M-106 (iron pipe), by id" in run.entry(4), run.report()
+        assert "not looked up: the catalog's file had changed" in run.entry(5), run.report()
+        assert "corner: E 5070.40 N 4778.60 (computed from the call)" in run.entry(5), run.report()
+        assert "5 calls, 1 unresolved: line 5" in run.entry(6), run.report()
+
+
 resource.setrlimit(resource.RLIMIT_CORE, (0, 0))
 for test in [
     a_crash_before_every_lookup_changes_nothing,
@@ -247,6 +267,7 @@ for test in [
     however_the_catalog_was_spoiled_it_is_reloaded_once_it_is_back,
     a_malformed_catalog_is_reloaded_once_an_editor_has_mended_it,
     a_rival_that_is_gone_by_the_reload_gets_no_other_accepted,
+    a_note_is_followed_after_a_crash_but_not_in_a_catalog_that_has_changed,
 ]:
     shutil.copyfile(DATA / "county.csv", CATALOG)
     test()

@@ -2,7 +2,7 @@
 """Retraces 900 calls among half a million monuments, and checks each one against a plain model.
 
 That covers its verdict, the monuments shown, their misfits, its corner and the closing line. The
-deed is run as it is, and then with a declination to find and to allow for."""
+deed is run as it is, then with a declination to find and to allow for, and then with notes."""
 import math
 import os
 import random
@@ -69,16 +69,21 @@ def is_on_bearing(corner, azimuth, feet, at, allowed):
     return abs(round(misfit(corner, azimuth, feet, at)[1])) <= allowed
 
 
-def judge(corner, azimuth, feet, allowed):
+def judge(corner, azimuth, feet, allowed, noted):
     """Returns a call's verdict, the piles that it shows, those off the bearing, and where it ends."""
     end = end_of(corner, azimuth, feet)
-    in_ring = [i for i, at in enumerate(piles) if abs(math.dist(corner, at) - feet) <= TOLERANCE]
+    if noted is not None and noted >= len(piles):
+        return f"no match: the catalog has no monument P{noted}\n", [], [], end
+    candidates = range(len(piles)) if noted is None else [noted]
+    in_ring = [i for i in candidates if abs(math.dist(corner, piles[i]) - feet) <= TOLERANCE]
     agreeing = [i for i in in_ring if is_on_bearing(corner, azimuth, feet, piles[i], allowed)]
     off = [i for i in in_ring if i not in agreeing]
     if len(agreeing) == 1:
         return "accepted", agreeing, off, piles[agreeing[0]]
     if agreeing:
         return f"ambiguous: {len(agreeing)} candidates", agreeing, off, end
+    if noted is not None:
+        return "no match", [noted], off, end
     sought = [i for i, at in enumerate(piles) if math.dist(corner, at) <= 2 * (feet + TOLERANCE)]
     return "no match", sorted(sought, key=lambda i: math.dist(end, piles[i]))[:1], off, end
 
@@ -150,7 +155,9 @@ def check_run(lines, courses, declination=None, allowed=None):
     corner, is_computed, kinds, unresolved, turns = START, False, set(), [], []
     for number, (line, (written, feet), entry) in enumerate(zip(lines, courses, entries), 1):
         azimuth = written + (declination or 0) / 3600
-        verdict, shown, off, end = judge(corner, azimuth, feet, allowed)
+        note = re.search(r"\[use P(\d+)\]", line)
+        verdict, shown, off, end = judge(corner, azimuth, feet, allowed, int(note[1]) if note else None)
+        assert entry.count(", by id, " if note else ", score ") == len(shown) + len(off), entry
         run_as = "" if declination is None else f"  run as: {bearing_text(azimuth)}\n"
         assert entry.startswith(f"Line {number}: {line}{run_as}  {verdict}"), (entry, verdict)
         findings, _, rest = entry.partition("\n    off the bearing: ")
@@ -186,3 +193,12 @@ check_run(old_lines, old_courses, declination=found, allowed=3 * 60)
 # It takes a wide bearing tolerance to make a stray a rival.
 kinds, _ = check_run(old_lines, old_courses, declination=found, allowed=30 * 3600)
 assert len(kinds) == 3, "the deed lacks a kind of outcome"
+
+# Most notes name the call's own pile. Others name a stray, or an id that the catalog lacks.
+noted_lines = []
+for i, line in enumerate(old_lines):
+    noted = rng.choices([3_000 + i, rng.randrange(3_000), len(piles) + i, None], [30, 1, 1, 8])[0]
+    noted_lines.append(line if noted is None else f"{line[:-1]} [use P{noted}]\n")
+for allowed in [None, 3 * 60]:
+    kinds, _ = check_run(noted_lines, old_courses, declination=found, allowed=allowed)
+    assert {"accepted", "no match"} <= kinds, "the deed lacks a kind of outcome"
