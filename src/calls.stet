@@ -26,12 +26,25 @@ pub table Unreadable | reason: Str {
 }
 
 pub fn read_call(line: [u8]) -> Call {
+  claim if succeeds {
+    read_note(line) returns found
+      and if found is some(note) {
+        result.target == :noted(note.id) and result.course == read_wording(note.rest).course
+      } else {
+        result == read_wording(line)
+      }
+  }
+
+  // A note gets no line read that would be refused without it, and only a bad one gets any refused.
+  claim if read_note(line) returns found { fails == (read_wording(found?.rest else line) fails) }
+
   note = read_note(line) else return read_wording(line)
   Call { course: read_wording(note.rest).course, target: :noted(note.id) }
 }
 
 // Reads a line that has no note.
 fn read_wording(line: [u8]) -> Call {
+  claim if succeeds { result.target is not :noted(_) }
   claim if succeeds {
     is_as_written(result.course, split_at_to(line.utf8() else line.utf8_lossy()).0.list)
   }

@@ -38,9 +38,14 @@ pub spec fn is_fair(
 }
 
 // The monument that a note names is accepted exactly when the catalog has it and it agrees.
-pub spec fn is_fair_to_note(leg: Leg, found: Monument?, zone: Zone) -> Bool {
-  monument = found else return leg.finding == :no_match(none) and leg.off_bearing.is_empty()
-  is_fair(leg.finding, leg.off_bearing, [Candidate { monument, score: 100 }], zone)
+pub spec fn is_fair_to_note(
+  finding: Finding,
+  off_bearing: [Candidate],
+  found: Monument?,
+  zone: Zone,
+) -> Bool {
+  monument = found else return finding == :no_match(none) and off_bearing.is_empty()
+  is_fair(finding, off_bearing, [Candidate { monument, score: 100 }], zone)
 }
 
 // So a surveyor is told of every candidate at the call's distance, on whatever bearing.

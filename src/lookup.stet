@@ -28,7 +28,15 @@ pub fn Lookup.open(file: grants.Readable) -> Lookup {
   Lookup { catalog, checksum }
 }
 
-pub fn Lookup.find(self, id: Str) -> Monument? { @ask_unchanged(() => @catalog.find(id)) }
+pub fn Lookup.find(self, id: Str) -> Monument? {
+  claim if succeeds {
+    any Catalogs.find(_, asked) returned found { asked == id and found == result }
+  }
+
+  claim if succeeds and result is some(monument) { monument.id == id }
+
+  @ask_unchanged(() => @catalog.find(id))
+}
 
 pub fn Lookup.search(self, phrase: Str, near: Point, radius: Size) -> List<Candidate> {
   // The result is the whole of one answer from the library, to the very question that was asked.

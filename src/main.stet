@@ -108,6 +108,7 @@ fn known_corner(catalog: Lookup, corner: Str) -> Monument {
 fn retrace(take deed: io.Reader, catalog: Lookup, beginning: Monument, settings: Settings) -> Bool {
   claim before report.entry(_, line, step, _, _) { is_own_course(line, step, settings) }
   claim before report.entry(_, line, step, _, _) { is_fairly_judged(line, step, settings) }
+  claim before report.entry(_, line, step, _, _) { is_true_to_note(line, step, settings) }
   claim before report.entry(_, _, step, corner, _) { is_linked(step, corner, beginning, settings) }
 
   // The deed is read to its end, and each call's entry is written before the next line is read.

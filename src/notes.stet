@@ -10,6 +10,8 @@ pub data Note { id: Text, rest: List<u8> }
 // Returns none if the line has no "[use ". One that opens anything but a note is refused, since a
 // note that's passed over could let the call end on another monument.
 pub fn read_note(line: [u8]) -> Note? {
+  claim (succeeds and result is none) == every at in 0..line.size { not has_opening_at(line, at) }
+
   start = try note_start(line)
   text = line[start + opening.size..].utf8() else fail Unreadable.not_utf8
   (inside, some(after)) = text.cut(']') else fail Unreadable.bad_note
@@ -19,6 +21,15 @@ pub fn read_note(line: [u8]) -> Note? {
   }
 
   Note { id, rest: concat([line[..start], after]) }
+}
+
+spec fn has_opening_at(line: [u8], at: Int) -> Bool {
+  line.get(at) == '['
+    and line.get(at + 1) is some('u' | 'U')
+    and line.get(at + 2) is some('s' | 'S')
+    and line.get(at + 3) is some('e' | 'E')
+    and line[at..].decode_char(4) is some((char, _))
+    and is_space(char)
 }
 
 fn note_start(line: [u8]) -> Size? {

@@ -2,8 +2,9 @@
 part of main
 
 import ./calls { read_call }
-import ./fairness { is_fair, is_run_as_written, takes_in, zone_of }
+import ./fairness { is_fair, is_fair_to_note, is_run_as_written, takes_in, zone_of }
 import ./matching { is_within_tolerance }
+import ./notes { read_note }
 import ./traverse { Step }
 
 // Each setting is what its option says, and is left out only if the option is.
@@ -33,6 +34,23 @@ spec fn is_fairly_judged(line: [u8], step: Step, settings: Settings) -> Bool {
         asked == phrase
           and takes_in(near, radius, zone)
           and is_fair(leg.finding, leg.off_bearing, found, zone)
+      }
+  } else {
+    true
+  }
+}
+
+// A call with a note is judged by what the catalog has under its id. It ends on no other monument,
+// and is resolved in no other way.
+spec fn is_true_to_note(line: [u8], step: Step, settings: Settings) -> Bool {
+  if step is :ran(leg) and read_note(line) returns written and written is some(note) {
+    leg.finding is :unanswered(_)
+      or any Lookup.find(_, asked) returned found {
+        asked == note.id
+          and is_fair_to_note(leg.finding, leg.off_bearing, found, zone_of(leg, settings))
+          and (if step.is_resolved() {
+            leg.finding is :accepted(chosen) and chosen.monument.id == note.id
+          })
       }
   } else {
     true

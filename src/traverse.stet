@@ -90,7 +90,7 @@ pub fn Chain.follow(
   // Only a call that names no monument goes unjudged. The beginning is its call's one candidate.
   // Any other phrase is asked about as it was read, as far out as a monument could agree, and the
   // finding is fair to all that come back. With a note, the one candidate is the id's monument.
-  claim ask.calls.size <= 1
+  claim ask.calls.size + ask_id.calls.size <= 1
   claim if result is :ran(leg) {
     spec zone = zone_of(leg, @settings)
     match read_call(line).target {
@@ -103,7 +103,7 @@ pub fn Chain.follow(
       )
       :noted(_) if leg.finding is :unanswered(_) => ask_id failed _
       :noted(id) => any ask_id(_, asked) returned found {
-        asked == id and is_fair_to_note(leg, found, zone)
+        asked == id and is_fair_to_note(leg.finding, leg.off_bearing, found, zone)
       }
       :phrase(_) if leg.finding is :unanswered(_) => ask failed _
       :phrase(phrase) => any ask(_, asked, near, radius) returned found {
@@ -132,8 +132,7 @@ pub fn Chain.follow(
       radius = 2 * (course.distance + tolerance)
       judge(ask(search, phrase, from, radius), zone) catch why { (:unanswered(why), []) }
     }
-    // A note says which monument is meant. That one has to agree with the call like any other.
-    :noted(id) => judge(sole_candidate(ask_id(find, id)), zone) catch why { (:unanswered(why), []) }
+    :noted(id) => judge_noted(ask_id(find, id), zone) catch why { (:unanswered(why), []) }
   }
 
   @corner = if finding is :accepted(chosen) { chosen.monument.at } else { course.end(from) }
@@ -160,8 +159,12 @@ fn ask(
 
 fn ask_id(find: fn(Str) -> Monument? fails Trouble, id: Str) -> Monument? { find(id) }
 
-fn sole_candidate(found: Monument?) -> List<Candidate> {
-  if found is some(monument) { [Candidate { monument, score: 100 }] } else { [] }
+// A note says which monument is meant, but that one has to agree with the call like any other.
+fn judge_noted(found: Monument?, zone: Zone) -> (Finding, List<Candidate>) {
+  claim is_fair_to_note(result.0, result.1, found, zone)
+
+  monument = found else return (:no_match(none), [])
+  judge([Candidate { monument, score: 100 }], zone)
 }
 
 // Returns the finding, and the candidates that are off the bearing.
