@@ -57,6 +57,26 @@ The library runs in a sandboxed process. If it crashes, the catalog is reloaded 
 again. Standard error shows the crash, and the report goes on. A lookup has no time limit, so a
 library that hangs stops the run until someone kills its process.
 
+## Saying which monument a call ends on
+If you know from the field which of two pipes is the corner, or that a stump is now a post, end the
+call's line with a note of the monument's id.
+
+    Line 4: thence due south 12 chains 50 links to an iron pipe [use M-106]
+      accepted: M-106 (iron pipe), by id, misfit -0.50 ft and -0°01'15"
+      corner: E 6505.40 N 4778.60
+
+    Line 5: thence west 1,435 feet to a chestnut stump [use M-108]
+      accepted: M-108 (cedar post), by id, misfit -0.60 ft and -0°01'26"
+      corner: E 5071.00 N 4778.00
+
+- **The note** is `[use`, in capitals or not, a space, the id as the catalog spells it, and `]`. A
+  period, a comma or a semicolon may follow. Any call may have one, and the rest of the line is read
+  as usual. `[use ` in any other place or form makes the line unreadable, but `[sic]` doesn't.
+- **The phrase isn't looked up,** so the note's monument is the only candidate.
+- **It still has to agree with the call,** in distance, and with `--bearing-tolerance` in bearing.
+  If it doesn't, the entry says "no match" and shows its misfit. That call is unresolved and ends at
+  its computed corner, as does one whose id the catalog lacks.
+
 ## Bearings and the declination
 An old compass's north isn't the grid's, and deeds seldom say by how much. So run once with a wide
 bearing tolerance, and read the advice just before the closing count.
@@ -95,10 +115,16 @@ Then run again with that declination, and a narrow bearing tolerance.
 - **The tolerance.** Whatever candidates the library returns, a monument is accepted only if the
   position given for it is at the call's distance from the previous corner, give or take the
   tolerance. That's so whatever its bearing.
-- **Rivals.** The library is asked about a call's phrase as far out as a monument could agree, on
-  every bearing. Of all that it returns, one is accepted exactly when it alone agrees, and the call
-  is ambiguous exactly when several do. That holds of the whole catalog too, if the library returns
-  just the monuments in reach that fit the phrase, which is only tested.
+- **Rivals.** Unless a call has a note, the library is asked about its phrase as far out as a
+  monument could agree, on every bearing. Of all that it returns, one is accepted exactly when it
+  alone agrees, and the call is ambiguous exactly when several do. That holds of the whole catalog
+  too, if the library returns just the monuments in reach that fit the phrase, which is only tested.
+- **Notes.** A call with a note ends on no monument but the one that the library gives for its id. If
+  the call is run, it's accepted exactly when the library gives one that agrees. That this one has
+  the id is checked on every lookup. A line with `[use ` is refused or read as having a note, and no
+  other line has one. Which characters are spaces, telling a good note from a bad one, parting its id
+  from the rest of the line, and that the library finds every id that it has are only tested. So is
+  that a deed with no note keeps its report.
 - **Bearings.** With a bearing tolerance, agreeing is by the rule above, in both distance and bearing.
   Every candidate that agrees in distance is handed to the report as accepted, as a rival or as off
   the bearing. Working out the bearing misfit and the computed end that the rule goes by is only
@@ -107,11 +133,11 @@ Then run again with that declination, and a narrow bearing tolerance.
   the declination, and it's judged by that course. That the whole report matches the one for a deed
   turned by hand is only tested. The declination that fits is the median of the turns that were
   noted, or the more westerly of two. Which calls count, and their turns, are only tested.
-- **Distances and angles.** If a call is read, every number before its "to" counts once, at the
-  value of its figures and in the unit written after it. So does every number in either tolerance or
-  the declination. A chain is 66 feet, 4 rods or 100 links, and each part of a distance converts to
-  within a millionth of a foot. An angle is from 0 to 90 degrees. The proof starts from the line's
-  numbers and words. Splitting it into those, which word is which unit, the quadrant, the
+- **Distances and angles.** If a call is read, every number before its "to", a note aside, counts
+  once, at the value of its figures and in the unit written after it. So does every number in either
+  tolerance or the declination. A chain is 66 feet, 4 rods or 100 links, and each part of a distance
+  converts to within a millionth of a foot. An angle is from 0 to 90 degrees. The proof starts from
+  the line's numbers and words. Splitting it into those, which word is which unit, the quadrant, the
   declination's side, the phrase, that an option's angle needs its units, and that a good call isn't
   refused are only tested. The reader of figures gives no value to a fraction of 1 or more. That the
   call or the option is then refused is only tested.
@@ -131,12 +157,12 @@ Then run again with that declination, and a narrow bearing tolerance.
   wording are only tested.
 
 ## What's only tested, or checked at run time
-- **The C library** is compared with a model of the word rules on generated phrases and catalogs,
-  for its candidates, scores and order. Apart from the model, it's tested that a size or a word
-  such as "found" neither makes a candidate nor hides one, that a mere point fits nothing, and that
-  case and plurals hide none. All that runs under ASan and UBSan, as do damaged phrases and
-  catalogs. The glue in src/catalog.c is tested with no sanitizer. The ranges of the library's
-  coordinates and scores are checked on every call.
+- **The C library** is compared with a model of the word rules on generated phrases and catalogs, for
+  its candidates, scores and order, and with a plain table for its ids. Apart from the model, it's
+  tested that a size or a word such as "found" neither makes a candidate nor hides one, that a mere
+  point fits nothing, and that case and plurals hide none. All that runs under ASan and UBSan, as do
+  damaged phrases and catalogs. The glue in src/catalog.c is tested with no sanitizer. The ranges of
+  the library's coordinates and scores are checked on every call.
 - **Witnesses and acreage.** That nothing after a name and a distance makes a candidate is tested
   with every unit word that a call may use and each foot mark, and on generated texts. That the
   acreage changes nothing is tested on generated closing calls.
@@ -145,10 +171,11 @@ Then run again with that declination, and a narrow bearing tolerance.
   compared with a series in whole numbers.
 - **Crashes.** The library's process is killed between calls, and up to three times in the middle of
   one search. It's also killed with the catalog's file missing, malformed or changed, and the first
-  two are then put right. That a reloaded catalog is the same one is checked on every search, by a
+  two are then put right. That a reloaded catalog is the same one is checked on every lookup, by a
   checksum.
 - **A deed of 900 calls** among half a million monuments is compared with a plain model, for each
   verdict, misfit and corner. So are the two runs that find and use its declination, with the advice
-  and the candidates that are off the bearing. The program takes a few seconds on each.
+  and the candidates that are off the bearing, and two with a note on most calls. The program takes
+  a few seconds on each.
 
 The scripts in test/ need Python 3, and a C compiler that has both sanitizers.
