@@ -112,49 +112,57 @@ Then run again with that declination, and a narrow bearing tolerance.
   missed, so the advice can rest on few lines.
 
 ## What's proved
-- **The tolerance.** Whatever candidates the library returns, a monument is accepted only if the
-  position given for it is at the call's distance from the previous corner, give or take the
-  tolerance. That's so whatever its bearing.
-- **Rivals.** Unless a call has a note, the library is asked about its phrase as far out as a
-  monument could agree, on every bearing. Of all that it returns, one is accepted exactly when it
-  alone agrees, and the call is ambiguous exactly when several do. That holds of the whole catalog
-  too, if the library returns just the monuments in reach that fit the phrase, which is only tested.
-- **Notes.** A call with a note ends on no monument but the one that the library gives for its id. If
-  the call is run, it's accepted exactly when the library gives one that agrees. That this one has
-  the id is checked on every lookup. A line with `[use ` is refused or read as having a note, and no
-  other line has one. Which characters are spaces, telling a good note from a bad one, parting its id
-  from the rest of the line, and that the library finds every id that it has are only tested. So is
-  that a deed with no note keeps its report.
-- **Bearings.** With a bearing tolerance, agreeing is by the rule above, in both distance and bearing.
-  Every candidate that agrees in distance is handed to the report as accepted, as a rival or as off
-  the bearing. Working out the bearing misfit and the computed end that the rule goes by is only
-  tested, as is that the report prints each of those candidates.
-- **The declination.** A call is run at its written distance, on its written bearing turned by exactly
-  the declination, and it's judged by that course. That the whole report matches the one for a deed
-  turned by hand is only tested. The declination that fits is the median of the turns that were
-  noted, or the more westerly of two. Which calls count, and their turns, are only tested.
-- **Distances and angles.** If a call is read, every number before its "to", a note aside, counts
-  once, at the value of its figures and in the unit written after it. So does every number in either
-  tolerance or the declination. A chain is 66 feet, 4 rods or 100 links, and each part of a distance
-  converts to within a millionth of a foot. An angle is from 0 to 90 degrees. The proof starts from
-  the line's numbers and words. Splitting it into those, which word is which unit, the quadrant, the
-  declination's side, the phrase, that an option's angle needs its units, and that a good call isn't
-  refused are only tested. The reader of figures gives no value to a fraction of 1 or more. That the
-  call or the option is then refused is only tested.
+These rules hold whatever the C library answers.
+
+- **The tolerance.** A monument is accepted only if the position that the library gives for it is at
+  the call's distance from the previous corner, give or take the tolerance. No bearing or note
+  excuses that.
+- **Rivals.** When a phrase is looked up, the library is asked for candidates on every bearing, as
+  far out as one could agree. If the lookup succeeds, one is accepted exactly when it alone agrees,
+  and the call is ambiguous exactly when several do.
+- **Bearings.** With `--bearing-tolerance`, a candidate has to agree in both distance and bearing.
+  Each one that agrees in distance is accepted, or kept as a rival or as off the bearing.
+- **Notes.** A line with `[use ` is refused or read as having a note, and no other line has one. A
+  call with a note never ends on any monument but the one that the library gives for its id. If the
+  id is looked up and that succeeds, the call is accepted exactly when there's such a monument and
+  it agrees. That it has the right id is checked on every lookup.
+- **The declination.** A call is run and judged at its written distance, on its written bearing
+  turned by exactly the declination. The declination that fits is the median of the turns that count,
+  or the more westerly of the middle two.
+- **Distances and angles.** Each well-formed number in a call's bearing and distance counts once, at
+  its value and in the unit written after it. So does each in a tolerance or the declination. A chain
+  is 66 feet, 4 rods or 100 links, and each part of a distance converts to within a millionth of a
+  foot. An angle is from 0 to 90 degrees.
 - **The first corner** is the monument that the library gives for the id in `--from`. Only if it
-  gives none is `--from` read as coordinates, and reading those is only tested.
-- **The chain of corners.** A call that can be read is run from the corner that was last reported,
-  if there is one, even when its lookup fails. It moves the corner to the accepted monument, or else
-  to the course's computed end. Of that end, the bearing's azimuth and the rounding to the grid are
-  proved, and the trigonometry between them is only tested. So is that a crash of the library ends
-  in a retry or a failed lookup, and not in the end of the run.
-- **The report.** Each line that's read, unless it's blank or a comment, has its entry written
-  before the next is read. A call counts as resolved exactly when its monument is accepted, or it's
-  run and names none. The closing line is made from the count of entries, and from a list that has
-  an entry's line exactly when it's unresolved. A run on a deed exits with 0 only if it reached the
-  end with every call resolved, and with 1 only if it reached the end otherwise. That no call is
-  lost at a line break or in another's phrase, the lines' numbers, the misfits and the report's
-  wording are only tested.
+  gives none is `--from` read as coordinates.
+- **The chain of corners.** A call that can be read starts at the previous corner, if there is one,
+  even when its lookup fails. It ends at the accepted monument, or else at its computed end.
+- **The report.** Each line that isn't blank or a comment has its entry written before the next is
+  read. A call is resolved exactly when its monument is accepted, or it's run and names none. The
+  closing line counts every entry, and lists each one that's unresolved and no other.
+- **The exit code.** A run on a deed exits with 0 only if it reached the end with every call
+  resolved, and with 1 only if it reached the end with some unresolved.
+
+The rules rely on these steps, which are only tested:
+
+- **Finding the candidates.** That the library returns just the monuments that fit a phrase, and
+  finds every id that it has. A rival that it leaves out is never seen, so another monument can be
+  accepted. Also that a lookup succeeds when nothing is wrong, and that a crash doesn't end the run.
+- **Reading bearings, distances and options.** Splitting the text into numbers and words, and what
+  each unit and compass word means. Which numbers are well formed, and that any other, such as
+  `201/2` or `20,5`, gets its call or option refused. That a good call isn't refused, that an option's
+  angle needs its units, and reading the coordinates in `--from`.
+- **Reading what a call runs to.** Whether it names a monument, names none or runs to the beginning,
+  and that the beginning is the known corner. Which characters are spaces, whether a note is well
+  formed, and where its id starts and ends. That no call is lost at a line break or in another's
+  phrase.
+- **The trigonometry.** A call's computed end, the misfits, and so whether a bearing is within its
+  tolerance. Which calls count toward the declination that fits, and their turns.
+- **Printing.** The report's words and figures, including its corners, line numbers and lists of
+  candidates.
+
+It's also only tested that a declination gives the same results as a deed turned by hand, and that a
+deed with no note gets the report that it got before there were notes.
 
 ## What's only tested, or checked at run time
 - **The C library** is compared with a model of the word rules on generated phrases and catalogs, for
