@@ -72,6 +72,7 @@ Each of these was seen, and follows README.md or NOTES.md, but could hurt a surv
   the report piped back in as a deed.
 - Killing the library between calls and after the last, with the catalog untouched, replaced, cut
   short, removed or its link moved. The chain was kept each time. A link that's moved to an identical
-  copy can't be reloaded, and the entries say so.
+  copy can't be reloaded, and the entries say so. Killing Stet's own helper process, which starts the
+  library, is another matter: that ends the run with code 101.
 - Among half a million monuments in a county 30 miles square, 900 calls of a mile took 5 s. It took
   54 s for 300 calls of six miles, which no real deed is likely to have.
