@@ -76,3 +76,99 @@ Each of these was seen, and follows README.md or NOTES.md, but could hurt a surv
   library, is another matter: that ends the run with code 101.
 - Among half a million monuments in a county 30 miles square, 900 calls of a mile took 5 s. It took
   54 s for 300 calls of six miles, which no real deed is likely to have.
+
+## 2027-01-07, a second review, at commit 9c7b31e
+Four more bugs. The first three accept a monument wrongly and exit with 0. The code is the same as
+above, so those two bugs are still open. Every example is run with `--from 0,0 --tolerance "2 links"`.
+
+### Bugs
+**1. A witness is accepted when it's named before its distance.**
+
+    id,easting,northing,description
+    A,100,0,cedar stake
+    B,100,13.2,white oak
+
+    east 100 feet to a stake whence a white oak bears north 20 links
+
+- Right: A is accepted, as it is with "from which" for "whence". The call runs to the stake, and puts
+  the oak 20 links away. README.md says that a witness can be taken for the corner "unless its
+  distance is in figures, with a foot mark or a unit that a call may use", and this one's is.
+  NOTES.md promises less: its rule 7 covers only the words after a distance.
+- Seen: `accepted: B (white oak), score 40, misfit +0.87 ft and -7°31'10"`, with no word of A.
+- So does a new sentence: "to a stake. A white oak stands 20 links north". A colon, a dash or a square
+  bracket before the oak is no better. And "to a white oak" accepts the catalog's "stake. White oak
+  bears N 20 links".
+
+**2. A size in "in." at the end of a call hides a rival.**
+
+    id,easting,northing,description
+    A,100,0,iron pipe
+    B,100.5,0,pipe
+
+    east 100 feet to a pipe 2 in.
+
+- Right: ambiguous, as it is for "a pipe 2 inches", "a pipe 2 in. across" and "a pipe 2 in., capped".
+  NOTES.md says that figures with "in." are a size, and README.md that sizes only count in the score.
+- Seen: `accepted: B (pipe), score 67`, with no word of A. A semicolon after "in." makes no difference.
+- "An oak 24 in." misses a "white oak" in the same way, though "a white oak" finds the catalog's "oak
+  24 in.".
+
+**3. A size such as "4-by-4" or "2 ft. 6 in." decides which monument fits.**
+
+    id,easting,northing,description
+    A,100,0,cedar post
+    B,100.5,0,4-by-4 stone
+
+    east 100 feet to a 4-by-4 post
+
+- Right: A is accepted, as it is for "a 4 by 4 post". NOTES.md says that figures joined by "by" are a
+  size, and by its rule 9 a size never decides whether such names fit. A post is no stone.
+- Seen: `accepted: B (4-by-4 stone), score 50`, with no word of A. So it is with "4-by-4-inch".
+- It hides a rival too. With B as "4-by-4 post", "to a post" should be ambiguous, but A is accepted.
+- With B as "2 ft. 6 in. stone", "a 2 ft. 6 in. post" accepts B, where "a 30 in. post" accepts A.
+  These are all ASCII, so mending the first review's bug 1 may leave them as they are.
+
+**4. A blank line that holds a no-break space loses the rest of the deed.**
+
+    id,easting,northing,description
+    A,100,0,post
+    B,100,100,stone
+
+    printf 'east 100 feet to a post\n\302\240\nnorth 100 feet to a stone\n'
+
+- Right: both calls are accepted, as they are with a plain space on line 2. README.md says that blank
+  lines are skipped, and NOTES.md takes a word processor's spaces as spaces in a call. Text that's
+  pasted from a web page often has such lines.
+- Seen: line 2 is "unreadable", and line 3 is "not looked up", as every later call would be. The exit
+  code is 1, so it isn't silent, but the line that's blamed looks empty.
+- So it is with U+2003, and with a comment that's indented by a no-break space.
+
+### For the owner to decide
+Each of these was seen, and breaks no written rule, but could hurt a surveyor.
+- **"Rod" after a number ends a name.** "A No. 5 rod" misses an "iron pin" and accepts "monument no.
+  7". "A capped 5/8 rod" accepts a "capped pipe".
+- **A range of sizes is part of the name.** "An 18-24 inch oak" misses a "white oak", so a plain "oak"
+  that also agrees is accepted.
+- **A monument that the deed sets aside can be accepted.** A "white oak" is taken for "a stake
+  replacing a white oak", and for "a stake # was a white oak", since # opens only a whole line.
+- **A tree's name can fit a stone or a pin.** "A rock oak" accepts a "stone", and "a pin oak" a "pin".
+- **The same accent in two encodings doesn't match.** "A piñon" misses a "piñon" that's typed as n and
+  U+0303, so that rival is hidden. A soft hyphen in "sycamore" loses its match too.
+- **Calls that are numbered `#1`, `#2` are all comments,** and the run exits with 0. So does a deed
+  that's cut short just before a call's "to".
+- **A stray control character makes a good call unreadable,** and the chain is lost. That's so for a
+  form feed before a call, as at a page break, and for CR CR LF after a note.
+- **`--from 5,000` is E 5, N 0,** though the same figures in a call are five thousand.
+- **Rare names for the catalog's file.** One that isn't UTF-8 gets "No such file or directory", though
+  the deed may have such a name. One with a line feed ends the run with a panic and code 101.
+
+### What else was tried, with no bug found
+- 28,855 generated names, each as a deed's phrase and as a catalog's description, against 12 others.
+  Fits and scores were the same both ways, but for bug 2.
+- 3,000 generated calls with no note, many ending in `[sic]`, `[used]` or `[use`, against a build of
+  69515a5, from before notes. Every report and exit code was the same, as rule 13 asks.
+- A release build, moved to another folder, gives each report that README.md shows.
+- The two files swapped, each one doubled, a deed in UTF-16 or from a pipe, the report appended to its
+  own deed, closed standard streams, an empty environment, and eight runs at once.
+- A catalog of three million pins that all fit the phrase took 4 s for a call of a mile, and 9 s for
+  one that reaches them all. Eight lines of up to 3.5 MB took 2 s.
