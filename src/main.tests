@@ -1161,3 +1161,25 @@ test "a noted monument that doesn't agree is shown with its misfit, and isn't ac
     "--bearing-tolerance 1°",
   )
 }
+
+test "a witness after \"whence\" isn't taken for the corner" with scenarios {
+  calls = """
+    thence north 10 chains to a stake whence a white oak bears east 20 links
+    thence east 5 chains to a beech
+    """
+  expect_report("whence", calls, 0, """
+    Beginning at A (granite bound)
+      corner: E 1000.00 N 1000.00
+
+    Line 1: thence north 10 chains to a stake whence a white oak bears east 20 links
+      accepted: B (cedar stake), score 23, misfit +0.00 ft and +0°00'00"
+      corner: E 1000.00 N 1660.00
+
+    Line 2: thence east 5 chains to a beech
+      accepted: E (beech), score 100, misfit +0.07 ft and -1°08'45"
+      corner: E 1330.00 N 1666.60
+
+    2 calls, none unresolved
+
+    """)
+}
