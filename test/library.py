@@ -101,6 +101,31 @@ def scores_among(texts):
     }
 
 
+def check_same_scores(plain):
+    """Each text, as a phrase and as a description, has to score as its plain one does."""
+    scores = scores_among(sorted({*plain, *plain.values()}))
+    for a, b in product(plain, plain):
+        assert scores.get((a, b)) == scores.get((plain[a], plain[b])), (a, b)
+
+
+def check_same_fits(plain):
+    """The same, but the scores may differ."""
+    scores = scores_among(sorted({*plain, *plain.values()}))
+    for a, b in product(plain, plain):
+        assert ((a, b) in scores) == ((plain[a], plain[b]) in scores), (a, b)
+
+
+def nothing_after_a_name_and_whence_makes_a_candidate():
+    names = [text.written for text in (draw_text(rng) for _ in range(150)) if text.name]
+    bare, plain = {name: name for name in [*names, *SIZES]}, {}
+    for name in list(bare):
+        for rest in [rng.choice(names), draw_text(rng).written]:
+            text = f"{name} {rng.choice(['whence', 'Whence', 'WHENCE'])} {rest}"
+            bare[text], plain[text] = name, f"{name} from which {rest}"
+    check_same_fits(bare)
+    check_same_scores(plain)
+
+
 def a_word_for_how_a_monument_was_left_changes_nothing():
     """This compares the library's answers with such a word and without, and uses no model."""
     names = ["iron pipe", "iron pin", "stone", "tree", "oak tree", "2 ft white oak", "post by a tree"]
@@ -108,9 +133,7 @@ def a_word_for_how_a_monument_was_left_changes_nothing():
     for name in names:
         for word in ["old", "found", "Set", "MARKED"]:
             bare |= {text: name for text in [f"{word} {name}", f"{name} {word}", f"{name}, {word}"]}
-    scores = scores_among(list(bare))
-    for a, b in product(bare, bare):
-        assert scores.get((a, b)) == scores.get((bare[a], bare[b])), (a, b)
+    check_same_scores(bare)
 
 
 def a_mere_point_fits_nothing():
@@ -137,9 +160,7 @@ def a_size_never_decides_whether_two_names_fit():
         for name, size in product(names, ["", *SIZES])
         if name[0] == "{" or "|" not in SIZES.get(size, "")
     }
-    scores = scores_among(list(bare))
-    for a, b in product(bare, bare):
-        assert ((a, b) in scores) == ((bare[a], bare[b]) in scores), (a, b)
+    check_same_fits(bare)
 
 
 def a_name_that_is_only_a_size_fits_by_that_size():
@@ -205,6 +226,7 @@ def no_catalog_upsets_the_sanitizers():
 build()
 searches_agree_with_the_model()
 an_id_finds_its_own_monument_and_no_other()
+nothing_after_a_name_and_whence_makes_a_candidate()
 a_word_for_how_a_monument_was_left_changes_nothing()
 a_mere_point_fits_nothing()
 a_size_never_decides_whether_two_names_fit()

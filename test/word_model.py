@@ -53,7 +53,7 @@ SIZES = {
 }
 SIZED_NOUNS = ["stone", "oak", "birch", "pipe", "point", "tree"]
 FILLERS = "a an the of and said certain old ancient new large big small little found set marked".split()
-ENDINGS = "at on in by near beside along under from with being standing which where , ; (".split()
+ENDINGS = "at on in by near beside along under from with being standing which where whence , ; (".split()
 FIGURES = ["15", "7", "1,320", "2.5", ".5", "5/8", "12 1/2", "2-1/2", "1,320.25", "¼", "2½"]
 SIGNS = str.maketrans({"¼": " 1/4 ", "½": " 1/2 "})
 UNITS = {"feet": "feet", "ft.": "ft", "chains": "chain", "lks": "lk", "perches": "perch"}
