@@ -28,7 +28,8 @@
 11. A candidate that agrees in distance is always in the call's entry.
 12. A call with a note never ends on any monument but the one that the note names.
 13. A deed with no `[use ` in it, in capitals or not, gets the report that it got before there were
-    notes.
+    notes. The only exception is how "whence" is read.
+14. Nothing after a name and "whence" makes a monument a candidate.
 
 ## Other rules
 - A note's monument is its call's one candidate, however far away, and even if the call is to the
@@ -88,6 +89,7 @@
 - A distance that comes before a name has any word is part of the name. One that begins inside a
   word, as in "N45E20ft", ends the name after that word. A comma parts a number from a fraction or
   a unit, so "post 7, 1/2 rod west" is post 7. A sign may follow the unit, as in "15 feet±".
+- "Whence" gives the same candidates and scores as "from which".
 - A second distance ends a name that so far is only a distance. So the catalog's "5/8 rod 10 ft north
   of a white oak" is no oak, and "a 1 rod 5 link stone wall" is no wall.
 - One foot mark (', ’ or ′) right after figures is "feet" in a name, but not in a call's own distance.

@@ -35,16 +35,17 @@ than the call says, or clockwise of its bearing.
   to the known corner. It has to agree like any other call.
 - **The catalog** is a UTF-8 CSV file with the header `id,easting,northing,description`, in feet on a
   plane grid, with one monument on each line.
-- **A monument's name** ends at a comma, at a word such as "near", or where a distance begins, in
-  the deed and the catalog alike. So "a stone 20 links west of a white oak" is a stone, and the oak
-  is only its witness. A distance or a size that comes first, as in "a 2 foot iron pipe" or "a 2 in.
-  iron pipe", ends nothing.
+- **A monument's name** ends at a comma, at a word such as "near" or "whence", or where a distance
+  begins, in the deed and the catalog alike. So "a stone 20 links west of a white oak" is a stone,
+  and the oak is only its witness. A distance or a size that comes first, as in "a 2 foot iron pipe"
+  or "a 2 in. iron pipe", ends nothing.
 - **Sizes** only count in the score. A 24" oak fits a 26" oak, and a 1/2 inch pipe fits an iron pipe
   but no 1/2 inch rebar. A name that's only a size, such as "a 4x4", fits by that size.
-- **A witness can still be taken for the corner** unless its distance is in figures, with a foot
-  mark or a unit that a call may use. "A stake just west of an oak" can accept the oak, and so can
-  "a stake 15± feet west of an oak" or "between two oaks". To keep the oak out, put a comma after
-  "stake".
+- **A witness can still be taken for the corner** if the name hasn't ended before it. A distance
+  keeps it out only by coming first, in figures, with a foot mark or a unit that a call may use. A
+  period, a colon or a dash ends no name, so "a stake. An oak stands 20 links north" can accept the
+  oak. So can "a stake just west of an oak", "a stake 15± feet west of an oak" or "between two oaks".
+  To keep the oak out, put a comma after "stake".
 - **Vague words.** "Old", "found", "set" and "marked" are ignored, and "a point in the road" fits no
   monument. Others can still make a match: "an iron pipe recovered" can accept an "iron pin
   recovered", and "a corner" a "stone wall corner".
@@ -172,8 +173,9 @@ deed with no note gets the report that it got before there were notes.
   damaged phrases and catalogs. The glue in src/catalog.c is tested with no sanitizer. The ranges of
   the library's coordinates and scores are checked on every call.
 - **Witnesses and acreage.** That nothing after a name and a distance makes a candidate is tested
-  with every unit word that a call may use and each foot mark, and on generated texts. That the
-  acreage changes nothing is tested on generated closing calls.
+  with every unit word that a call may use and each foot mark, and on generated texts. So is that
+  nothing after a name and "whence" does. That the acreage changes nothing is tested on generated
+  closing calls.
 - **Reading and running a call.** Generated calls, in each kind of figures and with varied
   punctuation, are read back exactly, and are refused as a second call on a line. A course's end is
   compared with a series in whole numbers.

@@ -15,7 +15,7 @@ static const char *const fillers[] = {
 // Each of these ends a name.
 static const char *const links[] = {
   "at", "on", "in", "by", "near", "beside", "along", "under", "from", "with", "being", "standing",
-  "which", "where", NULL,
+  "which", "where", "whence", NULL,
 };
 
 // The units of length that a call may use, as in src/lengths.stet.
