@@ -1183,3 +1183,49 @@ test "a witness after \"whence\" isn't taken for the corner" with scenarios {
 
     """)
 }
+
+test "a tab may follow \"[use\", and a colon makes the line unreadable" with scenarios {
+  calls = """
+    thence north 10 chains to a pipe [use\tC]
+    thence east 5 chains to a stone [use: E]
+    thence south 10 chains to a post
+    """
+  expect_report("mistyped_note", calls, 1, """
+    Beginning at A (granite bound)
+      corner: E 1000.00 N 1000.00
+
+    Line 1: thence north 10 chains to a pipe [use C]
+      accepted: C (cedar post), by id, misfit +0.50 ft and +0°00'00"
+      corner: E 1000.00 N 1660.50
+
+    Line 2: thence east 5 chains to a stone [use: E]
+      unreadable: a note has to be written as [use ID], at the end of the line
+
+    Line 3: thence south 10 chains to a post
+      not looked up: there's no previous corner to measure from
+
+    3 calls, 2 unresolved: line 2, line 3
+
+    """)
+}
+
+test "a space before \"use\" makes the line unreadable, and \"[used\" is no note" with scenarios {
+  calls = """
+    thence north 10 chains to a cedar post [used as a gate]
+    thence east 5 chains to a stone [ USE D]
+    """
+  expect_report("gate_post", calls, 1, """
+    Beginning at A (granite bound)
+      corner: E 1000.00 N 1000.00
+
+    Line 1: thence north 10 chains to a cedar post [used as a gate]
+      accepted: B (cedar post), score 58, misfit +0.00 ft and +0°00'00"
+      corner: E 1000.00 N 1660.00
+
+    Line 2: thence east 5 chains to a stone [ USE D]
+      unreadable: a note has to be written as [use ID], at the end of the line
+
+    2 calls, 1 unresolved: line 2
+
+    """)
+}
