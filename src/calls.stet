@@ -6,7 +6,7 @@ import ./bearings { Angle, Bearing, Declination, Meridian, Side, angle_of, degre
 import ./figures { Sums, are_words, is_angle_as_written, is_as_written, plus_angle, read_so_far }
 import ./grid { Course }
 import ./lengths { Length, Unit, length_of, unit_named }
-import ./notes { read_note }
+import ./notes { has_opening_at, read_note }
 import ./tokens { Tokens, split_at_to }
 
 // What a call runs to. A note's id takes the place of whatever the call's own words say.
@@ -33,6 +33,11 @@ pub fn read_call(line: [u8]) -> Call {
       } else {
         result == read_wording(line)
       }
+  }
+
+  // However a note is mistyped, its call is never run by its phrase.
+  claim if succeeds and result.target is not :noted(_) {
+    every at in 0..line.size { not has_opening_at(line, at) }
   }
 
   // A note gets no line read that would be refused without it, and only a bad one gets any refused.

@@ -1,4 +1,5 @@
 // Takes the surveyor's note, such as "[use M-108]", off the end of a call.
+import unicode
 import ./calls { Unreadable }
 import ./tokens { is_space }
 
@@ -23,13 +24,22 @@ pub fn read_note(line: [u8]) -> Note? {
   Note { id, rest: concat([line[..start], after]) }
 }
 
-spec fn has_opening_at(line: [u8], at: Int) -> Bool {
-  line.get(at) == '['
-    and line.get(at + 1) is some('u' | 'U')
-    and line.get(at + 2) is some('s' | 'S')
-    and line.get(at + 3) is some('e' | 'E')
-    and line[at..].decode_char(4) is some((char, _))
-    and is_space(char)
+// "[", any spaces or tabs, and "use" with no letter next.
+pub spec fn has_opening_at(line: [u8], at: Int) -> Bool {
+  line.get(at) == '[' and has_use_after_gaps(line, at + 1)
+}
+
+spec fn has_use_after_gaps(line: [u8], at: Int) -> Bool {
+  decreases line.size - at
+
+  if line.decode_char(at) is some((char, size)) and (is_space(char) or char == '\t') {
+    return has_use_after_gaps(line, at + size)
+  }
+
+  line.get(at) is some('u' | 'U')
+    and line.get(at + 1) is some('s' | 'S')
+    and line.get(at + 2) is some('e' | 'E')
+    and not (line.decode_char(at + 3) is some((next, _)) and unicode.is_letter(next))
 }
 
 fn note_start(line: [u8]) -> Size? {
