@@ -1,16 +1,11 @@
 # Notes
 
 ## Open questions about the spec
-- **Should a note get a monument accepted that doesn't agree with its call?** It doesn't. The ticket
-  says that the call is accepted at the surveyor's monument, but it doesn't lift rule 1, which is
-  SPEC.md's, or rule 4. So if that monument is off in distance, or off the bearing tolerance, the
-  entry shows its misfit under "no match", and the call is unresolved and ends at its computed corner.
-- **Should `[use`, a tab and an id be a note?** It isn't, by rule 13, so its phrase is looked up. The
-  entry shows the tab as a space, and has a score where a note would give "by id".
+None.
 
 ## Rules that must always hold
 1. No monument is accepted unless its distance from the previous corner is within the tolerance of
-   the call's distance. No bearing ever excuses that.
+   the call's distance. No bearing or note ever excuses that.
 2. A distance is the same length whether it's written in chains, rods, links or feet.
 3. A bearing is never read with an angle below 0 or above 90 degrees.
 4. No monument is accepted unless it's the only candidate that agrees with the call: in distance, and
@@ -27,9 +22,10 @@
     turned by hand.
 11. A candidate that agrees in distance is always in the call's entry.
 12. A call with a note never ends on any monument but the one that the note names.
-13. A deed with no `[use ` in it, in capitals or not, gets the report that it got before there were
-    notes. The only exception is how "whence" is read.
+13. A deed with no note gets the report that it got before there were notes. The only exceptions are
+    in how "whence" and a mistyped note are read.
 14. Nothing after a name and "whence" makes a monument a candidate.
+15. A call with `[use` and no letter next is either refused or run by its note.
 
 ## Other rules
 - A note's monument is its call's one candidate, however far away, and even if the call is to the
@@ -38,6 +34,7 @@
   as coordinates, even those of `--from`. An id that's empty or isn't UTF-8 makes the line unreadable.
 - Only spaces and one period, comma or semicolon may follow a note, so it goes after any acreage. A
   note on a line of its own is an unreadable call, and one in a comment is skipped with it.
+- A letter of any alphabet after `[use` makes it no note. A digit doesn't, so `[use12]` is unreadable.
 - A note doesn't bring back a corner that was lost, since there's no distance to check it by.
 - With no bearing tolerance, distance alone decides whether a candidate agrees. One on the wrong
   bearing can then be accepted, or make a call ambiguous.
@@ -60,7 +57,7 @@
 - In a bearing, a distance or an option, a fraction of 1 or more is refused as "1/0" is, since
   "201/2" may be "20 1/2" with its space lost. A phrase may have any fraction.
 - A no-break or fixed-width space, such as a word processor's, is a space in a call or a description,
-  and after `[use` or around a note's id.
+  and on either side of a note's `use` or its id.
 - A point right after a letter or a sign ends an abbreviation, as in "N.45 E". So "E.5 chains" is 5
   chains, and "45°.5'" has 5 minutes. After a space, a comma or a semicolon, ".5" is a half.
 - A pole or a perch is a rod. The parts of a distance go from the largest unit to the smallest.

@@ -70,9 +70,13 @@ call's line with a note of the monument's id.
       accepted: M-108 (cedar post), by id, misfit -0.60 ft and -0°01'26"
       corner: E 5071.00 N 4778.00
 
-- **The note** is `[use`, in capitals or not, a space, the id as the catalog spells it, and `]`. A
-  period, a comma or a semicolon may follow. Any call may have one, and the rest of the line is read
-  as usual. `[use ` in any other place or form makes the line unreadable, but `[sic]` doesn't.
+- **The note** is `[use`, in capitals or not, a space or a tab, the id as the catalog spells it, and
+  `]`. A period, a comma or a semicolon may follow. Any call may have one, and the rest of the line
+  is read as usual.
+- **A mistyped note,** such as `[use: B]` or `[ use B]`, makes the line unreadable, as does one in
+  any other place. It's known by `[`, any spaces or tabs, and `use` with no letter next. So `[sic]`
+  and `[used as a gate]` are part of the phrase, and **`[useB]` and `(use B)` aren't noticed:** the
+  phrase is looked up, and another monument can be accepted.
 - **The phrase isn't looked up,** so the note's monument is the only candidate.
 - **It still has to agree with the call,** in distance, and with `--bearing-tolerance` in bearing.
   If it doesn't, the entry says "no match" and shows its misfit. That call is unresolved and ends at
@@ -123,10 +127,11 @@ These rules hold whatever the C library answers.
   and the call is ambiguous exactly when several do.
 - **Bearings.** With `--bearing-tolerance`, a candidate has to agree in both distance and bearing.
   Each one that agrees in distance is accepted, or kept as a rival or as off the bearing.
-- **Notes.** A line with `[use ` is refused or read as having a note, and no other line has one. A
-  call with a note never ends on any monument but the one that the library gives for its id. If the
-  id is looked up and that succeeds, the call is accepted exactly when there's such a monument and
-  it agrees. That it has the right id is checked on every lookup.
+- **Notes.** A call with `[`, any spaces or tabs, and `use` with no letter next is refused or read as
+  having a note, and no other call has one. A call with a note never ends on any monument but the one
+  that the library gives for its id. If the id is looked up and that succeeds, the call is accepted
+  exactly when there's such a monument and it agrees. That it has the right id is checked on every
+  lookup.
 - **The declination.** A call is run and judged at its written distance, on its written bearing
   turned by exactly the declination. The declination that fits is the median of the turns that count,
   or the more westerly of the middle two.
@@ -154,9 +159,9 @@ The rules rely on these steps, which are only tested:
   `201/2` or `20,5`, gets its call or option refused. That a good call isn't refused, that an option's
   angle needs its units, and reading the coordinates in `--from`.
 - **Reading what a call runs to.** Whether it names a monument, names none or runs to the beginning,
-  and that the beginning is the known corner. Which characters are spaces, whether a note is well
-  formed, and where its id starts and ends. That no call is lost at a line break or in another's
-  phrase.
+  and that the beginning is the known corner. Which characters are spaces or letters, whether a note
+  is well formed, and where its id starts and ends. That no call is lost at a line break or in
+  another's phrase.
 - **The trigonometry.** A call's computed end, the misfits, and so whether a bearing is within its
   tolerance. Which calls count toward the declination that fits, and their turns.
 - **Printing.** The report's words and figures, including its corners, line numbers and lists of

@@ -8,12 +8,13 @@ const opening = "[use"
 // `rest` is the line as it would be without the note.
 pub data Note { id: Text, rest: List<u8> }
 
-// Returns none if the line has no "[use ". One that opens anything but a note is refused, since a
-// note that's passed over could let the call end on another monument.
+// Returns none if nothing in the line looks like a note's opening. One that opens no good note is
+// refused, since a note that's passed over could let the call end on another monument.
 pub fn read_note(line: [u8]) -> Note? {
   claim (succeeds and result is none) == every at in 0..line.size { not has_opening_at(line, at) }
 
   start = try note_start(line)
+  if not opens_note(line[start..]) { fail Unreadable.bad_note }
   text = line[start + opening.size..].utf8() else fail Unreadable.not_utf8
   (inside, some(after)) = text.cut(']') else fail Unreadable.bad_note
   id = trim_spaces(inside)
@@ -44,16 +45,25 @@ spec fn has_use_after_gaps(line: [u8], at: Int) -> Bool {
 
 fn note_start(line: [u8]) -> Size? {
   for at, byte in line {
-    if byte == '[' and opens_note(line[at..]) { return at }
+    if byte == '[' and is_use_next(line, at + 1) { return at }
   }
 
   none
 }
 
+fn is_use_next(line: [u8], start: Size) -> Bool {
+  require start <= line.size
+
+  var at = start
+  while line.decode_char(at) is some((char, size)) and is_gap(char) { at += size }
+  line[at..].starts_with_no_case_ascii("use")
+    and not (line.decode_char(at + 3) is some((next, _)) and unicode.is_letter(next))
+}
+
 fn opens_note(text: [u8]) -> Bool {
   text.starts_with_no_case_ascii(opening)
     and text.decode_char(opening.size) is some((char, _))
-    and is_space(char)
+    and is_gap(char)
 }
 
 // Tabs go too, as they do around an id in the catalog.

@@ -56,6 +56,7 @@ test "other words in brackets are no note, and hide none" {
 test "the id has to be UTF-8, though the rest needn't be" {
   latin1_half: [u8] = [0xbd]
   expect read_note(concat(["[use 12", latin1_half, "]"])) fails :not_utf8
+  expect read_note(concat(["[use", latin1_half, "]"])) fails :bad_note
   expect read_note(concat([latin1_half, "[use 12]"])) == Note { id: "12", rest: [0xbd] }
 }
 
