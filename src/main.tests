@@ -1229,3 +1229,59 @@ test "a space before \"use\" makes the line unreadable, and \"[used\" is no note
 
     """)
 }
+
+test "a size is read as its figures, however its fraction is typed" with scenarios {
+  calls = """
+    thence north 10 chains to a ⅝ inch rebar
+    thence east 5 chains to a 5\u{2044}8 inch pipe
+    thence south 10 chains to a capped rebar
+    """
+  expect_report("eighths", calls, 1, """
+    Beginning at A (granite bound)
+      corner: E 1000.00 N 1000.00
+
+    Line 1: thence north 10 chains to a ⅝ inch rebar
+      accepted: C (steel rebar), score 34, misfit +0.50 ft and +0°00'00"
+      corner: E 1000.00 N 1660.50
+
+    Line 2: thence east 5 chains to a 5\u{2044}8 inch pipe
+      accepted: E (iron pipe), score 34, misfit +0.50 ft and +0°00'00"
+      corner: E 1330.50 N 1660.50
+
+    Line 3: thence south 10 chains to a capped rebar
+      ambiguous: 2 candidates agree with the distance
+        F (⅝" rebar), score 40, misfit +0.00 ft and +0°00'00"
+        G (5/8" rebar), score 40, misfit +0.50 ft and +0°00'00"
+      corner: E 1330.50 N 1000.50 (computed from the call)
+
+    3 calls, 1 unresolved: line 3
+
+    """)
+}
+
+test "a size may have a dash, a times sign or an opening quote" with scenarios {
+  calls = """
+    thence north 10 chains to a 24–inch oak
+    thence east 5 chains to a 4×4 post
+    thence south 10 chains to a 24“ oak
+    """
+  expect_report("typeset_sizes", calls, 0, """
+    Beginning at A (granite bound)
+      corner: E 1000.00 N 1000.00
+
+    Line 1: thence north 10 chains to a 24–inch oak
+      accepted: C (white oak), score 40, misfit +0.50 ft and +0°00'00"
+      corner: E 1000.00 N 1660.50
+
+    Line 2: thence east 5 chains to a 4×4 post
+      accepted: D (cedar post), score 50, misfit +0.00 ft and +0°00'00"
+      corner: E 1330.00 N 1660.50
+
+    Line 3: thence south 10 chains to a 24“ oak
+      accepted: E (red oak), score 50, misfit +0.00 ft and +0°00'00"
+      corner: E 1330.00 N 1000.50
+
+    3 calls, none unresolved
+
+    """)
+}
