@@ -362,6 +362,13 @@ test "a fraction is read just if it's less than 1, wherever a course has one" (
   }
 }
 
+test "a course has no spelling that only a size may have" {
+  fraction = each("⅝", " 5\u{2044}8", "–1/2")
+  expect read_call("N 1 E 12{fraction} feet") fails :bad_distance
+  expect read_call("N 12{fraction}° E 1 rod") fails :bad_bearing
+  expect read_call("N 1° 2' 3{each("", "½")}“ E 1 rod") fails :bad_bearing
+}
+
 test "a point starts a number after a comma, but not after an abbreviation" {
   expect read_call("N 45 E{each(",", ";", " ")}.5 chains").course.distance == 33 * foot
   expect read_call("N 45 E.5 chains").course.distance == 330 * foot

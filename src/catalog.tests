@@ -158,6 +158,20 @@ test "the size that opens a deed's phrase changes no candidate" {
   }
 }
 
+test "a size in a deed's phrase scores as its plain spelling" {
+  (typed, plain) = each(
+    ("⅝ inch", "5/8 inch"),
+    ("1⅛\"", "1 1/8\""),
+    ("5\u{2044}8", "5/8"),
+    ("24\u{2011}inch", "24-inch"),
+    ("½×¾", "1/2 x 3/4"),
+    ("½“ x 24“", "1/2\" x 24\""),
+  )
+  for name in ["pipe", "oak", "stone pile"] {
+    expect scores(as_read("a {typed} {name}")) == scores(as_read("a {plain} {name}"))
+  }
+}
+
 test "a distance before a name doesn't hide the name" (number: u16) {
   for distance in spellings(number, sim.one_of(units)) {
     expect ids("an old {distance} cedar post") == ["M-108"]

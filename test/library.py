@@ -8,6 +8,7 @@ import re
 import shlex
 import subprocess
 import sys
+import unicodedata
 from itertools import product
 from pathlib import Path
 from string import ascii_lowercase
@@ -163,6 +164,36 @@ def a_size_never_decides_whether_two_names_fit():
     check_same_fits(bare)
 
 
+def in_places(size):
+    """Puts a size in each place that a text can have one."""
+    places = ["{}", "{} pipe", "{} rebar", "bent {} pipe", "oak {}", "pipe, {}", "{} 9 ft west of an oak"]
+    return [place.format(size) for place in places]
+
+
+def a_fraction_scores_as_its_figures():
+    forms = ["{}", "{} inch", "{}-inch", '{}"', "{}“ x 4", "{}' by 2'", "4 x {}", "{} rod", "{} ft."]
+    for sign in "¼½¾" + "".join(map(chr, range(ord("⅐"), ord("⅞") + 1))):
+        slashed = unicodedata.normalize("NFKC", sign)
+        figures = slashed.replace("\u2044", "/")
+        pairs = [(sign, figures), (slashed, figures), (f"2{sign}", f"2 {figures}"), (f"2–{sign}", f"2-{figures}")]
+        plain = {}
+        for form, (typed, usual) in product(forms, pairs):
+            plain |= zip(in_places(form.format(typed)), in_places(form.format(usual)))
+        check_same_scores(plain)
+
+
+def typeset(text):
+    """Retypes a text as a word processor might."""
+    signs = {"-": "\u2010\u2011\u2012\u2013\u2014", "x": "×", '"': "“", "/": "\u2044"}
+    return re.sub(r'[-x]|(?<=\d)"|(?<=\d)/(?=\d)', lambda found: rng.choice(signs[found[0]]), text)
+
+
+def a_typeset_text_scores_as_the_plain_one():
+    texts = [text for size in SIZES for text in in_places(size)]
+    texts += [draw_text(rng).written for _ in range(100)]
+    check_same_scores({typeset(text): text for text in texts * 5})
+
+
 def a_name_that_is_only_a_size_fits_by_that_size():
     scores = scores_among(["4x4", "4x4 post", "4x4 stone", "6x6", "6x6 post", "post"])
     assert {b for a, b in scores if a == "4x4"} == {"4x4", "4x4 post", "4x4 stone"}
@@ -199,6 +230,7 @@ def damaged(sample):
     """Replaces a few parts with bytes that mean something to the library, and may cut it short."""
     scraps = [*b'" "" , . / - 1 000 99999999999999999999 s es ft'.split(), b"", b"\0", b"\r", b"\n"]
     scraps += [b"\xc2", b"\xc2\xbd", b"\xc2\xa0", b"\xe2", b"\xe2\x80", b"\xf4\x90", b"\xff"]
+    scraps += [b"\xc3", b"\xe2\x81", b"\xe2\x85", *(sign.encode() for sign in "⅒⅟×–\u2044")]
     for _ in range(rng.randint(1, 3)):
         at = rng.randint(0, len(sample))
         sample = sample[:at] + rng.choice(scraps) + sample[at + rng.randint(0, 2) :]
@@ -230,6 +262,8 @@ nothing_after_a_name_and_whence_makes_a_candidate()
 a_word_for_how_a_monument_was_left_changes_nothing()
 a_mere_point_fits_nothing()
 a_size_never_decides_whether_two_names_fit()
+a_fraction_scores_as_its_figures()
+a_typeset_text_scores_as_the_plain_one()
 a_name_that_is_only_a_size_fits_by_that_size()
 an_accented_letter_fits_itself_in_either_case_and_no_other()
 a_regular_plural_fits_its_singular()

@@ -40,7 +40,11 @@ SIZES = {
     "24-inch": "24 inch",
     "2inch": "2inch",
     "5/8": "5 8",
+    "⅝": "5 8",
+    "1⅛“ × 3\u20448“": "1 8 x 3",
+    "24–inch": "24 inch",
     "4x4": "4x4",
+    "4×4": "4x4",
     "2x3ft": "2x3ft |",
     "6 x 6 inches": "6 x 6 inch",
     "2 in.": "2 |",
@@ -54,8 +58,8 @@ SIZES = {
 SIZED_NOUNS = ["stone", "oak", "birch", "pipe", "point", "tree"]
 FILLERS = "a an the of and said certain old ancient new large big small little found set marked".split()
 ENDINGS = "at on in by near beside along under from with being standing which where whence , ; (".split()
-FIGURES = ["15", "7", "1,320", "2.5", ".5", "5/8", "12 1/2", "2-1/2", "1,320.25", "¼", "2½"]
-SIGNS = str.maketrans({"¼": " 1/4 ", "½": " 1/2 "})
+FIGURES = ["15", "7", "1,320", "2.5", ".5", "5/8", "12 1/2", "2-1/2", "1,320.25", "¼", "2½", "⅒", "2–⅓"]
+SIGNS = str.maketrans({"¼": " 1/4 ", "½": " 1/2 ", "⅒": " 1/10 ", "⅓": " 1/3 "})
 UNITS = {"feet": "feet", "ft.": "ft", "chains": "chain", "lks": "lk", "perches": "perch"}
 FOOT_MARKS = ["'", "’", "′"]
 GAPS = [" ", " ", " ", "  ", "\t", "-", ". ", ") ", "\u00a0", "—", " “"]
