@@ -23,9 +23,10 @@ None.
 11. A candidate that agrees in distance is always in the call's entry.
 12. A call with a note never ends on any monument but the one that the note names.
 13. A deed with no note gets the report that it got before there were notes. The only exceptions are
-    in how "whence" and a mistyped note are read.
+    in how "whence", a mistyped note and a size are read.
 14. Nothing after a name and "whence" makes a monument a candidate.
 15. A call with `[use` and no letter next is either refused or run by its note.
+16. The spellings of a size that README.md gives never change a verdict.
 
 ## Other rules
 - A note's monument is its call's one candidate, however far away, and even if the call is to the
@@ -79,7 +80,10 @@ None.
 - A monument is a candidate if its name and the phrase's share more than half of the shorter one's
   words. Case, plurals and words such as "old" don't matter, and county/words.c has a few synonyms.
   A plural ends in -s, -es or -ies, though "gases" and "lenses" miss their singulars, and "lease"
-  fits "lea". ¼, ½ and ¾ are the same as their figures, and "1/2" is two words.
+  fits "lea".
+- "1/2" is two words. A one-character fraction stands apart from any figures or word that it touches,
+  so "1⅝in." is "1 5/8 in.". The slash U+2044 makes a fraction only between plain digits, so "⁵⁄₈"
+  is no size.
 - "Found", "set" and "marked" are ignored as "old" is, in the score too. A name whose only word,
   sizes aside, is "point" fits nothing, in the deed or the catalog.
 - Accents count, so "pinon" is no "piñon". Case is ignored in letters up to U+017F, such as Ñ and Œ.

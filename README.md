@@ -41,6 +41,10 @@ than the call says, or clockwise of its bearing.
   or "a 2 in. iron pipe", ends nothing.
 - **Sizes** only count in the score. A 24" oak fits a 26" oak, and a 1/2 inch pipe fits an iron pipe
   but no 1/2 inch rebar. A name that's only a size, such as "a 4x4", fits by that size.
+- **A size may be typed** as a word processor leaves it. In a phrase or a description, a fraction
+  such as ⅝, or one with the slash U+2044, is read as its figures. The dashes U+2010 to U+2014 are
+  "-", × is "x", and “ right after figures is an inch mark. A call's own bearing and distance take
+  none of those but ¼, ½ and ¾.
 - **A witness can still be taken for the corner** if the name hasn't ended before it. A distance
   keeps it out only by coming first, in figures, with a foot mark or a unit that a call may use. A
   period, a colon or a dash ends no name, so "a stake. An oak stands 20 links north" can accept the
@@ -174,9 +178,10 @@ deed with no note gets the report that it got before there were notes.
 - **The C library** is compared with a model of the word rules on generated phrases and catalogs, for
   its candidates, scores and order, and with a plain table for its ids. Apart from the model, it's
   tested that a size or a word such as "found" neither makes a candidate nor hides one, that a mere
-  point fits nothing, and that case and plurals hide none. All that runs under ASan and UBSan, as do
-  damaged phrases and catalogs. The glue in src/catalog.c is tested with no sanitizer. The ranges of
-  the library's coordinates and scores are checked on every call.
+  point fits nothing, that case and plurals hide none, and that each spelling of a size scores as the
+  plain one. All that runs under ASan and UBSan, as do damaged phrases and catalogs. The glue in
+  src/catalog.c is tested with no sanitizer. The ranges of the library's coordinates and scores are
+  checked on every call.
 - **Witnesses and acreage.** That nothing after a name and a distance makes a candidate is tested
   with every unit word that a call may use and each foot mark, and on generated texts. So is that
   nothing after a name and "whence" does. That the acreage changes nothing is tested on generated

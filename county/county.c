@@ -166,7 +166,7 @@ bool county_search(const county_catalog *catalog, const char *phrase, size_t phr
     int score = has_memory ? county_score(&wanted, &described) : 0;
     if (score > 0) visit(monument, score, context);
   }
-  free(wanted.items);
-  free(described.items);
+  county_free_words(&wanted);
+  county_free_words(&described);
   return has_memory;
 }

@@ -29,8 +29,19 @@ static const char *const foot_marks[] = {"'", "’", "′", NULL};
 
 // The words and marks of a size, such as "24 inch", 1/2" or "4 by 4".
 static const char *const size_units[] = {"in", "inch", "inches", "foot", "feet", "ft", NULL};
-static const char *const inch_marks[] = {"\"", "”", "″", NULL};
+static const char *const inch_marks[] = {"\"", "”", "“", "″", NULL};
 static const char *const size_joins[] = {"by", "x", NULL};
+
+// A text is respelled by these before it's read, so the rest of this file knows only the plain
+// forms. A fraction's space parts it from the 1 of "1½". None grows to over three times its size.
+typedef struct { const char *sign, *plain; } spelling;
+static const spelling spellings[] = {
+  {"¼", " 1/4"}, {"½", " 1/2"}, {"¾", " 3/4"}, {"⅐", " 1/7"}, {"⅑", " 1/9"}, {"⅒", " 1/10"},
+  {"⅓", " 1/3"}, {"⅔", " 2/3"}, {"⅕", " 1/5"}, {"⅖", " 2/5"}, {"⅗", " 3/5"}, {"⅘", " 4/5"},
+  {"⅙", " 1/6"}, {"⅚", " 5/6"}, {"⅛", " 1/8"}, {"⅜", " 3/8"}, {"⅝", " 5/8"}, {"⅞", " 7/8"},
+  {"\u2010", "-"}, {"\u2011", "-"}, {"\u2012", "-"}, {"\u2013", "-"}, {"\u2014", "-"},
+  {"×", "x"}, {"\u2044", "/"}, {NULL, NULL},
+};
 
 static const char *const synonyms[][2] = {
   {"rock", "stone"}, {"heap", "pile"}, {"cairn", "pile"}, {"mound", "pile"}, {"rod", "pin"},
@@ -87,18 +98,11 @@ static county_word usual_form(county_word word) {
   return word;
 }
 
-// Whether ¼, ½ or ¾ comes next.
-static bool is_fraction_sign(const char *at, const char *end) {
-  return end - at >= 2 && at[0] == '\xc2' && at[1] >= '\xbc' && at[1] <= '\xbe';
-}
-
 // Returns how many bytes at `at` come between words, which is 0 for a letter or a digit. Outside
-// ASCII, all is a letter but the no-break space, a fraction's sign and the block of dashes and
-// curly quotes.
+// ASCII, all is a letter but the no-break space and the block of dashes and curly quotes.
 static size_t gap_size(const char *at, const char *end) {
   unsigned char byte = *at;
   if (byte < 0x80) return !isalnum(byte);
-  if (is_fraction_sign(at, end)) return 2;
   if (end - at >= 2 && memcmp(at, "\xc2\xa0", 2) == 0) return 2;
   if (end - at >= 3 && memcmp(at, "\xe2\x80", 2) == 0) return 3;
   return 0;
@@ -114,6 +118,8 @@ static size_t space_size(const char *at, const char *end) {
   return last <= 0x8a || last == 0xaf ? 3 : 0;
 }
 
+static bool is_digit(char byte) { return byte >= '0' && byte <= '9'; }
+
 // Each skip_ function returns the end of what it names, or `at` if that doesn't come next.
 static const char *skip_spaces_and(const char *at, const char *end, const char *signs) {
   while (at < end) {
@@ -125,13 +131,11 @@ static const char *skip_spaces_and(const char *at, const char *end, const char *
 }
 
 static const char *skip_digits(const char *at, const char *end) {
-  while (at < end && isdigit((unsigned char)*at)) at++;
+  while (at < end && is_digit(*at)) at++;
   return at;
 }
 
-// "1/2", or one of the signs ¼, ½ and ¾.
 static const char *skip_fraction(const char *at, const char *end) {
-  if (is_fraction_sign(at, end)) return at + 2;
   const char *slash = skip_digits(at, end);
   if (slash == at || slash == end || *slash != '/') return at;
   const char *after = skip_digits(slash + 1, end);
@@ -152,8 +156,8 @@ static const char *skip_number(const char *at, const char *end) {
   return after_fraction > fraction ? after_fraction : after;
 }
 
-// In UTF-8, 0xc2 begins signs such as ½, ° and ±.
-static bool is_digit_or_sign(char byte) { return (byte >= '0' && byte <= '9') || byte == '\xc2'; }
+// In UTF-8, 0xc2 begins signs such as ° and ±.
+static bool is_digit_or_sign(char byte) { return is_digit(byte) || byte == '\xc2'; }
 
 // A listed word and the space before it. A number or a sign may follow at once, as in "2rods5links"
 // or "15 feet±".
@@ -201,17 +205,13 @@ static const char *skip_size_unit(const char *at, const char *end, bool is_openi
   return after > start && !is_link ? after : at;
 }
 
-static bool has_fraction(const char *at, const char *end) {
-  while (at < end && *at != '/' && !is_fraction_sign(at, end)) at++;
-  return at < end;
-}
-
 // "2 in.", "24-inch", "5/8", "4x4" or "2 ft by 3 ft". The number in "post 7" is no size.
 static const char *skip_size(const char *at, const char *end, bool is_opening) {
   const char *size_end = at;
   for (const char *start = at, *number_end; (number_end = skip_number(start, end)) > start;) {
     const char *unit_end = skip_size_unit(number_end, end, is_opening);
-    if (unit_end > number_end || has_fraction(start, number_end) || start > at) size_end = unit_end;
+    bool has_fraction = memchr(start, '/', number_end - start) != NULL;
+    if (unit_end > number_end || has_fraction || start > at) size_end = unit_end;
     const char *join_end = skip_word(unit_end, end, size_joins);
     if (join_end == unit_end) break;
     start = skip_spaces_and(join_end, end, "");
@@ -226,7 +226,7 @@ typedef struct { const char *start, *end; } span;
 static span next_distance(const char *at, const char *end) {
   while (at < end) {
     // This runs on every byte of every description in reach, so it rules most of them out first.
-    const char *number_end = is_digit_or_sign(*at) ? skip_number(at, end) : at;
+    const char *number_end = is_digit(*at) ? skip_number(at, end) : at;
     if (number_end == at) {
       at++;
       continue;
@@ -278,15 +278,6 @@ static bool add(county_words *words, county_word word) {
   return true;
 }
 
-// A sign has the same two words as its figures, which is how a deed's phrase arrives.
-static bool add_fraction(county_words *words, const char *sign, bool is_in_name) {
-  const char *figures = sign[1] == '\xbc' ? "1/4" : sign[1] == '\xbd' ? "1/2" : "3/4";
-  county_word above = {.start = figures, .size = 1, .is_in_name = is_in_name};
-  county_word below = above;
-  below.start += 2;
-  return add(words, above) && add(words, below);
-}
-
 static void sort_and_merge(county_words *words) {
   if (words->count == 0) return;
   qsort(words->items, words->count, sizeof *words->items, by_spelling);
@@ -302,7 +293,53 @@ static void sort_and_merge(county_words *words) {
   words->count = last - words->items + 1;
 }
 
+// Returns the spelling of the sign at `at`, or NULL. A slash has to be between figures.
+static const spelling *spelling_at(const char *at, span text) {
+  if ((unsigned char)*at < 0xc2) return NULL;
+  for (const spelling *each = spellings; each->sign; each++) {
+    if (*at != *each->sign) continue;
+    size_t size = strlen(each->sign), left = text.end - at;
+    if (left < size || memcmp(at, each->sign, size) != 0) continue;
+    bool is_between_figures = at > text.start && is_digit(at[-1]) && left > size && is_digit(at[size]);
+    return *each->plain != '/' || is_between_figures ? each : NULL;
+  }
+  return NULL;
+}
+
+static bool needs_respelling(span text) {
+  const char *at = text.start;
+  while (at < text.end && !spelling_at(at, text)) at++;
+  return at < text.end;
+}
+
+// Writes the text to `plain` in its plain spelling, and returns the size of that.
+static size_t respell(span text, char *plain) {
+  char *out = plain;
+  for (const char *at = text.start; at < text.end;) {
+    const spelling *found = spelling_at(at, text);
+    if (!found) {
+      *out++ = *at++;
+      continue;
+    }
+
+    for (const char *byte = found->plain; *byte; byte++) *out++ = *byte;
+    at += strlen(found->sign);
+
+    // A fraction is parted from the word in "½pipe", but not from the mark in ½".
+    if (*found->plain == ' ' && at < text.end && gap_size(at, text.end) == 0) *out++ = ' ';
+  }
+  return out - plain;
+}
+
 bool county_split(county_words *words, const char *text, size_t size) {
+  span written = {text, text + size};
+  if (needs_respelling(written)) {
+    char *plain = realloc(words->respelled, 3 * size);
+    if (!plain) return false;
+    size = respell(written, plain);
+    text = words->respelled = plain;
+  }
+
   words->count = 0;
   bool is_in_name = true, has_kind = false;
   const char *end = text + size, *last_distance_end = text, *size_end = text, *opening_end = text;
@@ -313,7 +350,7 @@ bool county_split(county_words *words, const char *text, size_t size) {
     word.size = at - word.start;
 
     bool is_opening = words->count == 0;
-    if (is_in_name && word.start >= size_end && is_digit_or_sign(*word.start)) {
+    if (is_in_name && word.start >= size_end && is_digit(*word.start)) {
       size_end = skip_size(word.start, end, is_opening);
     }
     bool is_size = word.start < size_end;
@@ -331,7 +368,6 @@ bool county_split(county_words *words, const char *text, size_t size) {
       // The comma in "a 1,320 foot wall" is part of the distance.
       bool is_break = at >= last_distance_end && (*at == ',' || *at == ';' || *at == '(');
       if (has_begun && is_break) is_in_name = false;
-      if (is_fraction_sign(at, end) && !add_fraction(words, at, is_in_name)) return false;
       at += gap_size(at, end);
     } else if (is_one_of(word, links)) {
       if (has_begun) is_in_name = false;
@@ -348,6 +384,11 @@ bool county_split(county_words *words, const char *text, size_t size) {
   }
   sort_and_merge(words);
   return true;
+}
+
+void county_free_words(county_words *words) {
+  free(words->items);
+  free(words->respelled);
 }
 
 static size_t count_words(const county_words *words, bool (*counts)(county_word)) {

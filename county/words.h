@@ -15,11 +15,14 @@ typedef struct {
   bool is_in_kind;  // It's in the name, other than as part of a size such as "24 inch".
 } county_word;
 
-// The words that matter in a text, sorted, and each one once. Start with {0}, and free `items`.
-typedef struct { county_word *items; size_t count, room; } county_words;
+// The words that matter in a text, sorted, and each one once. Start with {0}.
+typedef struct { county_word *items; size_t count, room; char *respelled; } county_words;
 
-// Replaces the words with those of `text`, which they point into. Returns false if memory runs out.
+// Replaces the words with those of `text`. They point into that, or into its plain spelling if it has
+// a sign such as ½ or ×. Returns false if memory runs out.
 bool county_split(county_words *words, const char *text, size_t size);
+
+void county_free_words(county_words *words);
 
 // Returns 0 unless the two names share more than half of the shorter one's words, and neither is
 // just "point". Sizes are left out of that, unless a name is only a size. Otherwise it's the

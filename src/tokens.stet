@@ -47,7 +47,7 @@ fn in_plain_form(line: Str) -> Text {
   var text = "", is_after_fraction = false
   for char in line.chars {
     // A space ends the fraction, except that a mark of feet or inches has to stay right after it.
-    if is_after_fraction and char is not '\'' | '’' | '′' | '"' | '”' | '\u{2033}' {
+    if is_after_fraction and char is not '\'' | '’' | '′' | '"' | '”' | '“' | '\u{2033}' {
       text.push(' ')
     }
 
