@@ -118,13 +118,12 @@ def check_same_fits(plain):
 
 def nothing_after_a_name_and_whence_makes_a_candidate():
     names = [text.written for text in (draw_text(rng) for _ in range(150)) if text.name]
-    bare, plain = {name: name for name in [*names, *SIZES]}, {}
-    for name in list(bare):
-        for rest in [rng.choice(names), draw_text(rng).written]:
-            text = f"{name} {rng.choice(['whence', 'Whence', 'WHENCE'])} {rest}"
-            bare[text], plain[text] = name, f"{name} from which {rest}"
-    check_same_fits(bare)
-    check_same_scores(plain)
+    words = ["whence", "Whence", "WHENCE"]
+    for name in [*names, *SIZES]:
+        others = rng.sample(names, 3)
+        plain = {f"{name} {word} {rest}": f"{name} from which {rest}" for word, rest in zip(words, others)}
+        check_same_fits({text: name for text in plain} | {other: other for other in others})
+        check_same_scores(plain | {other: other for other in others})
 
 
 def a_word_for_how_a_monument_was_left_changes_nothing():
@@ -176,10 +175,11 @@ def a_fraction_scores_as_its_figures():
         slashed = unicodedata.normalize("NFKC", sign)
         figures = slashed.replace("\u2044", "/")
         pairs = [(sign, figures), (slashed, figures), (f"2{sign}", f"2 {figures}"), (f"2–{sign}", f"2-{figures}")]
-        plain = {}
-        for form, (typed, usual) in product(forms, pairs):
-            plain |= zip(in_places(form.format(typed)), in_places(form.format(usual)))
-        check_same_scores(plain)
+        for form in forms:
+            plain = {}
+            for typed, usual in pairs:
+                plain |= zip(in_places(form.format(typed)), in_places(form.format(usual)))
+            check_same_scores(plain)
 
 
 def typeset(text):
