@@ -1285,3 +1285,32 @@ test "a size may have a dash, a times sign or an opening quote" with scenarios {
 
     """)
 }
+
+test "a size may be joined by hyphens, or be feet and then inches" with scenarios {
+  calls = """
+    thence north 10 chains to a 4-by-4 post
+    thence east 5 chains to a 2 ft. 6 in. post
+    thence south 10 chains to a post
+    """
+  expect_report("joined_sizes", calls, 1, """
+    Beginning at A (granite bound)
+      corner: E 1000.00 N 1000.00
+
+    Line 1: thence north 10 chains to a 4-by-4 post
+      accepted: B (cedar post), score 50, misfit +0.00 ft and +0°00'00"
+      corner: E 1000.00 N 1660.00
+
+    Line 2: thence east 5 chains to a 2 ft. 6 in. post
+      accepted: D (locust post), score 34, misfit +0.00 ft and +0°00'00"
+      corner: E 1330.00 N 1660.00
+
+    Line 3: thence south 10 chains to a post
+      ambiguous: 2 candidates agree with the distance
+        F (fence post), score 67, misfit +0.00 ft and +0°00'00"
+        G (4-by-4 post), score 67, misfit +0.50 ft and +0°00'00"
+      corner: E 1330.00 N 1000.00 (computed from the call)
+
+    3 calls, 1 unresolved: line 3
+
+    """)
+}
