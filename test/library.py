@@ -194,6 +194,29 @@ def a_typeset_text_scores_as_the_plain_one():
     check_same_scores({typeset(text): text for text in texts * 5})
 
 
+def a_join_scores_the_same_with_hyphens_as_with_spaces():
+    parts = ["4", "2.5", "½", "1 1/2", '4"', "4-inch", "4 in.", "2-ft", "2' 6\""]
+    for first, join in product(parts, ["by", "x", "BY"]):
+        plain = {}
+        for last in rng.sample(parts, 4):
+            for sides in [[first, last], [first, last, last]]:
+                plain |= zip(in_places(f"-{join}-".join(sides)), in_places(f" {join} ".join(sides)))
+        check_same_scores(plain)
+
+
+def feet_and_then_inches_are_one_size():
+    """Whatever opens with one fits just what it does with no size."""
+    feet = ["2 ft.", "2ft", "2 feet", "2-foot", "2'", "2′"]
+    inches = ["6 in.", "6 in", "6in.", "6 inches", "6-inch", '6"', "6''", "6 1/2 in.", "⅝ in."]
+    names = ["post", "stone", "cedar post", "stone 9 ft west of a post"]
+    for first, gap in product(feet, [" ", "-", " and ", "\u00a0"]):
+        bare = {name: name for name in names}
+        for size in (first + gap + last for last in inches):
+            for whole, name in product([size, f"{size} by {size}", f"4 x {size}"], names):
+                bare[f"{whole} {name}"] = name
+        check_same_fits(bare)
+
+
 def a_name_that_is_only_a_size_fits_by_that_size():
     scores = scores_among(["4x4", "4x4 post", "4x4 stone", "6x6", "6x6 post", "post"])
     assert {b for a, b in scores if a == "4x4"} == {"4x4", "4x4 post", "4x4 stone"}
@@ -264,6 +287,8 @@ a_mere_point_fits_nothing()
 a_size_never_decides_whether_two_names_fit()
 a_fraction_scores_as_its_figures()
 a_typeset_text_scores_as_the_plain_one()
+a_join_scores_the_same_with_hyphens_as_with_spaces()
+feet_and_then_inches_are_one_size()
 a_name_that_is_only_a_size_fits_by_that_size()
 an_accented_letter_fits_itself_in_either_case_and_no_other()
 a_regular_plural_fits_its_singular()

@@ -54,7 +54,13 @@ SIZES = {
     "4″ by 6″ by 24″": "4 | 6 24",
     "6 in. x 24 in.": "6 | x 24",
     "2 ft by 3 ft.": "| 2 ft 3",
+    "4-by-4": "4 | 4",
+    "4-x-6-inch": "4 x 6 inch",
+    "2 ft. 6 in.": "| 2 ft 6",
+    "2'6\" x 3'-1\"": "| 2 6 x 3 1",
 }
+# These would end a name, unless they make one size with the feet that open it.
+INCHES = ("2 in.", "1 1/2 in", "¾ in.", "4″ by", "6 in.")
 SIZED_NOUNS = ["stone", "oak", "birch", "pipe", "point", "tree"]
 FILLERS = "a an the of and said certain old ancient new large big small little found set marked".split()
 ENDINGS = "at on in by near beside along under from with being standing which where whence , ; (".split()
@@ -98,11 +104,16 @@ def draw_piece(rng):
 
 def draw_text(rng):
     written, name, sizeless, words, is_in_name, kind = "", set(), set(), set(), True, None
+    awaits_inches = False
     for _ in range(rng.choice([0, 1, 2, 3, 3, 4, 4, 5, 6, 9, 40])):
         previous, (kind, piece, meanings) = kind, draw_piece(rng)
         if previous == "distance" and piece == "by":
             piece = "by the"  # With figures next, the pieces would make a size.
-        has_begun = bool(words)
+        gap = rng.choice(GAPS) if written else ""
+        awaits_inches &= gap not in (") ", " “")
+        has_begun = bool(words) and not (awaits_inches and piece.startswith(INCHES))
+        awaits_inches &= previous == "distance" and piece == "and"
+        awaits_inches |= not words and piece.endswith(("feet", "ft.", *FOOT_MARKS))
         if has_begun and kind in ("ending", "distance"):
             is_in_name = False
         for meaning in meanings:
@@ -118,7 +129,7 @@ def draw_text(rng):
             if is_in_name and word == meaning:
                 sizeless.add(word)
         case = rng.choice([str.lower, str.lower, str.upper, str.capitalize])
-        written += (rng.choice(GAPS) if written else "") + case(piece)
+        written += gap + case(piece)
     return Text(re.sub(" ", lambda _: rng.choice(SPACES), written), name, sizeless, words)
 
 
