@@ -103,6 +103,8 @@ None.
 - A size is a fraction, figures with "inch", "in.", "foot", "ft" or their marks, or several joined
   by "by" or "x". Sizes are left out when names are fitted, though they count in the score. But if
   either name is only a size, both keep theirs, so "a 4x4" fits a "4x4 post" and no "6x6 post".
+- A hyphen or "and" may come between a size's feet and its inches, but a comma there ends the name.
+  A "by" or an "x" joins with a hyphen on both sides or on neither, so "a 4x4—by 2 oaks" is no oak.
 - "A 24 inch tree" is more than a size. Like "a tree", it fits a "26 inch tree" and no oak.
 - Nothing inside a size ends the name that it opens, so "a 2 in. pipe" and "a 2 in pipe" are pipes.
   Later in a name, "in" and "by" end it as usual. So "a stake 6 in. west of an oak" is no oak, but

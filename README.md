@@ -43,8 +43,9 @@ than the call says, or clockwise of its bearing.
   but no 1/2 inch rebar. A name that's only a size, such as "a 4x4", fits by that size.
 - **A size may be typed** as a word processor leaves it. In a phrase or a description, a fraction
   such as ⅝, or one with the slash U+2044, is read as its figures. The dashes U+2010 to U+2014 are
-  "-", × is "x", and “ right after figures is an inch mark. A call's own bearing and distance take
-  none of those but ¼, ½ and ¾.
+  "-", × is "x", and “ right after figures is an inch mark. "4-by-4" and "4-x-4" are "4 by 4" and
+  "4 x 4", and feet and then inches, as in "2 ft. 6 in.", are one size. A call's own bearing and
+  distance take none of those but ¼, ½ and ¾.
 - **A witness can still be taken for the corner** if the name hasn't ended before it. A distance
   keeps it out only by coming first, in figures, with a foot mark or a unit that a call may use. A
   period, a colon or a dash ends no name, so "a stake. An oak stands 20 links north" can accept the

@@ -28,7 +28,8 @@ static const char *const units[] = {
 static const char *const foot_marks[] = {"'", "’", "′", NULL};
 
 // The words and marks of a size, such as "24 inch", 1/2" or "4 by 4".
-static const char *const size_units[] = {"in", "inch", "inches", "foot", "feet", "ft", NULL};
+static const char *const foot_words[] = {"foot", "feet", "ft", NULL};
+static const char *const inch_words[] = {"in", "inch", "inches", NULL};
 static const char *const inch_marks[] = {"\"", "”", "“", "″", NULL};
 static const char *const size_joins[] = {"by", "x", NULL};
 
@@ -193,16 +194,42 @@ static const char *skip_inch_mark(const char *at, const char *end) {
   return second > first ? second : skip_mark(at, end, inch_marks);
 }
 
-static const char *skip_size_unit(const char *at, const char *end, bool is_opening) {
+static const char *skip_feet(const char *at, const char *end) {
   const char *mark_end = skip_foot_mark(at, end);
-  if (mark_end == at) mark_end = skip_inch_mark(at, end);
   if (mark_end > at) return mark_end;
-  const char *start = skip_spaces_and(at, end, "-"), *after = skip_word(start, end, size_units);
+  const char *start = skip_spaces_and(at, end, "-"), *after = skip_word(start, end, foot_words);
+  return after > start ? after : at;
+}
+
+static const char *skip_inches(const char *at, const char *end, bool is_opening) {
+  const char *mark_end = skip_inch_mark(at, end);
+  if (mark_end > at) return mark_end;
+  const char *start = skip_spaces_and(at, end, "-"), *after = skip_word(start, end, inch_words);
 
   // Once a name has begun, "in" needs its point, since "post 7 in concrete" gives no size.
   bool is_link = is((county_word){.start = start, .size = after - start}, "in") && !is_opening &&
                  (after == end || *after != '.');
   return after > start && !is_link ? after : at;
+}
+
+// Feet take in any inches that come next, as in "2 ft. 6 in." or 2'-6".
+static const char *skip_size_unit(const char *at, const char *end, bool is_opening) {
+  static const char *const and[] = {"and", NULL};
+  const char *feet_end = skip_feet(at, end);
+  if (feet_end == at) return skip_inches(at, end, is_opening);
+
+  const char *and_end = skip_word(skip_spaces_and(feet_end, end, ".-"), end, and);
+  const char *number = skip_spaces_and(and_end, end, ".-"), *number_end = skip_number(number, end);
+  const char *inches_end = skip_inches(number_end, end, is_opening);
+  return number_end > number && inches_end > number_end ? inches_end : feet_end;
+}
+
+// " by" or "-by-". It takes both hyphens, since the dash in "a 4x4—by 2 oaks" joins nothing.
+static const char *skip_join(const char *at, const char *end) {
+  const char *hyphen = skip_spaces_and(at, end, ".");
+  if (hyphen == end || *hyphen != '-') return skip_word(at, end, size_joins);
+  const char *after = skip_word(hyphen + 1, end, size_joins);
+  return after > hyphen + 1 && after < end && *after == '-' ? after + 1 : at;
 }
 
 // "2 in.", "24-inch", "5/8", "4x4" or "2 ft by 3 ft". The number in "post 7" is no size.
@@ -212,7 +239,7 @@ static const char *skip_size(const char *at, const char *end, bool is_opening) {
     const char *unit_end = skip_size_unit(number_end, end, is_opening);
     bool has_fraction = memchr(start, '/', number_end - start) != NULL;
     if (unit_end > number_end || has_fraction || start > at) size_end = unit_end;
-    const char *join_end = skip_word(unit_end, end, size_joins);
+    const char *join_end = skip_join(unit_end, end);
     if (join_end == unit_end) break;
     start = skip_spaces_and(join_end, end, "");
   }

@@ -192,6 +192,10 @@ test "a distance ends a name even if a sign follows its unit at once" {
   expect ids("a stake 15 feet{each("±", "+/-", "»", "·")} west of a cedar post") == []
 }
 
+test "a comma, or \"by\" after a dash, ends a name that's only a size" {
+  expect ids(each("a 2' x 2', 6\" west of a cedar post", "a 4x4—by 2 cedar posts")) == []
+}
+
 test "a number that isn't part of a distance stays in the name" {
   rest = each("", " 15 feet", " 1 1/2 rods", ", 1/2 rod", ",15 feet", ", foot of the hill")
   expect ids("stone 7{rest}") == []
