@@ -1314,3 +1314,27 @@ test "a size may be joined by hyphens, or be feet and then inches" with scenario
 
     """)
 }
+
+test "a size in \"in.\" at the end of a call hides no rival" with scenarios {
+  calls = """
+    thence north 10 chains to an oak 24 in.;
+    thence east 5 chains to a pipe 2 in.
+    """
+  expect_report("last_inches", calls, 1, """
+    Beginning at A (granite bound)
+      corner: E 1000.00 N 1000.00
+
+    Line 1: thence north 10 chains to an oak 24 in.;
+      accepted: B (white oak), score 50, misfit +0.00 ft and +0°00'00"
+      corner: E 1000.00 N 1660.00
+
+    Line 2: thence east 5 chains to a pipe 2 in.
+      ambiguous: 2 candidates agree with the distance
+        C (iron pipe), score 50, misfit +0.00 ft and +0°00'00"
+        D (pipe), score 67, misfit +0.50 ft and +0°00'00"
+      corner: E 1330.00 N 1660.00 (computed from the call)
+
+    2 calls, 1 unresolved: line 2
+
+    """)
+}
