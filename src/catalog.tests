@@ -172,6 +172,22 @@ test "a size in a deed's phrase scores as its plain spelling" {
   }
 }
 
+const pieces: List<Text> = [
+  "pipe", "Oak", "stone", "No. 7", "by", "2 in", "2 IN.", "4 x 4 in.", "½“", "1¾ in.", "⅝", "2 ft.",
+  "15'", "15'S", "9 links", "(",
+]
+
+const marks: List<Text> = ["", " ", ".", ",", ";", ".,", ". ;", "\t", "\u{a0}"]
+
+test "the reader changes no phrase's candidates or scores" (count: u8) {
+  middle = List.filled_by(count % 4, _ => " {sim.one_of(pieces)}{sim.one_of(marks)}").join("")
+  start = "{sim.one_of(marks)}{sim.one_of(["a pipe", "an oak", "4x4"])}{middle}"
+  for piece in pieces {
+    phrase = "{start} {piece}{sim.one_of(marks)}"
+    expect scores(as_read(phrase)) == scores(phrase)
+  }
+}
+
 test "a distance before a name doesn't hide the name" (number: u16) {
   for distance in spellings(number, sim.one_of(units)) {
     expect ids("an old {distance} cedar post") == ["M-108"]
