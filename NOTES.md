@@ -108,7 +108,8 @@ None.
 - "A 24 inch tree" is more than a size. Like "a tree", it fits a "26 inch tree" and no oak.
 - Nothing inside a size ends the name that it opens, so "a 2 in. pipe" and "a 2 in pipe" are pipes.
   Later in a name, "in" and "by" end it as usual. So "a stake 6 in. west of an oak" is no oak, but
-  nor is "a dead 24 in. oak".
+  nor is "a dead 24 in. oak". There "in" needs its point to make a size, and a call's last period
+  counts as one.
 - A score is the percentage of their words that the phrase and the description share, counting
   those after the names. It's only shown, and never decides a call.
 - Candidates are sought on every bearing, out to twice the sum of the distance and the tolerance. If

@@ -235,7 +235,7 @@ fn read_target(text: Str) -> Target {
     "" => fail Unreadable.bad_target
     "a point" => :unmarked
     wording if means_beginning(wording) => :beginning
-    else => :phrase(phrase)
+    else => :phrase(text.trim())  // The library needs a last point, as in "a pipe 2 in."
   }
 }
 

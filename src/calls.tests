@@ -7,7 +7,7 @@ test "the spec's call is read" {
   bearing = Bearing { meridian: :north, angle: 45 * degree, side: :east }
   expect read_call("thence north 45 degrees east 20 chains to the old stone pile.") == Call {
     course: Course { bearing, distance: 1320 * foot },
-    target: :phrase("the old stone pile"),
+    target: :phrase("the old stone pile."),
   }
 }
 
