@@ -1338,3 +1338,30 @@ test "a size in \"in.\" at the end of a call hides no rival" with scenarios {
 
     """)
 }
+
+test "a fraction of a chain after a size keeps the witness out" with scenarios {
+  calls = """
+    thence north 10 chains to a 4x4 1/2 chain west of an oak
+    thence east 5 chains to a 2 x 4 1/2 foot stone
+    thence south 10 chains to a beech
+    """
+  expect_report("fraction_after_size", calls, 1, """
+    Beginning at A (granite bound)
+      corner: E 1000.00 N 1000.00
+
+    Line 1: thence north 10 chains to a 4x4 1/2 chain west of an oak
+      accepted: B (4x4 post), score 25, misfit +0.00 ft and +0°00'00"
+      corner: E 1000.00 N 1660.00
+
+    Line 2: thence east 5 chains to a 2 x 4 1/2 foot stone
+      accepted: D (stone), score 29, misfit +0.00 ft and +0°00'00"
+      corner: E 1330.00 N 1660.00
+
+    Line 3: thence south 10 chains to a beech
+      no match: no monument nearby fits the phrase
+      corner: E 1330.00 N 1000.00 (computed from the call)
+
+    3 calls, 1 unresolved: line 3
+
+    """)
+}
