@@ -131,6 +131,14 @@ test "every unit that a call may use ends a name" {
   for unit in units { expect ids("a stake 2 {unit} west of a cedar post") == [] }
 }
 
+test "a fraction after a size begins a distance in any unit but feet" {
+  start = each("4x4 1/2", "4x4½", "4-by-4 ⅝")
+  for unit in units {
+    expected: List<Text> = if Unit.foot.words.has(unit) { ["M-108"] } else { [] }
+    expect ids(as_read("a {start} {unit} west of a cedar post")) == expected
+  }
+}
+
 // A deed's phrase reaches the library through the reader, which rewrites a fraction's sign.
 fn as_read(phrase: Str) -> Text {
   call = read_call("north 1 rod to {phrase}") catch _ { panic("the test's call is readable") }

@@ -223,6 +223,24 @@ def a_name_that_is_only_a_size_fits_by_that_size():
     assert {a for a, b in scores if b == "4x4"} == {"4x4", "4x4 post", "4x4 stone"}
 
 
+def nothing_after_a_size_and_a_distance_makes_a_candidate():
+    """A size by itself is a name too. Only feet can be taken for more of the size."""
+    units = "chain chains ch chs. rod Rods pole poles perch perches link links lk LKS".split()
+    amounts = ["50", "2.5", "1 1/2", "1½", "1/2", "15/16", "½", "⅝", "3\u20444"]
+    others = ["oak", "4x4 post", "6", "chain", "rod", "link", "west"]
+    for size in [*SIZES, "4 x 6", "2x4x6", "2 ft x 6", "1 1/2 x 6", "post 4x4"]:
+        bare = {name: name for name in [size, *others]}
+        for amount, unit in product(amounts, units):
+            distance = amount + rng.choice(["", " ", ". "]) + unit
+            bare[f"{size}{rng.choice([' ', ' ', '. ', '—'])}{distance} west of an oak"] = size
+        check_same_fits(bare)
+
+
+def a_fraction_of_a_foot_or_an_inch_stays_in_the_size():
+    sizes = [f"2 x 4 1/2{unit}" for unit in ["", " foot", " ft.", "'", " inch", " in.", '"']]
+    check_same_fits({f"{size} {name}": name for size in sizes for name in ["stone", "post"]})
+
+
 def an_accented_letter_fits_itself_in_either_case_and_no_other():
     letters = [chr(code) for code in range(0xC0, 0x180)]
     write_catalog((f"M{i:03}", (0, 0), f"pi{letter}on") for i, letter in enumerate(letters))
@@ -290,6 +308,8 @@ a_typeset_text_scores_as_the_plain_one()
 a_join_scores_the_same_with_hyphens_as_with_spaces()
 feet_and_then_inches_are_one_size()
 a_name_that_is_only_a_size_fits_by_that_size()
+nothing_after_a_size_and_a_distance_makes_a_candidate()
+a_fraction_of_a_foot_or_an_inch_stays_in_the_size()
 an_accented_letter_fits_itself_in_either_case_and_no_other()
 a_regular_plural_fits_its_singular()
 no_phrase_upsets_the_sanitizers()

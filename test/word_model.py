@@ -85,7 +85,10 @@ def draw_piece(rng):
     kind = rng.choices(["noun", "sized", "filler", "ending", "distance"], [6, 2, 2, 1, 1])[0]
     if kind == "sized":
         size, noun = rng.choice(list(SIZES)), rng.choice(SIZED_NOUNS)
-        return kind, f"{size} {noun}", [*re.sub(r"(\w+)", r"*\1", SIZES[size]).split(), noun]
+        meanings = re.sub(r"(\w+)", r"*\1", SIZES[size]).split()
+        if rng.random() < 0.2:  # The size is the end of the name, which "||" marks.
+            return kind, f"{size} 1/2 chain", [*meanings, "||", "1", "2", "chain"]
+        return kind, f"{size} {noun}", [*meanings, noun]
     if kind == "noun":
         meaning = rng.choice(list(NOUNS))
         return kind, rng.choice(NOUNS[meaning]), meaning.split()
@@ -117,8 +120,8 @@ def draw_text(rng):
         if has_begun and kind in ("ending", "distance"):
             is_in_name = False
         for meaning in meanings:
-            if meaning == "|":
-                is_in_name &= not has_begun
+            if meaning in ("|", "||"):
+                is_in_name &= meaning == "|" and not has_begun
                 continue
             if meaning == "tree" and (sizeless or not is_in_name):
                 continue
