@@ -15,7 +15,8 @@ None.
 6. Every call is in the report, and one that wasn't resolved is never passed off as resolved.
 7. Words that come after a name and a distance never make a monument a candidate, whether they're in
    the deed or in the catalog, and whether the distance has a unit's word or the foot mark. A note
-   such as `[use M-108]` is no part of those words.
+   such as `[use M-108]` is no part of those words, and the "1/2 foot" of "2 x 4 1/2 foot" is no
+   distance.
 8. A call to the beginning gets the same answer with or without the acreage after it.
 9. Where both names have more than a size, the size that opens either never decides whether they fit.
 10. A declination gives the same verdicts, misfits and corners as the same deed with its bearings
@@ -105,6 +106,8 @@ None.
   either name is only a size, both keep theirs, so "a 4x4" fits a "4x4 post" and no "6x6 post".
 - A hyphen or "and" may come between a size's feet and its inches, but a comma there ends the name.
   A "by" or an "x" joins with a hyphen on both sides or on neither, so "a 4x4—by 2 oaks" is no oak.
+- A "rod" or a "pole" after a size and a fraction is a unit, so "a 2 x 2 1/2 pole" names only a 2 x 2.
+  "A 2 1/2 pole" is a pole.
 - "A 24 inch tree" is more than a size. Like "a tree", it fits a "26 inch tree" and no oak.
 - Nothing inside a size ends the name that it opens, so "a 2 in. pipe" and "a 2 in pipe" are pipes.
   Later in a name, "in" and "by" end it as usual. So "a stake 6 in. west of an oak" is no oak, but

@@ -51,6 +51,9 @@ than the call says, or clockwise of its bearing.
   period, a colon or a dash ends no name, so "a stake. An oak stands 20 links north" can accept the
   oak. So can "a stake just west of an oak", "a stake 15± feet west of an oak" or "between two oaks".
   To keep the oak out, put a comma after "stake".
+- **A fraction after a size** begins a distance if it's in chains, rods or links, so "a 4x4 1/2 chain
+  west of an oak" is no oak. In feet or inches it stays in the size, as in "a 2 x 4 1/2 foot stone".
+  So "a 4x4 1/2 foot west of an oak" can accept the oak.
 - **Vague words.** "Old", "found", "set" and "marked" are ignored, and "a point in the road" fits no
   monument. Others can still make a match: "an iron pipe recovered" can accept an "iron pin
   recovered", and "a corner" a "stone wall corner".

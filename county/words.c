@@ -18,17 +18,17 @@ static const char *const links[] = {
   "which", "where", "whence", NULL,
 };
 
-// The units of length that a call may use, as in src/lengths.stet.
-static const char *const units[] = {
-  "chain", "chains", "ch", "chs", "rod", "rods", "pole", "poles", "perch", "perches", "foot",
-  "feet", "ft", "link", "links", "lk", "lks", NULL,
+// The units of length that a call may use, as in src/lengths.stet. Only feet can give a size too.
+static const char *const foot_words[] = {"foot", "feet", "ft", NULL};
+static const char *const survey_units[] = {
+  "chain", "chains", "ch", "chs", "rod", "rods", "pole", "poles", "perch", "perches", "link",
+  "links", "lk", "lks", NULL,
 };
 
 // One of these is feet, and two together are inches.
 static const char *const foot_marks[] = {"'", "’", "′", NULL};
 
 // The words and marks of a size, such as "24 inch", 1/2" or "4 by 4".
-static const char *const foot_words[] = {"foot", "feet", "ft", NULL};
 static const char *const inch_words[] = {"in", "inch", "inches", NULL};
 static const char *const inch_marks[] = {"\"", "”", "“", "″", NULL};
 static const char *const size_joins[] = {"by", "x", NULL};
@@ -143,15 +143,22 @@ static const char *skip_fraction(const char *at, const char *end) {
   return after > slash + 1 ? after : at;
 }
 
-// "15", "1,320.5", "1/2" or "12 1/2". A comma belongs to it only if it sets off thousands.
-static const char *skip_number(const char *at, const char *end) {
-  const char *after = skip_fraction(at, end);
-  if (after > at) return after;
-  after = skip_digits(at, end);
+// "15" or "1,320.5". A comma belongs to it only if it sets off thousands.
+static const char *skip_decimal(const char *at, const char *end) {
+  const char *after = skip_digits(at, end);
   if (after == at) return at;
 
   while (after < end && *after == ',' && skip_digits(after + 1, end) - after == 4) after += 4;
-  if (after < end && *after == '.') after = skip_digits(after + 1, end);
+  return after < end && *after == '.' ? skip_digits(after + 1, end) : after;
+}
+
+// A decimal, "1/2" or "12 1/2".
+static const char *skip_number(const char *at, const char *end) {
+  const char *after = skip_fraction(at, end);
+  if (after > at) return after;
+  after = skip_decimal(at, end);
+  if (after == at) return at;
+
   const char *fraction = skip_spaces_and(after, end, ".-");
   const char *after_fraction = skip_fraction(fraction, end);
   return after_fraction > fraction ? after_fraction : after;
@@ -236,9 +243,15 @@ static const char *skip_join(const char *at, const char *end) {
 static const char *skip_size(const char *at, const char *end, bool is_opening) {
   const char *size_end = at;
   for (const char *start = at, *number_end; (number_end = skip_number(start, end)) > start;) {
+    // The fraction in "4x4 1/2 chain" begins a distance.
+    bool is_joined = start > at, has_whole = skip_fraction(start, end) == start;
+    if (is_joined && has_whole && skip_word(number_end, end, survey_units) > number_end) {
+      return skip_decimal(start, end);
+    }
+
     const char *unit_end = skip_size_unit(number_end, end, is_opening);
     bool has_fraction = memchr(start, '/', number_end - start) != NULL;
-    if (unit_end > number_end || has_fraction || start > at) size_end = unit_end;
+    if (unit_end > number_end || has_fraction || is_joined) size_end = unit_end;
     const char *join_end = skip_join(unit_end, end);
     if (join_end == unit_end) break;
     start = skip_spaces_and(join_end, end, "");
@@ -260,7 +273,8 @@ static span next_distance(const char *at, const char *end) {
     }
 
     const char *unit_end = skip_foot_mark(number_end, end);
-    if (unit_end == number_end) unit_end = skip_word(number_end, end, units);
+    if (unit_end == number_end) unit_end = skip_word(number_end, end, foot_words);
+    if (unit_end == number_end) unit_end = skip_word(number_end, end, survey_units);
     if (unit_end > number_end) return (span){at, unit_end};
     at = number_end;
   }
@@ -381,6 +395,12 @@ bool county_split(county_words *words, const char *text, size_t size) {
       size_end = skip_size(word.start, end, is_opening);
     }
     bool is_size = word.start < size_end;
+
+    // Where a size ends inside a number, as in "4x4 1/2 chain", the distance is only the rest.
+    if (is_in_name && word.start >= distance.start && distance.start < size_end &&
+        size_end < skip_number(distance.start, end)) {
+      distance.start = size_end;
+    }
 
     // A name can't end before it has a word, or inside a size that opens it.
     if (is_opening) opening_end = size_end;
