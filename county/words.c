@@ -35,13 +35,13 @@ static const char *const size_joins[] = {"by", "x", NULL};
 
 // A text is respelled by these before it's read, so the rest of this file knows only the plain
 // forms. A fraction's space parts it from the 1 of "1½". None grows to over three times its size.
-typedef struct { const char *sign, *plain; } spelling;
+typedef struct { char sign[4], plain[6]; } spelling;
 static const spelling spellings[] = {
   {"¼", " 1/4"}, {"½", " 1/2"}, {"¾", " 3/4"}, {"⅐", " 1/7"}, {"⅑", " 1/9"}, {"⅒", " 1/10"},
   {"⅓", " 1/3"}, {"⅔", " 2/3"}, {"⅕", " 1/5"}, {"⅖", " 2/5"}, {"⅗", " 3/5"}, {"⅘", " 4/5"},
   {"⅙", " 1/6"}, {"⅚", " 5/6"}, {"⅛", " 1/8"}, {"⅜", " 3/8"}, {"⅝", " 5/8"}, {"⅞", " 7/8"},
   {"\u2010", "-"}, {"\u2011", "-"}, {"\u2012", "-"}, {"\u2013", "-"}, {"\u2014", "-"},
-  {"×", "x"}, {"\u2044", "/"}, {NULL, NULL},
+  {"×", "x"}, {"\u2044", "/"},
 };
 
 static const char *const synonyms[][2] = {
@@ -99,11 +99,13 @@ static county_word usual_form(county_word word) {
   return word;
 }
 
+static bool is_digit(char byte) { return byte >= '0' && byte <= '9'; }
+
 // Returns how many bytes at `at` come between words, which is 0 for a letter or a digit. Outside
 // ASCII, all is a letter but the no-break space and the block of dashes and curly quotes.
-static size_t gap_size(const char *at, const char *end) {
+static inline size_t gap_size(const char *at, const char *end) {
   unsigned char byte = *at;
-  if (byte < 0x80) return !isalnum(byte);
+  if (byte < 0x80) return !is_digit(byte) && ((byte | 0x20) < 'a' || (byte | 0x20) > 'z');
   if (end - at >= 2 && memcmp(at, "\xc2\xa0", 2) == 0) return 2;
   if (end - at >= 3 && memcmp(at, "\xe2\x80", 2) == 0) return 3;
   return 0;
@@ -118,8 +120,6 @@ static size_t space_size(const char *at, const char *end) {
   unsigned char last = at[2];
   return last <= 0x8a || last == 0xaf ? 3 : 0;
 }
-
-static bool is_digit(char byte) { return byte >= '0' && byte <= '9'; }
 
 // Each skip_ function returns the end of what it names, or `at` if that doesn't come next.
 static const char *skip_spaces_and(const char *at, const char *end, const char *signs) {
@@ -335,12 +335,12 @@ static void sort_and_merge(county_words *words) {
 }
 
 // Returns the spelling of the sign at `at`, or NULL. A slash has to be between figures.
-static const spelling *spelling_at(const char *at, span text) {
-  if ((unsigned char)*at < 0xc2) return NULL;
-  for (const spelling *each = spellings; each->sign; each++) {
-    if (*at != *each->sign) continue;
-    size_t size = strlen(each->sign), left = text.end - at;
-    if (left < size || memcmp(at, each->sign, size) != 0) continue;
+static inline const spelling *spelling_at(const char *at, span text) {
+  size_t left = text.end - at, size = *at == '\xe2' ? 3 : 2;
+  if ((unsigned char)*at < 0xc2 || left < size) return NULL;
+  const char sign[4] = {at[0], at[1], size == 3 ? at[2] : '\0'};
+  for (const spelling *each = spellings; each < spellings + sizeof spellings / sizeof *each; each++) {
+    if (memcmp(sign, each->sign, sizeof sign) != 0) continue;
     bool is_between_figures = at > text.start && is_digit(at[-1]) && left > size && is_digit(at[size]);
     return *each->plain != '/' || is_between_figures ? each : NULL;
   }
@@ -348,9 +348,10 @@ static const spelling *spelling_at(const char *at, span text) {
 }
 
 static bool needs_respelling(span text) {
-  const char *at = text.start;
-  while (at < text.end && !spelling_at(at, text)) at++;
-  return at < text.end;
+  for (const char *at = text.start; at < text.end; at++) {
+    if ((unsigned char)*at >= 0x80 && spelling_at(at, text)) return true;
+  }
+  return false;
 }
 
 // Writes the text to `plain` in its plain spelling, and returns the size of that.
