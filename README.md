@@ -175,8 +175,8 @@ The rules rely on these steps, which are only tested:
 - **Printing.** The report's words and figures, including its corners, line numbers and lists of
   candidates.
 
-It's also only tested that a declination gives the same results as a deed turned by hand, and that a
-deed with no note gets the report that it got before there were notes.
+It's also only tested that a declination gives the same results as a deed turned by hand, and that
+notes change nothing for a deed that has none.
 
 ## What's only tested, or checked at run time
 - **The C library** is compared with a model of the word rules on generated phrases and catalogs, for
