@@ -79,7 +79,7 @@ None.
   second call makes the line unreadable and a note is read as on any line. With anything else next,
   the phrase is looked up.
 - A monument is a candidate if its name and the phrase's share more than half of the shorter one's
-  words. Case, plurals and words such as "old" don't matter, and county/words.c has a few synonyms.
+  words. Case, plurals and words such as "old" don't matter, and county/forms.c has a few synonyms.
   A plural ends in -s, -es or -ies, though "gases" and "lenses" miss their singulars, and "lease"
   fits "lea".
 - "1/2" is two words. A one-character fraction stands apart from any figures or word that it touches,

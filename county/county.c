@@ -6,6 +6,7 @@
 #include <string.h>
 
 #include "rows.h"
+#include "score.h"
 #include "words.h"
 
 struct county_catalog {

@@ -9,8 +9,8 @@ pub const max_length = 1_000_000_000 * foot
 
 pub type Length = Int where 0 <= it <= max_length
 
-// A distance ends a monument's name, so county/words.c has to know these words too. catalog.tests
-// tries the library on each of them.
+// A distance ends a monument's name, so county/measures.c has to know these words too.
+// catalog.tests tries the library on each of them.
 pub table Unit | length: Size | words: List<Text> {
   chain        | 66_000_000   | ["chain", "chains", "ch", "chs"]
   rod          | 16_500_000   | ["rod", "rods", "pole", "poles", "perch", "perches"]

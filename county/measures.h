@@ -1,0 +1,18 @@
+// Recognizes the sizes and distances in a respelled text. This is private to the library.
+#ifndef COUNTY_MEASURES_H
+#define COUNTY_MEASURES_H
+
+#include "text.h"
+
+// Returns the end of a decimal, "1/2" or "12 1/2", or `at` if none starts there.
+const char *county_skip_number(const char *at, const char *end);
+
+// Returns the end of a size such as "2 in.", "24-inch", "5/8", "4x4" or "2 ft by 3 ft", or `at` if
+// none starts there. The number in "post 7" is no size. `is_opening` is whether it opens a name.
+const char *county_skip_size(const char *at, const char *end, bool is_opening);
+
+// Finds the next number that has a unit or a foot mark after it. If there's none, the span is empty
+// and at `end`.
+county_span county_next_distance(const char *at, const char *end);
+
+#endif
