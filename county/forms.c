@@ -8,7 +8,7 @@ static const char *const synonyms[][2] = {
 
 static inline bool ends_with(county_word word, const char *end) {
   size_t size = strlen(end);
-  return word.size > size && strncasecmp(word.start + word.size - size, end, size) == 0;
+  return word.size > size && spells(word.start + word.size - size, size, end);
 }
 
 static bool ends_with_one_of(county_word word, const char *const *list) {
@@ -32,17 +32,18 @@ static county_word without_plural(county_word word) {
   return without_s(word);  // "Cactuses" ends up as "cactus" does.
 }
 
-county_word county_usual_form(county_word word) {
-  word = without_plural(word);
+void county_put_in_usual_form(county_word *word) {
+  word->size = without_plural(*word).size;
   for (size_t i = 0; i < sizeof synonyms / sizeof *synonyms; i++) {
-    const char *usual = synonyms[i][1];
-    if (is(word, synonyms[i][0])) return (county_word){.start = usual, .size = strlen(usual)};
+    if (!is(*word, synonyms[i][0])) continue;
+    word->start = synonyms[i][1];
+    word->size = strlen(word->start);
+    return;
   }
 
-  size_t y_size = ends_with(word, "ie") ? 2 : ends_with(word, "y") ? 1 : 0;
-  word.ends_in_y = y_size > 0;
-  word.size -= y_size;
-  return word;
+  size_t y_size = ends_with(*word, "ie") ? 2 : ends_with(*word, "y") ? 1 : 0;
+  word->ends_in_y = y_size > 0;
+  word->size -= y_size;
 }
 
 // Covers the accented letters of Latin-1 and Latin Extended-A, such as Ñ and Œ.

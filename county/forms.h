@@ -6,7 +6,7 @@
 #include "text.h"
 
 // Makes "Rocks" and "stone" the same word, and "hickories" and "hickory".
-county_word county_usual_form(county_word word);
+void county_put_in_usual_form(county_word *word);
 
 // Orders two county_words, as qsort needs. Those that differ only in case are equal.
 int county_compare_words(const void *left, const void *right);

@@ -56,7 +56,8 @@ static const char *skip_decimal(const char *at, const char *end) {
   return after < end && *after == '.' ? skip_digits(after + 1, end) : after;
 }
 
-const char *county_skip_number(const char *at, const char *end) {
+// A decimal, "1/2" or "12 1/2".
+static const char *skip_number(const char *at, const char *end) {
   const char *after = skip_fraction(at, end);
   if (after > at) return after;
   after = skip_decimal(at, end);
@@ -129,7 +130,7 @@ static const char *skip_size_unit(const char *at, const char *end, bool is_openi
   if (feet_end == at) return skip_inches(at, end, is_opening);
 
   const char *and_end = skip_word(skip_spaces_and(feet_end, end, ".-"), end, and);
-  const char *number = skip_spaces_and(and_end, end, ".-"), *number_end = county_skip_number(number, end);
+  const char *number = skip_spaces_and(and_end, end, ".-"), *number_end = skip_number(number, end);
   const char *inches_end = skip_inches(number_end, end, is_opening);
   return number_end > number && inches_end > number_end ? inches_end : feet_end;
 }
@@ -142,39 +143,50 @@ static const char *skip_join(const char *at, const char *end) {
   return after > hyphen + 1 && after < end && *after == '-' ? after + 1 : at;
 }
 
-const char *county_skip_size(const char *at, const char *end, bool is_opening) {
-  const char *size_end = at;
-  for (const char *start = at, *number_end; (number_end = county_skip_number(start, end)) > start;) {
-    // The fraction in "4x4 1/2 chain" begins a distance.
-    bool is_joined = start > at, has_whole = skip_fraction(start, end) == start;
-    if (is_joined && has_whole && skip_word(number_end, end, survey_units) > number_end) {
-      return skip_decimal(start, end);
-    }
-
-    const char *unit_end = skip_size_unit(number_end, end, is_opening);
-    bool has_fraction = memchr(start, '/', number_end - start) != NULL;
-    if (unit_end > number_end || has_fraction || is_joined) size_end = unit_end;
-    const char *join_end = skip_join(unit_end, end);
-    if (join_end == unit_end) break;
-    start = skip_spaces_and(join_end, end, "");
-  }
-  return size_end;
+// Returns the end of the number at `at`, which comes after a size's "by" or "x". It leaves out the
+// fraction in "4x4 1/2 chain", which is a distance. The one in "2 x 4 1/2 foot" stays in the size.
+static const char *skip_joined_number(const char *at, const char *end) {
+  const char *after = skip_number(at, end);
+  bool has_whole = skip_fraction(at, end) == at;
+  return has_whole && skip_word(after, end, survey_units) > after ? skip_decimal(at, end) : after;
 }
 
-county_span county_next_distance(const char *at, const char *end) {
+const char *county_skip_size(const char *at, const char *end, bool is_opening) {
+  if (at == end || !is_digit(*at)) return at;
+  const char *number_end = skip_number(at, end), *size_end = skip_size_unit(number_end, end, is_opening);
+  bool is_size = size_end > number_end || memchr(at, '/', number_end - at) != NULL;
+  for (const char *join_end; (join_end = skip_join(size_end, end)) > size_end; is_size = true) {
+    const char *number = skip_spaces_and(join_end, end, "");
+    number_end = skip_joined_number(number, end);
+    if (number_end == number) break;
+    size_end = skip_size_unit(number_end, end, is_opening);
+  }
+  return is_size ? size_end : at;
+}
+
+static const char *skip_distance_unit(const char *at, const char *end) {
+  const char *after = skip_foot_mark(at, end);
+  if (after == at) after = skip_word(at, end, foot_words);
+  return after > at ? after : skip_word(at, end, survey_units);
+}
+
+const char *county_skip_distance(const char *at, const char *end) {
+  if (at == end || !is_digit(*at)) return at;
+  const char *number_end = skip_number(at, end), *unit_end = skip_distance_unit(number_end, end);
+  return unit_end > number_end ? unit_end : at;
+}
+
+county_distance county_next_distance(const char *at, const char *end) {
   while (at < end) {
     // This runs on every byte of every description in reach, so it rules most of them out first.
-    const char *number_end = is_digit(*at) ? county_skip_number(at, end) : at;
-    if (number_end == at) {
+    if (!is_digit(*at)) {
       at++;
       continue;
     }
 
-    const char *unit_end = skip_foot_mark(number_end, end);
-    if (unit_end == number_end) unit_end = skip_word(number_end, end, foot_words);
-    if (unit_end == number_end) unit_end = skip_word(number_end, end, survey_units);
-    if (unit_end > number_end) return (county_span){at, unit_end};
+    const char *number_end = skip_number(at, end);
+    if (skip_distance_unit(number_end, end) > number_end) return (county_distance){at, number_end};
     at = number_end;
   }
-  return (county_span){end, end};
+  return (county_distance){end, end};
 }

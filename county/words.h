@@ -9,9 +9,6 @@ typedef struct { county_word *items; size_t count, room; char *respelled; } coun
 
 // Replaces the words with those of `text`. They point into that, or into its plain spelling if it has
 // a sign such as ½ or ×. Returns false if memory runs out.
-//
-// A text's name is its first words, which say what the monument is: "white oak" in "a white oak on
-// the bank" or "a white oak 2 rods west of a stone". The rest only say where or how it stands.
 bool county_split(county_words *words, const char *text, size_t size);
 
 void county_free_words(county_words *words);

@@ -1,7 +1,7 @@
 // Answers catalog.stet's port with the county library.
 // files: county
 // cc: -Icounty county/county.c county/rows.c county/words.c county/spelling.c county/forms.c
-// cc: county/measures.c county/score.c
+// cc: county/measures.c county/names.c county/score.c
 #include <errno.h>
 #include <fcntl.h>
 #include <stdlib.h>
