@@ -369,9 +369,14 @@ test "a course has no spelling that only a size may have" {
   expect read_call("N 1° 2' 3{each("", "½")}“ E 1 rod") fails :bad_bearing
 }
 
+test "a phrase keeps its fractions' signs, for the library to read" {
+  expect read_call("N 1 E 2½ rods to a 1½\" pipe").target == :phrase("a 1½\" pipe")
+}
+
 test "a point starts a number after a comma, but not after an abbreviation" {
   expect read_call("N 45 E{each(",", ";", " ")}.5 chains").course.distance == 33 * foot
   expect read_call("N 45 E.5 chains").course.distance == 330 * foot
+  expect bearing_in("N ½.5' E") == bearing_in("N 0° 30.5' E")
 }
 
 test "figures right after a fraction's sign aren't taken for part of it" {

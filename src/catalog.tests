@@ -139,7 +139,7 @@ test "a fraction after a size begins a distance in any unit but feet" {
   }
 }
 
-// A deed's phrase reaches the library through the reader, which rewrites a fraction's sign.
+// A deed's phrase reaches the library through the reader, which changes its capitals and spaces.
 fn as_read(phrase: Str) -> Text {
   call = read_call("north 1 rod to {phrase}") catch _ { panic("the test's call is readable") }
   :phrase(text) = call.target else panic("the test's call has a phrase")

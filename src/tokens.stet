@@ -12,6 +12,15 @@ const digits = ascii_set("0123456789")
 const letters = ascii_set_where(c => c is 'a'..='z')
 const separators = ascii_set(" \t,;.")
 
+// A course or an option may have only these. A phrase keeps its signs as they're written, and
+// county/spelling.c reads them.
+table figures_of(sign: Char) -> Str? {
+  '¼'  => "1/4"
+  '½'  => "1/2"
+  '¾'  => "3/4"
+  else => none
+}
+
 // Splits a line at its first "to", into the tokens before that and the text after it. Both are in
 // lower case.
 pub fn split_at_to(line: Str) -> (Tokens, Text?) {
@@ -19,6 +28,16 @@ pub fn split_at_to(line: Str) -> (Tokens, Text?) {
 
   text = in_plain_form(line)
   var scanner = scan.new(text), list = List<Token>()
+  while next_token(edit scanner, text) is some(token) {
+    if token is :word("to") { return (Tokens { list }, text[scanner.offset()..]) }
+    list.push(token)
+  }
+
+  (Tokens { list }, none)
+}
+
+// `scanner` is reading `text`.
+fn next_token(edit scanner: scan.Scanner, text: Str) -> Token? {
   while scanner.peek_byte() is some(byte) {
     start = scanner.offset()
     if starts_number(text, start) {
@@ -28,38 +47,23 @@ pub fn split_at_to(line: Str) -> (Tokens, Text?) {
         scanner.skip_while(digits)
       }
 
-      list.push(:number(scanner.text_since(start)))
-    } else if letters.has(byte) {
-      word = scanner.eat_while(letters)
-      if word == "to" { return (Tokens { list }, text[scanner.offset()..]) }
-      list.push(:word(word))
-    } else {
-      _ = scanner.eat("''") or scanner.next() is not none
-      if not separators.has(byte) { list.push(:word(scanner.text_since(start))) }
+      return :number(scanner.text_since(start))
     }
+
+    if letters.has(byte) { return :word(scanner.eat_while(letters)) }
+    if scanner.eat("''") { return :word("''") }
+    if figures_of(try scanner.next()) is some(fraction) { return :number(fraction) }
+    if not separators.has(byte) { return :word(scanner.text_since(start)) }
   }
 
-  (Tokens { list }, none)
+  none
 }
 
-// Puts a line in lower case, with figures for a fraction's sign and only the usual kind of space.
-fn in_plain_form(line: Str) -> Text {
-  var text = "", is_after_fraction = false
-  for char in line.chars {
-    // A space ends the fraction, except that a mark of feet or inches has to stay right after it.
-    if is_after_fraction and char is not '\'' | '’' | '′' | '"' | '”' | '“' | '\u{2033}' {
-      text.push(' ')
-    }
-
-    is_after_fraction = char is '¼' | '½' | '¾'
-
-    match char {
-      '¼' => text.add(" 1/4")
-      '½' => text.add(" 1/2")
-      '¾' => text.add(" 3/4")
-      _ if is_space(char) => text.push(' ')
-      else => text.push_char(char.lower_ascii())
-    }
+// Puts a text in lower case, with only the usual kind of space.
+fn in_plain_form(written: Str) -> Text {
+  var text = ""
+  for char in written.chars {
+    text.push_char(if is_space(char) { ' ' } else { char.lower_ascii() })
   }
 
   text
@@ -70,10 +74,13 @@ pub fn is_space(char: Char) -> Bool {
   char is ' ' | '\u{a0}' | '\u{2000}'..='\u{200a}' | '\u{202f}'
 }
 
-// The point in " .5" or ",.5" starts a number, but the one in "N.45" ends an abbreviation.
-fn starts_number(text: [u8], at: Size) -> Bool {
+// The point in " .5", ",.5" or "½.5" starts a number, but the one in "N.45" ends an abbreviation.
+fn starts_number(text: Str, at: Size) -> Bool {
+  if text[at] != '.' { return text[at].is_digit() }
+  var before = text[..at]
   is_after_break = at == 0 or text[at - 1].is_space() or text[at - 1] is ',' | ';'
-  text[at].is_digit() or (text[at] == '.' and is_mark_before_digit(text, at) and is_after_break)
+  is_after_fraction = before.next_back() is some(char) and figures_of(char) is not none
+  is_mark_before_digit(text, at) and (is_after_break or is_after_fraction)
 }
 
 fn is_mark_before_digit(text: [u8], at: Size) -> Bool {
