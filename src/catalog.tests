@@ -1,7 +1,8 @@
 // These tests call the real C library.
 import sim
-import ./calls { read_call, read_length }
+import ./calls { read_call }
 import ./lengths { Unit, foot, max_length }
+import ./option_values { read_length }
 
 test "a monument is found by its exact id" {
   catalog = Catalog.open(grants.readable("testdata/county.csv"))

@@ -2,7 +2,7 @@
 // unit that's written after it, whatever the order of the words. None of this runs.
 import ./amounts { Amount }
 import ./bearings { degree }
-import ./calls { AngleUnit, angle_unit_named, side_named }
+import ./courses { AngleUnit, angle_unit_named, side_named }
 import ./grid { Course }
 import ./lengths { unit_named }
 import ./tokens { Token, Tokens }

@@ -1,7 +1,7 @@
 // Takes the surveyor's note, such as "[use M-108]", off the end of a call.
 import unicode
-import ./calls { Unreadable }
 import ./tokens { is_space }
+import ./unreadable { Unreadable }
 
 const opening = "[use"
 

@@ -1,6 +1,6 @@
 // Follows a deed's calls from corner to corner.
 import ./bearings { Angle, Bearing, Declination }
-import ./calls { Unreadable, read_call }
+import ./calls { read_call }
 import ./fairness { is_fair, is_fair_to_note, is_run_as_written, takes_in, zone_of }
 import ./grid { Course, Point }
 import ./lengths { Length }
@@ -8,6 +8,7 @@ import ./lookup { Trouble }
 import ./matching {
   Candidate, Monument, Zone, agrees, choose, is_within_tolerance, off_bearing_among,
 }
+import ./unreadable { Unreadable }
 
 // What the surveyor chose for the whole deed.
 pub data Settings {
