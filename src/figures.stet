@@ -10,7 +10,7 @@ import ./tokens { Token, Tokens }
 pub spec data Sums { length: Int, angle: Int }
 
 pub spec fn is_as_written(course: Course, tokens: [Token]) -> Bool {
-  sums = sums_before(tokens, tokens.size)
+  sums = sums_in(tokens)
   course.distance == sums.length and is_angle_as_written(course.bearing.angle, sums.angle, tokens)
 }
 
@@ -30,6 +30,8 @@ pub spec fn are_words(tokens: [Token], start: Int, end: Int) -> Bool {
 }
 
 pub spec fn read_so_far(tokens: Tokens) -> Sums { sums_before(tokens.list, tokens.at) }
+
+pub spec fn sums_in(tokens: [Token]) -> Sums { sums_before(tokens, tokens.size) }
 
 pub spec fn sums_before(tokens: [Token], end: Int) -> Sums {
   if end <= 0 { return Sums { length: 0, angle: 0 } }

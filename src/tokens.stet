@@ -1,4 +1,4 @@
-// Splits the course of a call into numbers and words.
+// Splits the course of a call, or an option's value, into numbers and words.
 import scan
 import ./amounts { Amount }
 import ./figures { are_words, plus, read_so_far, sums_before }
@@ -19,6 +19,15 @@ table figures_of(sign: Char) -> Str? {
   '½'  => "1/2"
   '¾'  => "3/4"
   else => none
+}
+
+pub fn Tokens.of(written: Str) -> Tokens {
+  claim result.at == 0
+
+  text = in_plain_form(written)
+  var scanner = scan.new(text), list = List<Token>()
+  while next_token(edit scanner, text) is some(token) { list.push(token) }
+  Tokens { list }
 }
 
 // Splits a line at its first "to", into the tokens before that and the text after it. Both are in
