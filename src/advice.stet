@@ -12,7 +12,7 @@ pub type Advice { pub readonly turns: List<Int>, is_at_computed_corner: Bool }
 pub fn Advice.new() -> Advice { Advice { turns: [], is_at_computed_corner: false } }
 
 // This has to see every call, in order, to know where the next one starts.
-pub fn Advice.note(edit self, step: Step) {
+pub fn Advice.observe(edit self, step: Step) {
   if step is :ran(leg) and not @is_at_computed_corner and turn_of(leg) is some(turn) {
     @turns.push(turn)
   }

@@ -18,7 +18,7 @@ fn step(call: Str, finding: Finding) -> Step {
 
 fn turns_of(steps: [Step]) -> List<Int> {
   var advice = Advice.new()
-  for one in steps { advice.note(one) }
+  for one in steps { advice.observe(one) }
   advice.turns
 }
 

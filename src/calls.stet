@@ -12,13 +12,14 @@ pub type Target = phrase(Text) | beginning | unmarked | noted(id: Text)
 
 pub data Call { course: Course, target: Target }
 
+// Reads a whole line of the deed, with any note.
 pub fn read_call(line: [u8]) -> Call {
   claim if succeeds {
     read_note(line) returns found
       and if found is some(note) {
-        result.target == :noted(note.id) and result.course == read_wording(note.rest).course
+        result.target == :noted(note.id) and result.course == read_without_note(note.rest).course
       } else {
-        result == read_wording(line)
+        result == read_without_note(line)
       }
   }
 
@@ -28,28 +29,30 @@ pub fn read_call(line: [u8]) -> Call {
   }
 
   // A note gets no line read that would be refused without it, and only a bad one gets any refused.
-  claim if read_note(line) returns found { fails == (read_wording(found?.rest else line) fails) }
+  claim if read_note(line) returns found {
+    fails == (read_without_note(found?.rest else line) fails)
+  }
 
-  note = read_note(line) else return read_wording(line)
-  Call { course: read_wording(note.rest).course, target: :noted(note.id) }
+  note = read_note(line) else return read_without_note(line)
+  Call { course: read_without_note(note.rest).course, target: :noted(note.id) }
 }
 
-// Reads a line that has no note.
-fn read_wording(line: [u8]) -> Call {
+// Reads the bytes of a line that has no note, or has had it taken off.
+fn read_without_note(line: [u8]) -> Call {
   claim if succeeds { result.target is not :noted(_) }
   claim if succeeds {
     is_as_written(result.course, split_at_to(line.utf8() else line.utf8_lossy()).0.list)
   }
 
-  if line.utf8() is some(text) { return read_text(text) }
+  if line.utf8() is some(text) { return read_course_and_target(text) }
 
   // What follows the beginning changes nothing, even if it's an acreage with a Latin-1 "½".
-  call = read_text(line.utf8_lossy()) catch _ { fail Unreadable.not_utf8 }
+  call = read_course_and_target(line.utf8_lossy()) catch _ { fail Unreadable.not_utf8 }
   if call.target is not :beginning { fail Unreadable.not_utf8 }
   call
 }
 
-fn read_text(line: Str) -> Call {
+fn read_course_and_target(line: Str) -> Call {
   claim if succeeds { is_as_written(result.course, split_at_to(line).0.list) }
 
   (tokens, phrase) = split_at_to(line)

@@ -146,7 +146,7 @@ fn retrace(take deed: io.Reader, catalog: Lookup, beginning: Monument, settings:
       id => catalog.find(id),
     )
     call_count += 1
-    if is_advised { advice.note(step) }
+    if is_advised { advice.observe(step) }
     if not step.is_resolved() { unresolved_lines.push(line_number) }
     prove is_fairly_judged(line, step, settings)
     prove is_linked(step, chain.corner, beginning, settings)

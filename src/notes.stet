@@ -13,8 +13,8 @@ pub data Note { id: Text, rest: List<u8> }
 pub fn read_note(line: [u8]) -> Note? {
   claim (succeeds and result is none) == every at in 0..line.size { not has_opening_at(line, at) }
 
-  start = try note_start(line)
-  if not opens_note(line[start..]) { fail Unreadable.bad_note }
+  start = try find_any_opening(line)
+  if not has_good_opening(line[start..]) { fail Unreadable.bad_note }
   text = line[start + opening.size..].utf8() else fail Unreadable.not_utf8
   (inside, some(after)) = text.cut(']') else fail Unreadable.bad_note
   id = trim_spaces(inside)
@@ -43,15 +43,17 @@ spec fn has_use_after_gaps(line: [u8], at: Int) -> Bool {
     and not (line.decode_char(at + 3) is some((next, _)) and unicode.is_letter(next))
 }
 
-fn note_start(line: [u8]) -> Size? {
+// Finds the first thing that looks like the start of a note, however it's mistyped.
+fn find_any_opening(line: [u8]) -> Size? {
   for at, byte in line {
-    if byte == '[' and is_use_next(line, at + 1) { return at }
+    if byte == '[' and looks_like_note(line, at + 1) { return at }
   }
 
   none
 }
 
-fn is_use_next(line: [u8], start: Size) -> Bool {
+// `start` is just after a "[".
+fn looks_like_note(line: [u8], start: Size) -> Bool {
   require start <= line.size
 
   var at = start
@@ -60,7 +62,8 @@ fn is_use_next(line: [u8], start: Size) -> Bool {
     and not (line.decode_char(at + 3) is some((next, _)) and unicode.is_letter(next))
 }
 
-fn opens_note(text: [u8]) -> Bool {
+// Only "[use" and then a space or a tab will do.
+fn has_good_opening(text: [u8]) -> Bool {
   text.starts_with_no_case_ascii(opening)
     and text.decode_char(opening.size) is some((char, _))
     and is_gap(char)

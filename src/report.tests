@@ -75,6 +75,13 @@ test "the declination that fits is east if it's 0" {
   course = read_call("{bearing} 100 feet").course
   monument = Monument { id: "A", description: "oak", at: Point { east: 0, north: course.distance } }
   finding = Finding.accepted(Candidate { monument, score: 100 })
-  advice.note(:ran(Leg { from: origin, written: course.bearing, course, finding, off_bearing: [] }))
+  advice.observe(:ran(Leg {
+    from: origin,
+    written: course.bearing,
+    course,
+    finding,
+    off_bearing: [],
+  }))
+
   expect declination_that_fits(advice) == "\nDeclination that fits: {shown} (1 line)\n"
 }
