@@ -1,7 +1,7 @@
 import ./calls { read_call }
+import ./catalog { Candidate, Monument }
 import ./grid { Point }
-import ./matching { Candidate, Monument }
-import ./traverse { Finding }
+import ./matching { Finding }
 
 const origin = Point { east: 0, north: 0 }
 

@@ -2,7 +2,12 @@
 import glue
 import grants
 import ./grid { Point }
-import ./matching { Candidate, Monument }
+
+pub data Monument { id: Text, description: Text, at: Point }
+
+// How well a monument's description fits a phrase, in percent.
+pub type Score = Int where 1 <= it <= 100
+pub data Candidate { monument: Monument, score: Score }
 
 pub foreign type Catalog
 

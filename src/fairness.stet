@@ -1,10 +1,9 @@
 // The terms in which claims say that a call is judged fairly. None of this runs.
 import ./bearings { is_turned }
+import ./catalog { Candidate, Monument }
 import ./grid { Course, Point }
-import ./matching {
-  Candidate, Monument, Zone, agrees, agrees_in_distance_alone, is_within_tolerance,
-}
-import ./traverse { Finding, Leg, Settings }
+import ./matching { Finding, Zone, agrees, agrees_in_distance_alone, is_within_tolerance }
+import ./traverse { Leg, Settings }
 
 // Nothing comes between the course that's written and the one that's run but the declination.
 pub spec fn is_run_as_written(run: Course, written: Course, settings: Settings) -> Bool {

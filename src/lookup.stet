@@ -3,9 +3,8 @@
 import grants
 import reopen
 import tasks
-import ./catalog { Catalog, Catalogs }
+import ./catalog { Candidate, Catalog, Catalogs, Monument }
 import ./grid { Point }
-import ./matching { Candidate, Monument }
 
 // A crash that comes back this many times in a row isn't likely to go away.
 const max_attempts = 3

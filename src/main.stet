@@ -10,10 +10,10 @@ import grants
 import io
 import system
 import ./advice { Advice }
+import ./catalog { Monument }
 import ./grid { Point }
 import ./lengths { Length }
 import ./lookup { Lookup }
-import ./matching { Monument }
 import ./option_values { read_angle, read_declination, read_length }
 import ./report
 import ./traverse { Chain, Settings }

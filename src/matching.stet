@@ -1,19 +1,22 @@
 // Decides which of the library's candidates a call means. The library's scores have no say here.
 import ./bearings { Angle, second }
+import ./catalog { Candidate }
+import ./fairness { is_fair }
 import ./grid { Course, Point }
 import ./lengths { Length }
-
-pub data Monument { id: Text, description: Text, at: Point }
-
-// How well a monument's description fits a phrase, in percent.
-pub type Score = Int where 1 <= it <= 100
-pub data Candidate { monument: Monument, score: Score }
+import ./lookup { Trouble }
 
 // Where a call's monument may stand: at the course's distance from `corner`, give or take
 // `tolerance`, and on its bearing too if there's a `bearing_tolerance`.
 pub data Zone { corner: Point, course: Course, tolerance: Length, bearing_tolerance: Angle? }
 
-pub type Verdict = accepted(Candidate) | ambiguous(List<Candidate>) | no_match
+// What was found at the end of a course.
+pub type Finding =
+  | accepted(Candidate)
+  | ambiguous(List<Candidate>)
+  | no_match(nearest: Candidate?)
+  | unanswered(Trouble)
+  | unmarked  // The call names no monument.
 
 // Whether |d - distance| <= tolerance, where d is the straight line from the corner to the point.
 // It's stated in squares, since d is seldom a whole number.
@@ -78,43 +81,27 @@ fn squared_distance(a: Point, b: Point) -> i128 {
 
 fn square(n: Int) -> i128 { i128(n) * n }
 
-pub fn choose(candidates: [Candidate], zone: Zone) -> Verdict {
-  spec agreeing_count = candidates.count(each => agrees(zone, each.monument.at))
-  claim (result is :no_match) == (agreeing_count == 0)
-  claim (result is :accepted(_)) == (agreeing_count == 1)
-  claim if result is :accepted(chosen) {
-    candidates.has(chosen) and agrees(zone, chosen.monument.at)
-  }
-
-  claim if result is :ambiguous(rivals) {
-    rivals == candidates.filter(each => agrees(zone, each.monument.at))
-  }
+// Returns the finding, and the candidates that are off the bearing.
+pub fn judge(candidates: [Candidate], zone: Zone) -> (Finding, List<Candidate>) {
+  claim is_fair(result.0, result.1, candidates, zone)
 
   // No score or order of the list gets a monument picked over another that fits as well.
-  claim if result is :accepted(chosen) {
+  claim if result.0 is :accepted(chosen) {
     every other in candidates { other == chosen or not agrees(zone, other.monument.at) }
   }
 
-  // No bearing excuses a distance.
-  claim if result is :accepted(chosen) { is_within_tolerance(zone, chosen.monument.at) }
-
-  // A monument that's accepted is never out of the call's reach, in any direction.
-  claim if result is :accepted(chosen) {
-    spec reach = zone.course.distance + zone.tolerance
-    -reach <= chosen.monument.at.east - zone.corner.east <= reach
-      and -reach <= chosen.monument.at.north - zone.corner.north <= reach
-  }
-
   agreeing = candidates.filter(each => zone.has(each.monument.at))
-  match agreeing {
-    [] => :no_match
+  finding: Finding = match agreeing {
+    [] => :no_match(candidates.min_by(each => zone.course.gap(zone.corner, each.monument.at)))
     [only] => :accepted(only)
     else => :ambiguous(agreeing)
   }
+
+  (finding, off_bearing_among(candidates, zone))
 }
 
 // The candidates that agree in distance alone.
-pub fn off_bearing_among(candidates: [Candidate], zone: Zone) -> List<Candidate> {
+fn off_bearing_among(candidates: [Candidate], zone: Zone) -> List<Candidate> {
   claim result == candidates.filter(each => agrees_in_distance_alone(zone, each.monument.at))
 
   candidates.filter(

@@ -1,4 +1,5 @@
 import ./bearings { Bearing, degree }
+import ./catalog { Monument, Score }
 import ./lengths { foot, max_length }
 
 const due_north = Bearing { meridian: :north, angle: 0, side: :east }
@@ -41,18 +42,19 @@ test "opposite ends of the grid can be compared" {
 
 test "the one candidate that agrees is accepted, even with the worst score" {
   fitting = candidate(300 * foot, 400 * foot, score: 1)
-  expect choose([candidate(0, 502 * foot), fitting], zone) == :accepted(fitting)
+  expect judge([candidate(0, 502 * foot), fitting], zone).0 == :accepted(fitting)
 }
 
 test "two that agree are ambiguous, even if one is better or they're in one place" {
   best = candidate(300 * foot, 400 * foot)
   other = each(candidate(0, -501 * foot, score: 1), best)
-  expect choose([best, candidate(0, 0), other], zone) == :ambiguous([best, other])
+  expect judge([best, candidate(0, 0), other], zone).0 == :ambiguous([best, other])
 }
 
 test "there's no match if none agrees" {
-  expect choose([], zone) == :no_match
-  expect choose([candidate(0, 498 * foot)], zone) == :no_match
+  short = candidate(0, 498 * foot)
+  expect judge([], zone).0 == :no_match(none)
+  expect judge([short], zone).0 == :no_match(short)
 }
 
 // The point that's 500 feet from the corner, and this many seconds clockwise of north.
@@ -93,7 +95,6 @@ test "one that agrees in both is accepted over those that agree in distance alon
   (behind, ahead, beside) =
     (candidate(0, -500 * foot), candidate(0, 501 * foot), candidate(500 * foot, 0))
   candidates = [behind, candidate(0, 502 * foot), ahead, candidate(foot, -502 * foot), beside]
-  expect choose(candidates, narrow) == :accepted(ahead)
-  expect off_bearing_among(candidates, narrow) == [behind, beside]
-  expect off_bearing_among(candidates, zone) == []
+  expect judge(candidates, narrow) == (:accepted(ahead), [behind, beside])
+  expect judge(candidates, zone).1 == []
 }

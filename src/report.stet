@@ -2,8 +2,8 @@
 import printf { replace_control_chars }
 import ./advice { Advice }
 import ./bearings { Bearing, second }
+import ./catalog { Candidate, Monument }
 import ./grid { Misfit, Point, rounded, to_feet }
-import ./matching { Candidate, Monument }
 import ./traverse { Leg, Settings, Step }
 
 pub fn opening(beginning: Monument) -> Text {

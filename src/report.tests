@@ -1,5 +1,5 @@
 import ./calls { read_call }
-import ./traverse { Finding }
+import ./matching { Finding }
 
 const origin = Point { east: 0, north: 0 }
 const plain = Settings { tolerance: 0 }

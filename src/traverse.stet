@@ -1,13 +1,12 @@
 // Follows a deed's calls from corner to corner.
 import ./bearings { Angle, Bearing, Declination }
 import ./calls { read_call }
+import ./catalog { Candidate, Monument }
 import ./fairness { is_fair, is_fair_to_note, is_run_as_written, takes_in, zone_of }
 import ./grid { Course, Point }
 import ./lengths { Length }
 import ./lookup { Trouble }
-import ./matching {
-  Candidate, Monument, Zone, agrees, choose, is_within_tolerance, off_bearing_among,
-}
+import ./matching { Finding, Zone, is_within_tolerance, judge }
 import ./unreadable { Unreadable }
 
 // What the surveyor chose for the whole deed.
@@ -16,14 +15,6 @@ pub data Settings {
   bearing_tolerance: Angle? = none,
   declination: Declination? = none,
 }
-
-// What was found at the end of a course.
-pub type Finding =
-  | accepted(Candidate)
-  | ambiguous(List<Candidate>)
-  | no_match(nearest: Candidate?)
-  | unanswered(Trouble)
-  | unmarked  // The call names no monument.
 
 pub data Leg {
   from: Point,
@@ -166,21 +157,4 @@ fn judge_noted(found: Monument?, zone: Zone) -> (Finding, List<Candidate>) {
 
   monument = found else return (:no_match(none), [])
   judge([Candidate { monument, score: 100 }], zone)
-}
-
-// Returns the finding, and the candidates that are off the bearing.
-fn judge(candidates: [Candidate], zone: Zone) -> (Finding, List<Candidate>) {
-  spec agreeing_count = candidates.count(each => agrees(zone, each.monument.at))
-  claim (result.0 is :accepted(_)) == (agreeing_count == 1)
-  claim (result.0 is :ambiguous(_)) == (agreeing_count >= 2)
-  claim is_fair(result.0, result.1, candidates, zone)
-
-  finding: Finding = match choose(candidates, zone) {
-    :accepted(chosen) => :accepted(chosen)
-    :ambiguous(rivals) => :ambiguous(rivals)
-    :no_match =>
-      :no_match(candidates.min_by(each => zone.course.gap(zone.corner, each.monument.at)))
-  }
-
-  (finding, off_bearing_among(candidates, zone))
 }
