@@ -30,8 +30,13 @@ test "a call counts if it's of 100 feet or more, and its accepted monument has a
 }
 
 test "a call from a computed corner doesn't count, but the one from its monument does" {
-  finding =
-    each(Finding.unmarked, :no_match(none), :ambiguous([ahead, ahead]), :unanswered(:crashed))
+  finding = each(
+    Finding.unmarked,
+    :no_match(none),
+    :unknown_id("X"),
+    :ambiguous([ahead, ahead]),
+    :unanswered(:crashed),
+  )
   expect turns_of([
     step("north 0 feet", finding),
     step("N 1 E 100 feet", :accepted(ahead)),

@@ -49,7 +49,7 @@ static MonumentOrNone catalog_Catalog_find(Catalog *self, Text id) {
 
 static void add_candidate(const county_monument *monument, int score, void *context) {
   CandidateList *candidates = context;
-  stet_push(candidates, (Candidate){.monument = to_monument(monument), .score = score});
+  stet_push(candidates, (Candidate){.monument = to_monument(monument), .score = {.is_some = true, .value = score}});
 }
 
 static CandidateList catalog_Catalog_search(Catalog *self, Text phrase, Point near, int64_t radius) {

@@ -7,7 +7,9 @@ pub data Monument { id: Text, description: Text, at: Point }
 
 // How well a monument's description fits a phrase, in percent.
 pub type Score = Int where 1 <= it <= 100
-pub data Candidate { monument: Monument, score: Score }
+
+// A monument that a note names has no score, since it wasn't fitted to any phrase.
+pub data Candidate { monument: Monument, score: Score? }
 
 pub foreign type Catalog
 
@@ -20,4 +22,5 @@ pub port Catalogs {
 
   // Every monument within `radius` of `near` whose description fits the phrase, from west to east.
   Catalog.search(self, phrase: Str, near: Point, radius: Size) readonly -> List<Candidate>
+    guarded claim every each in result { each.score is not none }
 }

@@ -47,7 +47,11 @@ const origin = Point { east: 0, north: 0 }
 fn scores(phrase: Str) -> Text {
   catalog = Catalog.open(grants.readable("testdata/county.csv"))
   found = catalog.search(phrase, origin, max_length)
-  found.map(each => "{each.monument.id}:{each.score}").join(" ")
+  found
+    .map(
+      each => "{each.monument.id}:{each.score else panic("a search gives every candidate a score")}"
+    )
+    .join(" ")
 }
 
 test "a phrase fits whatever its order, case, plurals and synonyms" {

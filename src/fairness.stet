@@ -32,7 +32,7 @@ pub spec fn is_fair(
     :accepted(chosen) => agreeing(candidates, zone) == [chosen]
     :ambiguous(rivals) => agreeing(candidates, zone) == rivals and rivals.size >= 2
     :no_match(_) => agreeing(candidates, zone).is_empty()
-    :unanswered(_) | :unmarked => false
+    :unknown_id(_) | :unanswered(_) | :unmarked => false
   }
 }
 
@@ -40,11 +40,12 @@ pub spec fn is_fair(
 pub spec fn is_fair_to_note(
   finding: Finding,
   off_bearing: [Candidate],
+  id: Str,
   found: Monument?,
   zone: Zone,
 ) -> Bool {
-  monument = found else return finding == :no_match(none) and off_bearing.is_empty()
-  is_fair(finding, off_bearing, [Candidate { monument, score: 100 }], zone)
+  monument = found else return finding == :unknown_id(id) and off_bearing.is_empty()
+  is_fair(finding, off_bearing, [Candidate { monument, score: none }], zone)
 }
 
 // So a surveyor is told of every candidate at the call's distance, on whatever bearing.

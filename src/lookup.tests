@@ -80,13 +80,23 @@ test "a catalog that has changed isn't trusted to have an id, or to lack one" {
 type Confused {}
 
 Confused is Catalogs {
-  forward open, checksum, search
+  forward open, checksum
 
   fn find(self, catalog: Catalog, _id: Str) -> Monument? { catalog.find("M-104") }
+
+  fn search(self, catalog: Catalog, phrase: Str, near: Point, radius: Size) -> List<Candidate> {
+    catalog.search(phrase, near, radius).map(each => Candidate { ..each, score: none })
+  }
 }
 
 test "a monument with another id is never taken for the one that was asked for" {
   sim.allow_panics(3)
   lookup = Lookup.open(grants.readable("testdata/county.csv"))
   with Catalogs = Confused {} { expect lookup.find("M-105") fails :crashed }
+}
+
+test "a search's candidate is never passed off as one that a note named" {
+  sim.allow_panics(3)
+  lookup = Lookup.open(grants.readable("testdata/county.csv"))
+  with Catalogs = Confused {} { expect lookup.oaks() fails :crashed }
 }

@@ -15,6 +15,7 @@ pub type Finding =
   | accepted(Candidate)
   | ambiguous(List<Candidate>)
   | no_match(nearest: Candidate?)
+  | unknown_id(Text)  // The catalog lacks the id in the call's note.
   | unanswered(Trouble)
   | unmarked  // The call names no monument.
 

@@ -47,7 +47,7 @@ spec fn is_true_to_note(line: [u8], step: Step, settings: Settings) -> Bool {
     leg.finding is :unanswered(_)
       or any Lookup.find(_, asked) returned found {
         asked == note.id
-          and is_fair_to_note(leg.finding, leg.off_bearing, found, zone_of(leg, settings))
+          and is_fair_to_note(leg.finding, leg.off_bearing, note.id, found, zone_of(leg, settings))
           and (if step.is_resolved() {
             leg.finding is :accepted(chosen) and chosen.monument.id == note.id
           })

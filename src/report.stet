@@ -63,10 +63,8 @@ fn findings(leg: Leg, settings: Settings) -> List<Text> {
       "no match: no candidate agrees with the {checked}",
       "  nearest: {measured(nearest, leg)}",
     ]
-    :no_match(none) if leg.noted_id is some(id) => [
-      "no match: the catalog has no monument {replace_control_chars(id)}",
-    ]
     :no_match(none) => ["no match: no monument nearby fits the phrase"]
+    :unknown_id(id) => ["no match: the catalog has no monument {replace_control_chars(id)}"]
     :unanswered(trouble) => ["not looked up: {trouble.reason}"]
     :unmarked => ["the call names no monument"]
   }
@@ -88,7 +86,7 @@ fn corner_line(leg: Leg, corner: Point?) -> Text {
 
 fn measured(candidate: Candidate, leg: Leg) -> Text {
   misfit = leg.course.misfit(leg.from, candidate.monument.at)
-  basis = if leg.noted_id is none { "score {candidate.score}" } else { "by id" }
+  basis = if candidate.score is some(score) { "score {score}" } else { "by id" }
   "{name(candidate.monument)}, {basis}, misfit {misfit_text(misfit)}"
 }
 

@@ -1,8 +1,14 @@
 import ./calls { read_call }
+import ./lengths { foot }
 import ./matching { Finding }
 
 const origin = Point { east: 0, north: 0 }
 const plain = Settings { tolerance: 0 }
+
+fn leg_from_origin(call: Str, finding: Finding) -> Leg {
+  course = read_call(call).course
+  Leg { from: origin, written: course.bearing, course, finding, off_bearing: [] }
+}
 
 test "a misfit is rounded to a hundredth of a foot and a second of arc" {
   expect misfit_text(Misfit { feet: 0.416, degrees: -0.0195 }) == `+0.42 ft and -0°01'10"`
@@ -28,15 +34,7 @@ test "a coordinate that rounds to zero has no sign" {
 }
 
 test "a corner that isn't a monument says so" {
-  course = read_call("east 0 feet").course
-  step = Step.ran(Leg {
-    from: origin,
-    written: course.bearing,
-    course,
-    finding: :unmarked,
-    off_bearing: [],
-  })
-
+  step = Step.ran(leg_from_origin("east 0 feet", :unmarked))
   expect entry(3, " east 0 feet", step, origin, plain)
     == "\nLine 3: east 0 feet\n  the call names no monument\n  corner: E 0.00 N 0.00 (computed from the call)\n"
   expect entry(3, "", step, none, plain)
@@ -49,16 +47,7 @@ test "a deed or a catalog can't put control characters in the report" {
 }
 
 test "nor can a note's id" {
-  course = read_call("east 0 feet").course
-  leg = Leg {
-    from: origin,
-    written: course.bearing,
-    course,
-    finding: :no_match(none),
-    off_bearing: [],
-    noted_id: "\u{1b}[2J",
-  }
-
+  leg = leg_from_origin("east 0 feet", :unknown_id("\u{1b}[2J"))
   expect findings(leg, plain) == ["no match: the catalog has no monument \u{fffd}[2J"]
 }
 
@@ -72,16 +61,8 @@ test "the declination that fits is east if it's 0" {
   expect declination_that_fits(advice) == "\nDeclination that fits: unknown\n"
 
   (bearing, shown) = each((`N 0°0'0.4" E`, `0°00'00" E`), (`N 0°0'0.6" E`, `0°00'01" W`))
-  course = read_call("{bearing} 100 feet").course
-  monument = Monument { id: "A", description: "oak", at: Point { east: 0, north: course.distance } }
+  monument = Monument { id: "A", description: "oak", at: Point { east: 0, north: 100 * foot } }
   finding = Finding.accepted(Candidate { monument, score: 100 })
-  advice.observe(:ran(Leg {
-    from: origin,
-    written: course.bearing,
-    course,
-    finding,
-    off_bearing: [],
-  }))
-
+  advice.observe(:ran(leg_from_origin("{bearing} 100 feet", finding)))
   expect declination_that_fits(advice) == "\nDeclination that fits: {shown} (1 line)\n"
 }

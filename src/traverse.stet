@@ -22,7 +22,6 @@ pub data Leg {
   course: Course,  // As it was run, after any declination.
   finding: Finding,
   off_bearing: List<Candidate>,  // These agree in distance alone.
-  noted_id: Text? = none,        // If there is one, no other monument was a candidate.
 }
 
 // What became of one call.
@@ -95,7 +94,7 @@ pub fn Chain.follow(
       )
       :noted(_) if leg.finding is :unanswered(_) => ask_id failed _
       :noted(id) => any ask_id(_, asked) returned found {
-        asked == id and is_fair_to_note(leg.finding, leg.off_bearing, found, zone)
+        asked == id and is_fair_to_note(leg.finding, leg.off_bearing, id, found, zone)
       }
       :phrase(_) if leg.finding is :unanswered(_) => ask failed _
       :phrase(phrase) => any ask(_, asked, near, radius) returned found {
@@ -117,6 +116,7 @@ pub fn Chain.follow(
   zone = Zone { corner: from, course, tolerance, bearing_tolerance }
   (finding, off_bearing) = match call.target {
     :unmarked => (Finding.unmarked, List<Candidate>())
+    // "The beginning" can only mean the known corner, so that fits it in full.
     :beginning => judge([Candidate { monument: @beginning, score: 100 }], zone)
     :phrase(phrase) => {
       // The search is around the corner, and not the course's end, so that it misses no rival on
@@ -124,12 +124,11 @@ pub fn Chain.follow(
       radius = 2 * (course.distance + tolerance)
       judge(ask(search, phrase, from, radius), zone) catch why { (:unanswered(why), []) }
     }
-    :noted(id) => judge_noted(ask_id(find, id), zone) catch why { (:unanswered(why), []) }
+    :noted(id) => judge_noted(id, ask_id(find, id), zone) catch why { (:unanswered(why), []) }
   }
 
   @corner = if finding is :accepted(chosen) { chosen.monument.at } else { course.end(from) }
-  noted_id: Text? = if call.target is :noted(id) { id } else { none }
-  :ran(Leg { from, written: call.course.bearing, course, finding, off_bearing, noted_id })
+  :ran(Leg { from, written: call.course.bearing, course, finding, off_bearing })
 }
 
 fn as_run(written: Course, settings: Settings) -> Course {
@@ -152,9 +151,9 @@ fn ask(
 fn ask_id(find: fn(Str) -> Monument? fails Trouble, id: Str) -> Monument? { find(id) }
 
 // A note says which monument is meant, but that one has to agree with the call like any other.
-fn judge_noted(found: Monument?, zone: Zone) -> (Finding, List<Candidate>) {
-  claim is_fair_to_note(result.0, result.1, found, zone)
+fn judge_noted(id: Str, found: Monument?, zone: Zone) -> (Finding, List<Candidate>) {
+  claim is_fair_to_note(result.0, result.1, id, found, zone)
 
-  monument = found else return (:no_match(none), [])
-  judge([Candidate { monument, score: 100 }], zone)
+  monument = found else return (:unknown_id(id), [])
+  judge([Candidate { monument, score: none }], zone)
 }

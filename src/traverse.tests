@@ -8,6 +8,8 @@ fn stone(east: Int, north: Int) -> Candidate {
   Candidate { monument: Monument { id: "{east},{north}", description: "stone", at }, score: 100 }
 }
 
+fn by_id(candidate: Candidate) -> Candidate { Candidate { ..candidate, score: none } }
+
 const plain = Settings { tolerance: foot }
 
 fn new_chain(settings: Settings = plain) -> Chain { Chain.new(stone(0, 0).monument, settings) }
@@ -99,7 +101,7 @@ test "a note picks one of two rivals, without a search" {
     (_, _, _) => panic("the phrase was looked up"),
     _ => stone(1, 100).monument,
   )
-  expect step.finding() == :accepted(stone(1, 100)) and chain.corner == point(1, 100)
+  expect step.finding() == :accepted(by_id(stone(1, 100))) and chain.corner == point(1, 100)
 }
 
 test "a note excuses no distance, and no other monument is taken instead" {
@@ -108,7 +110,7 @@ test "a note excuses no distance, and no other monument is taken instead" {
   target = each("", "to a point", "to a stone", "to the beginning")
   stones = [stone(0, 101), stone(0, north)]
   step = chain.follow_among("north 100 feet {target} [use 0,{north}]", stones)
-  expect step.finding() == :no_match(stones[1]) and not step.is_resolved()
+  expect step.finding() == :no_match(by_id(stones[1])) and not step.is_resolved()
   expect chain.corner == point(0, 100)
 }
 
@@ -116,15 +118,16 @@ test "nor does it excuse a bearing, if there's a bearing tolerance" {
   var chain = new_chain(Settings { ..plain, bearing_tolerance: degree })
   stones = [stone(0, 101), stone(100, 0)]
   expect chain.follow_among("north 100 feet to a stone [use 100,0]", stones) is :ran(leg)
-    and leg.finding == :no_match(stones[1])
-    and leg.off_bearing == [stones[1]]
+    and leg.finding == :no_match(by_id(stones[1]))
+    and leg.off_bearing == [by_id(stones[1])]
   expect chain.corner == point(0, 100)
 }
 
 test "a note on the closing call takes the place of the known corner" {
   var chain = new_chain()
   expect chain.follow_among("north 100 feet", []).is_resolved()
-  (id, finding) = each(("1,0", Finding.accepted(stone(1, 0))), ("0,0", Finding.no_match(none)))
+  (id, finding) =
+    each(("1,0", Finding.accepted(by_id(stone(1, 0)))), ("0,0", Finding.unknown_id("0,0")))
   expect chain.follow_among("south 100 feet to the beginning [use {id}]", [stone(1, 0)]).finding()
     == finding
 }
@@ -189,22 +192,19 @@ test "a chain agrees with a plain model" (
       some(:west) => (-heading.northward, heading.eastward)
     }
 
-    var agreeing = List<(Int, Int)>(), off_bearing = List<Candidate>()
+    var agreeing = List<Candidate>(), off_bearing = List<Candidate>()
     for (east, north) in in_question {
       along = (east - here.0) * eastward + (north - here.1) * northward
       across = (east - here.0) * northward - (north - here.1) * eastward
       if (F64(along.pow(2) + across.pow(2)).sqrt() - F64(feet)).abs() > 1.0 { continue }
-      if slack.allows(along, across, feet) {
-        agreeing.push((east, north))
-      } else {
-        off_bearing.push(stone(east, north))
-      }
+      found = if pick is none { stone(east, north) } else { by_id(stone(east, north)) }
+      if slack.allows(along, across, feet) { agreeing.push(found) } else { off_bearing.push(found) }
     }
 
     step = chain.follow_among("{heading} {feet} feet to a stone{note}", stones)
     finding = step.finding()
     here = if agreeing is [only] {
-      only
+      (only.monument.at.east / foot, only.monument.at.north / foot)
     } else {
       (here.0 + eastward * feet, here.1 + northward * feet)
     }
@@ -212,9 +212,10 @@ test "a chain agrees with a plain model" (
     expect chain.corner == point(here.0, here.1)
     expect step is :ran(leg) and leg.off_bearing == off_bearing
     match agreeing.size {
+      0 if note == " [use X]" => expect finding == :unknown_id("X")
       0 => expect finding is some(:no_match(_))
-      1 => expect finding == :accepted(stone(here.0, here.1))
-      else => expect finding == :ambiguous(agreeing.map(((east, north)) => stone(east, north)))
+      1 => expect finding == :accepted(agreeing[0])
+      else => expect finding == :ambiguous(agreeing)
     }
   }
 }
