@@ -60,9 +60,11 @@ fn next_token(edit scanner: scan.Scanner, text: Str) -> Token? {
     }
 
     if letters.has(byte) { return :word(scanner.eat_while(letters)) }
-    if scanner.eat("''") { return :word("''") }
-    if figures_of(try scanner.next()) is some(fraction) { return :number(fraction) }
-    if not separators.has(byte) { return :word(scanner.text_since(start)) }
+    sign = try scanner.next()
+    if separators.has(byte) { continue }
+    if figures_of(sign) is some(fraction) { return :number(fraction) }
+    if sign == '\'' { _ = scanner.eat("'") }  // Two of these are seconds.
+    return :word(scanner.text_since(start))
   }
 
   none
@@ -71,6 +73,7 @@ fn next_token(edit scanner: scan.Scanner, text: Str) -> Token? {
 // Puts a text in lower case, with only the usual kind of space.
 fn in_plain_form(written: Str) -> Text {
   var text = ""
+  text.reserve(written.size)
   for char in written.chars {
     text.push_char(if is_space(char) { ' ' } else { char.lower_ascii() })
   }
