@@ -5,8 +5,8 @@ import ./grid { Point }
 
 pub data Monument { id: Text, description: Text, at: Point }
 
-// How well a monument's description fits a phrase, in percent.
-pub type Score = Int where 1 <= it <= 100
+// How well a monument's description fits a phrase, in percent. It's an int in C.
+pub type Score = i32 where 1 <= it <= 100
 
 // A monument that a note names has no score, since it wasn't fitted to any phrase.
 pub data Candidate { monument: Monument, score: Score? }
