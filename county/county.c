@@ -104,17 +104,33 @@ static bool arrange(county_catalog *catalog, county_error *error) {
   return true;
 }
 
+// Makes the monuments from the catalog's text.
+static bool parse(county_catalog *catalog, county_error *error) {
+  catalog->checksum = fnv1a(catalog->text, catalog->text_size);
+  return read_rows(catalog, error) && check_ids(catalog, error) && arrange(catalog, error);
+}
+
 county_catalog *county_load(const char *path, county_error *error) {
   county_catalog *catalog = calloc(1, sizeof *catalog);
   FILE *file = catalog ? fopen(path, "rb") : NULL;
   bool is_read = file ? read_text(catalog, file, error) : refuse(error, 0, strerror(errno));
   if (file) fclose(file);
-  if (is_read) catalog->checksum = fnv1a(catalog->text, catalog->text_size);
-  if (!is_read || !read_rows(catalog, error) || !check_ids(catalog, error) || !arrange(catalog, error)) {
-    county_free(catalog);
-    return NULL;
+  if (is_read && parse(catalog, error)) return catalog;
+  county_free(catalog);
+  return NULL;
+}
+
+county_catalog *county_load_text(const char *text, size_t size, county_error *error) {
+  county_catalog *catalog = calloc(1, sizeof *catalog);
+  if (catalog && (catalog->text = calloc(size + 1, 1))) {
+    memcpy(catalog->text, text, size);
+    catalog->text_size = size;
+    if (parse(catalog, error)) return catalog;
+  } else {
+    refuse(error, 0, strerror(ENOMEM));
   }
-  return catalog;
+  county_free(catalog);
+  return NULL;
 }
 
 void county_free(county_catalog *catalog) {

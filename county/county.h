@@ -26,6 +26,10 @@ typedef struct { size_t line; const char *reason; } county_error;
 // Loads a CSV file whose columns are id, easting, northing and description. If any of it is
 // malformed, this returns NULL and fills in `error`.
 county_catalog *county_load(const char *path, county_error *error);
+
+// The same, from a copy of what such a file would hold.
+county_catalog *county_load_text(const char *text, size_t size, county_error *error);
+
 void county_free(county_catalog *catalog);
 
 // A checksum of the file as it was loaded, to tell whether two loads read the same catalog.

@@ -20,6 +20,10 @@ static Monument to_monument(const county_monument *monument) {
   };
 }
 
+static StetOutcome refusal(county_error error) {
+  return error.line ? stet_fail("line %zu: %s", error.line, error.reason) : stet_fail("%s", error.reason);
+}
+
 // The sandbox lets a process open only the file that had this name when the process started.
 static bool is_barred_by_sandbox(const char *path) {
   int file = open(path, O_RDONLY);
@@ -33,8 +37,13 @@ static StetOutcome catalog_Catalog_open(Text file, StetOutcome ok(Catalog *resul
 
   county_error error;
   county_catalog *catalog = county_load(file.data, &error);
-  if (catalog) return ok((Catalog *)catalog);
-  return error.line ? stet_fail("line %zu: %s", error.line, error.reason) : stet_fail("%s", error.reason);
+  return catalog ? ok((Catalog *)catalog) : refusal(error);
+}
+
+static StetOutcome catalog_Catalog_of_csv(Text csv, StetOutcome ok(Catalog *result)) {
+  county_error error;
+  county_catalog *catalog = county_load_text(csv.data, csv.size, &error);
+  return catalog ? ok((Catalog *)catalog) : refusal(error);
 }
 
 static void catalog_free_Catalog(Catalog *self) { county_free(library(self)); }

@@ -15,6 +15,11 @@ pub foreign type Catalog
 
 pub port Catalogs {
   Catalog.open(file: grants.Readable) -> Catalog fails glue.LibraryError
+
+  // This lets a test spell out its own catalog, since the library can't see a test's simulated
+  // disk.
+  Catalog.of_csv(csv: Str) -> Catalog fails glue.LibraryError
+
   Catalog.checksum(self) readonly -> u64
 
   Catalog.find(self, id: Str) readonly -> Monument?

@@ -44,14 +44,24 @@ test "a catalog with a fault is refused whole, and the line is named" {
 
 const origin = Point { east: 0, north: 0 }
 
+// All that fit the phrase in testdata/county.csv.
+fn in_county(phrase: Str) -> List<Candidate> {
+  Catalog.open(grants.readable("testdata/county.csv")).search(phrase, origin, max_length)
+}
+
+fn ids(phrase: Str) -> List<Text> { in_county(phrase).map(each => each.monument.id) }
+
 fn scores(phrase: Str) -> Text {
-  catalog = Catalog.open(grants.readable("testdata/county.csv"))
-  found = catalog.search(phrase, origin, max_length)
-  found
-    .map(
-      each => "{each.monument.id}:{each.score else panic("a search gives every candidate a score")}"
-    )
+  in_county(phrase)
+    .map(each => "{each.monument.id}:{each.score else panic("it has a score")}")
     .join(" ")
+}
+
+// The descriptions that fit the phrase, out of these.
+fn fitting(phrase: Str, descriptions: [Str]) -> List<Text> {
+  var csv = "id,easting,northing,description\n"
+  for index, description in descriptions { csv.add("{index},0,0,{description}\n") }
+  Catalog.of_csv(csv).search(phrase, origin, max_length).map(each => each.monument.description)
 }
 
 test "a phrase fits whatever its order, case, plurals and synonyms" {
@@ -69,11 +79,6 @@ test "one word in common isn't enough, unless it's the whole name" {
 test "where a monument stands adds to its score, but doesn't make it a candidate" {
   expect scores("a stone pile near the spring") == "M-103:100 M-102:80"
   expect scores("a hickory at the fork of Mill Road") == ""
-}
-
-fn ids(phrase: Str) -> List<Text> {
-  catalog = Catalog.open(grants.readable("testdata/county.csv"))
-  catalog.search(phrase, origin, max_length).map(each => each.monument.id)
 }
 
 const names: List<Text> = [
@@ -231,9 +236,9 @@ test "a number that isn't part of a distance stays in the name" {
 }
 
 test "a number before \"in\" in the midst of a name is no size, unless a point follows" {
-  catalog = Catalog.open(grants.readable("testdata/lots/numbered.csv"))
-  expect catalog.search("stone no. 12 in the field", origin, max_length).size == 1
-  expect catalog.search("stone no. 12 in. high", origin, max_length).is_empty()
+  numbered = ["monument no. 12", "iron pin"]
+  expect fitting("stone no. 12 in the field", numbered) == ["monument no. 12"]
+  expect fitting("stone no. 12 in. high", numbered) == []
 }
 
 test "a witness with no distance in figures and a known unit is still part of the name" {
@@ -282,17 +287,14 @@ test "a distance with a no-break space in it ends a name" {
   expect ids("a stake 15\u{a0}feet west of a cedar post") == []
 }
 
-fn spelled_like(phrase: Str) -> List<Text> {
-  catalog = Catalog.open(grants.readable("testdata/lots/spellings.csv"))
-  catalog.search(phrase, origin, max_length).map(each => each.monument.description)
-}
+const nouns: [Str] = ["piñon", "niche", "palmetto", "cactus"]
 
 // A deed's phrase arrives with only its ASCII letters in lower case.
 test "an accented capital is the same as its small letter" {
-  expect spelled_like("a piÑon") == ["piñon"]
+  expect fitting("a piÑon", nouns) == ["piñon"]
 }
 
 test "a plural fits its singular, whether or not that ends in -e" {
   (plural, singular) = each(("niches", "niche"), ("palmettoes", "palmetto"), ("cactuses", "cactus"))
-  expect spelled_like("two {plural}") == [singular]
+  expect fitting("two {plural}", nouns) == [singular]
 }

@@ -19,7 +19,7 @@ Crashes is Fate {
 type Flaky {}
 
 Flaky is Catalogs {
-  forward open, checksum
+  forward open, of_csv, checksum
 
   fn find(self, catalog: Catalog, id: Str) -> Monument? {
     if Fate.is_crash_next() { panic("the library crashed") }
@@ -80,7 +80,7 @@ test "a catalog that has changed isn't trusted to have an id, or to lack one" {
 type Confused {}
 
 Confused is Catalogs {
-  forward open, checksum
+  forward open, of_csv, checksum
 
   fn find(self, catalog: Catalog, _id: Str) -> Monument? { catalog.find("M-104") }
 
