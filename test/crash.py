@@ -1,5 +1,7 @@
 #!/usr/bin/env python3
-"""Kills the library's process, between and during searches, as $PROGRAM reads a deed from a pipe."""
+"""Kills the library's process, between and during searches, as $PROGRAM reads a deed from a pipe.
+
+Every function whose name begins with test_ is run."""
 import os
 import resource
 import shutil
@@ -138,7 +140,7 @@ class SlowRun(Run):
         wait_for(f"line {line}'s entry", lambda: self.entry(line))
 
 
-def a_crash_before_every_lookup_changes_nothing():
+def test_a_crash_before_every_lookup_changes_nothing():
     with Run() as run:
         for line in 2, 3, 4, 5:
             run.crash_library()
@@ -148,7 +150,7 @@ def a_crash_before_every_lookup_changes_nothing():
         assert run.report() == REPORT, run.report()
 
 
-def one_or_two_crashes_in_a_search_change_nothing():
+def test_one_or_two_crashes_in_a_search_change_nothing():
     with SlowRun() as run:
         run.follow_crashing(3, [signal.SIGSEGV])
         run.follow_crashing(4, [signal.SIGABRT, signal.SIGKILL])
@@ -157,7 +159,7 @@ def one_or_two_crashes_in_a_search_change_nothing():
         assert run.report() == REPORT, run.report()
 
 
-def the_chain_goes_on_after_a_search_that_crashes_three_times():
+def test_the_chain_goes_on_after_a_search_that_crashes_three_times():
     with SlowRun() as run:
         run.follow_crashing(3, [signal.SIGKILL] * 3)
         run.follow(4, 5, 6)
@@ -165,7 +167,7 @@ def the_chain_goes_on_after_a_search_that_crashes_three_times():
         expect_only_line_3_unanswered(run)
 
 
-def the_chain_goes_on_while_the_catalog_cannot_be_reloaded():
+def test_the_chain_goes_on_while_the_catalog_cannot_be_reloaded():
     with Run() as run:
         run.follow(2)
         away = CATALOG.rename("away.csv")
@@ -183,7 +185,7 @@ def save(contents):
     Path("new.csv").replace(CATALOG)
 
 
-def a_malformed_catalog_is_reloaded_once_an_editor_has_mended_it():
+def test_a_malformed_catalog_is_reloaded_once_an_editor_has_mended_it():
     with Run() as run:
         run.follow(2)
         whole = CATALOG.read_bytes()
@@ -196,7 +198,7 @@ def a_malformed_catalog_is_reloaded_once_an_editor_has_mended_it():
         expect_only_line_3_unanswered(run)
 
 
-def however_the_catalog_was_spoiled_it_is_reloaded_once_it_is_back():
+def test_however_the_catalog_was_spoiled_it_is_reloaded_once_it_is_back():
     whole = CATALOG.read_bytes()
     writers = {"in place": CATALOG.write_bytes, "as a new file": save}
     spoilers = {"removed": CATALOG.unlink}
@@ -229,7 +231,7 @@ def expect_only_line_3_unanswered(run):
         assert words in run.entry(line), run.report()
 
 
-def a_rival_that_is_gone_by_the_reload_gets_no_other_accepted():
+def test_a_rival_that_is_gone_by_the_reload_gets_no_other_accepted():
     with Run() as run:
         run.follow(2, 3)
         rows = CATALOG.read_text().splitlines(keepends=True)
@@ -242,7 +244,7 @@ def a_rival_that_is_gone_by_the_reload_gets_no_other_accepted():
         assert "accepted: M-101" in run.entry(6), run.report()
 
 
-def a_note_is_followed_after_a_crash_but_not_in_a_catalog_that_has_changed():
+def test_a_note_is_followed_after_a_crash_but_not_in_a_catalog_that_has_changed():
     with Run() as run:
         run.follow(2, 3)
         run.crash_library()
@@ -259,15 +261,6 @@ def a_note_is_followed_after_a_crash_but_not_in_a_catalog_that_has_changed():
 
 
 resource.setrlimit(resource.RLIMIT_CORE, (0, 0))
-for test in [
-    a_crash_before_every_lookup_changes_nothing,
-    one_or_two_crashes_in_a_search_change_nothing,
-    the_chain_goes_on_after_a_search_that_crashes_three_times,
-    the_chain_goes_on_while_the_catalog_cannot_be_reloaded,
-    however_the_catalog_was_spoiled_it_is_reloaded_once_it_is_back,
-    a_malformed_catalog_is_reloaded_once_an_editor_has_mended_it,
-    a_rival_that_is_gone_by_the_reload_gets_no_other_accepted,
-    a_note_is_followed_after_a_crash_but_not_in_a_catalog_that_has_changed,
-]:
+for test in [value for name, value in globals().items() if name.startswith("test_")]:
     shutil.copyfile(DATA / "county.csv", CATALOG)
     test()

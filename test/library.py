@@ -1,7 +1,8 @@
 #!/usr/bin/env python3
 """Builds the C library with ASan and UBSan, and tries it on a model and on damaged input.
 
-An argument is a seed, for other inputs than the gate's."""
+Every function whose name begins with test_ is run. An argument is a seed, for other inputs than the
+gate's."""
 import os
 import random
 import re
@@ -58,7 +59,7 @@ def draw_point():
     return rng.choice(coordinates), rng.choice(coordinates)
 
 
-def searches_agree_with_the_model():
+def test_searches_agree_with_the_model():
     monuments = [(f"M{n}", draw_point(), draw_text(rng)) for n in range(300)]
     write_catalog((id, at, text.written) for id, at, text in monuments)
     monuments.sort(key=lambda monument: (monument[1][0], monument[0]))
@@ -79,7 +80,7 @@ def searches_agree_with_the_model():
         assert answer.split() == expected, "they aren't in order from west to east, once each"
 
 
-def an_id_finds_its_own_monument_and_no_other():
+def test_an_id_finds_its_own_monument_and_no_other():
     """Many of these ids start with another, and some have bytes over 127."""
     ids = ["".join(chars) for size in range(5) for chars in product("Aa1é\0", repeat=size)]
     allowed = [id for id in ids if id and "\0" not in id]
@@ -116,7 +117,7 @@ def check_same_fits(plain):
         assert ((a, b) in scores) == ((plain[a], plain[b]) in scores), (a, b)
 
 
-def nothing_after_a_name_and_whence_makes_a_candidate():
+def test_nothing_after_a_name_and_whence_makes_a_candidate():
     names = [text.written for text in (draw_text(rng) for _ in range(150)) if text.name]
     words = ["whence", "Whence", "WHENCE"]
     for name in [*names, *SIZES]:
@@ -126,7 +127,7 @@ def nothing_after_a_name_and_whence_makes_a_candidate():
         check_same_scores(plain | {other: other for other in others})
 
 
-def a_word_for_how_a_monument_was_left_changes_nothing():
+def test_a_word_for_how_a_monument_was_left_changes_nothing():
     """This compares the library's answers with such a word and without, and uses no model."""
     names = ["iron pipe", "iron pin", "stone", "tree", "oak tree", "2 ft white oak", "post by a tree"]
     bare = {name: name for name in names}
@@ -136,7 +137,7 @@ def a_word_for_how_a_monument_was_left_changes_nothing():
     check_same_scores(bare)
 
 
-def a_mere_point_fits_nothing():
+def test_a_mere_point_fits_nothing():
     points = ["Point", "points", "marked point", "point in the road", "point 15 feet west of a point"]
     points += [f"{size} point" for size in SIZES]
     others = ["point of rocks", "rock point", *SIZES]
@@ -146,7 +147,7 @@ def a_mere_point_fits_nothing():
         assert set(pair) <= set(others), pair
 
 
-def a_size_never_decides_whether_two_names_fit():
+def test_a_size_never_decides_whether_two_names_fit():
     """This compares the library's answers with sizes and without, and uses no model."""
     names = ["{} pipe", "{} rebar", "{} iron pipe", "{} iron pin", "{} white oak", "{} red oak"]
     names += ["bent {} pipe", "bent {} rebar", "oak {}", "pine {}"]
@@ -169,7 +170,7 @@ def in_places(size):
     return [place.format(size) for place in places]
 
 
-def a_fraction_scores_as_its_figures():
+def test_a_fraction_scores_as_its_figures():
     forms = ["{}", "{} inch", "{}-inch", '{}"', "{}“ x 4", "{}' by 2'", "4 x {}", "{} rod", "{} ft."]
     for sign in "¼½¾" + "".join(map(chr, range(ord("⅐"), ord("⅞") + 1))):
         slashed = unicodedata.normalize("NFKC", sign)
@@ -188,13 +189,13 @@ def typeset(text):
     return re.sub(r'[-x]|(?<=\d)"|(?<=\d)/(?=\d)', lambda found: rng.choice(signs[found[0]]), text)
 
 
-def a_typeset_text_scores_as_the_plain_one():
+def test_a_typeset_text_scores_as_the_plain_one():
     texts = [text for size in SIZES for text in in_places(size)]
     texts += [draw_text(rng).written for _ in range(100)]
     check_same_scores({typeset(text): text for text in texts * 5})
 
 
-def a_join_scores_the_same_with_hyphens_as_with_spaces():
+def test_a_join_scores_the_same_with_hyphens_as_with_spaces():
     parts = ["4", "2.5", "½", "1 1/2", '4"', "4-inch", "4 in.", "2-ft", "2' 6\""]
     for first, join in product(parts, ["by", "x", "BY"]):
         plain = {}
@@ -204,7 +205,7 @@ def a_join_scores_the_same_with_hyphens_as_with_spaces():
         check_same_scores(plain)
 
 
-def feet_and_then_inches_are_one_size():
+def test_feet_and_then_inches_are_one_size():
     """Whatever opens with one fits just what it does with no size."""
     feet = ["2 ft.", "2ft", "2 feet", "2-foot", "2'", "2′"]
     inches = ["6 in.", "6 in", "6in.", "6 inches", "6-inch", '6"', "6''", "6 1/2 in.", "⅝ in."]
@@ -217,13 +218,13 @@ def feet_and_then_inches_are_one_size():
         check_same_fits(bare)
 
 
-def a_name_that_is_only_a_size_fits_by_that_size():
+def test_a_name_that_is_only_a_size_fits_by_that_size():
     scores = scores_among(["4x4", "4x4 post", "4x4 stone", "6x6", "6x6 post", "post"])
     assert {b for a, b in scores if a == "4x4"} == {"4x4", "4x4 post", "4x4 stone"}
     assert {a for a, b in scores if b == "4x4"} == {"4x4", "4x4 post", "4x4 stone"}
 
 
-def nothing_after_a_size_and_a_distance_makes_a_candidate():
+def test_nothing_after_a_size_and_a_distance_makes_a_candidate():
     """A size by itself is a name too. Only feet can be taken for more of the size."""
     units = "chain chains ch chs. rod Rods pole poles perch perches link links lk LKS".split()
     amounts = ["50", "2.5", "1 1/2", "1½", "1/2", "15/16", "½", "⅝", "3\u20444"]
@@ -236,12 +237,12 @@ def nothing_after_a_size_and_a_distance_makes_a_candidate():
         check_same_fits(bare)
 
 
-def a_fraction_of_a_foot_or_an_inch_stays_in_the_size():
+def test_a_fraction_of_a_foot_or_an_inch_stays_in_the_size():
     sizes = [f"2 x 4 1/2{unit}" for unit in ["", " foot", " ft.", "'", " inch", " in.", '"']]
     check_same_fits({f"{size} {name}": name for size in sizes for name in ["stone", "post"]})
 
 
-def an_accented_letter_fits_itself_in_either_case_and_no_other():
+def test_an_accented_letter_fits_itself_in_either_case_and_no_other():
     letters = [chr(code) for code in range(0xC0, 0x180)]
     write_catalog((f"M{i:03}", (0, 0), f"pi{letter}on") for i, letter in enumerate(letters))
     answers = ask(["load county.csv", *(search(f"PI{letter}ON".encode()) for letter in letters)])
@@ -250,7 +251,7 @@ def an_accented_letter_fits_itself_in_either_case_and_no_other():
         assert found == [each for each in letters if each.lower() == letter.lower()], (letter, found)
 
 
-def a_regular_plural_fits_its_singular():
+def test_a_regular_plural_fits_its_singular():
     """Tries a made-up noun with every pair of last letters, in each plural that English gives it."""
     nouns = [f"mar{a}{b}" for a in ascii_lowercase for b in ascii_lowercase]
     nouns += ["marche", "marshe", "marsse"]
@@ -278,13 +279,13 @@ def damaged(sample):
     return sample[: rng.randint(0, len(sample))] if rng.random() < 0.3 else sample
 
 
-def no_phrase_upsets_the_sanitizers():
+def test_no_phrase_upsets_the_sanitizers():
     write_catalog((f"M{n}", (0, 0), draw_text(rng).written) for n in range(3))
     phrases = [damaged(draw_text(rng).written.encode()) for _ in range(30_000)]
     assert ask(["load county.csv", *map(search, phrases)])[0] == "loaded"
 
 
-def no_catalog_upsets_the_sanitizers():
+def test_no_catalog_upsets_the_sanitizers():
     samples = [path.read_bytes() for path in sorted(ROOT.glob("testdata/**/*.csv"))]
     write_catalog((f"M{n}", draw_point(), draw_text(rng).written) for n in range(2_000))
     files = [damaged(rng.choice(samples)) for _ in range(3_000)]
@@ -297,20 +298,5 @@ def no_catalog_upsets_the_sanitizers():
 
 
 build()
-searches_agree_with_the_model()
-an_id_finds_its_own_monument_and_no_other()
-nothing_after_a_name_and_whence_makes_a_candidate()
-a_word_for_how_a_monument_was_left_changes_nothing()
-a_mere_point_fits_nothing()
-a_size_never_decides_whether_two_names_fit()
-a_fraction_scores_as_its_figures()
-a_typeset_text_scores_as_the_plain_one()
-a_join_scores_the_same_with_hyphens_as_with_spaces()
-feet_and_then_inches_are_one_size()
-a_name_that_is_only_a_size_fits_by_that_size()
-nothing_after_a_size_and_a_distance_makes_a_candidate()
-a_fraction_of_a_foot_or_an_inch_stays_in_the_size()
-an_accented_letter_fits_itself_in_either_case_and_no_other()
-a_regular_plural_fits_its_singular()
-no_phrase_upsets_the_sanitizers()
-no_catalog_upsets_the_sanitizers()
+for test in [value for name, value in globals().items() if name.startswith("test_")]:
+    test()
