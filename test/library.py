@@ -3,6 +3,8 @@
 
 Every function whose name begins with test_ is run. An argument is a seed, for other inputs than the
 gate's."""
+import csv
+import io
 import os
 import random
 import re
@@ -285,16 +287,27 @@ def test_no_phrase_upsets_the_sanitizers():
     assert ask(["load county.csv", *map(search, phrases)])[0] == "loaded"
 
 
-def test_no_catalog_upsets_the_sanitizers():
+def draw_catalog(count):
+    """Returns a good catalog's bytes. As in a spreadsheet's, a cell has quotes only if it needs them."""
+    ids = ["A", "T4 R2", "17,2", *(f"M{n}" for n in range(count))]
+    rows = [[id, *map(in_feet, draw_point()), draw_text(rng).written] for id in rng.sample(ids, count)]
+    file = io.StringIO()
+    csv.writer(file, lineterminator="\n").writerows([["id", "easting", "northing", "description"], *rows])
+    return file.getvalue().encode()
+
+
+def test_no_catalog_upsets_the_sanitizers_and_its_text_loads_as_its_file_does():
     samples = [path.read_bytes() for path in sorted(ROOT.glob("testdata/**/*.csv"))]
-    write_catalog((f"M{n}", draw_point(), draw_text(rng).written) for n in range(2_000))
+    samples += [draw_catalog(rng.randint(2, 7)) for _ in range(40)]
     files = [damaged(rng.choice(samples)) for _ in range(3_000)]
-    commands = []
-    for n, contents in enumerate([*samples, *files, Path("county.csv").read_bytes()]):
+    from_files, from_texts = [], []
+    for n, contents in enumerate([*samples, *files, draw_catalog(2_000)]):
         Path(f"{n}.csv").write_bytes(contents)
-        commands += [f"load {n}.csv", search(b"stone")]
-    answers = ask(commands)
+        from_files += [f"load {n}.csv", search(b"stone")]
+        from_texts += [f"text x{contents.hex()}", search(b"stone")]
+    answers = ask(from_files)
     assert min(answers.count("loaded"), answers.count("refused")) > 100
+    assert ask(from_texts) == answers
 
 
 build()

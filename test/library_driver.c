@@ -1,5 +1,6 @@
 // Lets library.py call the county library directly. Each line of input gets one line of output:
 //   load PATH                      "loaded", or "refused"
+//   text xHEX                      the same, for a catalog whose bytes are in HEX
 //   search EAST NORTH RADIUS xHEX  each candidate as ID:EAST:NORTH:SCORE, for the phrase in HEX
 //   find xHEX                      the line of the monument with that id, or 0
 #include <inttypes.h>
@@ -21,6 +22,17 @@ static char *read_hex(const char *question, size_t *size) {
   char *bytes = malloc(*size);
   for (size_t i = 0; i < *size; i++) bytes[i] = strtol((char[]){hex[2 * i], hex[2 * i + 1], 0}, NULL, 16);
   return bytes;
+}
+
+static county_catalog *load(const char *question) {
+  county_error error;
+  if (strncmp(question, "load ", 5) == 0) return county_load(question + 5, &error);
+
+  size_t size;
+  char *text = read_hex(question + strlen("text "), &size);
+  county_catalog *catalog = county_load_text(text, size, &error);
+  free(text);
+  return catalog;
 }
 
 static void find(county_catalog *catalog, const char *question) {
@@ -47,10 +59,9 @@ int main(void) {
   char *line = NULL;
   for (size_t room = 0; getline(&line, &room, stdin) > 0; putchar('\n')) {
     line[strcspn(line, "\n")] = '\0';
-    if (strncmp(line, "load ", 5) == 0) {
-      county_error error;
+    if (strncmp(line, "load ", 5) == 0 || strncmp(line, "text ", 5) == 0) {
       county_free(catalog);
-      catalog = county_load(line + 5, &error);
+      catalog = load(line);
       fputs(catalog ? "loaded" : "refused", stdout);
     } else if (catalog && strncmp(line, "find ", 5) == 0) {
       find(catalog, line + 5);
