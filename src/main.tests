@@ -5,18 +5,27 @@ const deed: [u8] = embed "../testdata/deed.txt"
 const expected_report: [u8] = embed "../testdata/report.txt"
 const options = "--catalog testdata/county.csv --from M-101 --tolerance 2links"
 
-// The library reads the real catalogs in testdata/, so here they only have to exist.
-fn with_tool(scene: fn()) {
+// The library reads the real catalogs in testdata/, so here they only have to exist. So does
+// lot.csv, for the tests in deeds/.
+pub fn with_tool(scene: fn()) {
   scenarios.run(
     main,
     autostart: false,
     files: [
       ("deed", deed.utf8_lossy()),
+      ("lot.csv", ""),
       ("testdata/county.csv", ""),
       ("testdata/refused/cells.csv", ""),
     ],
     scene,
   )
+}
+
+// This is worked out apart from report.closing, which it checks.
+pub fn closing_line(call_count: Int, unresolved: [Int]) -> Text {
+  calls = if call_count == 1 { "1 call" } else { "{call_count} calls" }
+  if unresolved.is_empty() { return "{calls}, none unresolved\n" }
+  "{calls}, {unresolved.size} unresolved: {unresolved.map(line => "line {line}").join(", ")}\n"
 }
 
 test "a deed is retraced from a file or from standard input" with scenarios {
@@ -121,23 +130,17 @@ test "every call has its entry, and the closing line and exit code agree with th
   has_mark: Bool,
   is_last_line_ended: Bool,
 ) with scenarios {
-  var entries = List<Text>(), unresolved = List<Text>(), has_corner = true
+  var entries = List<Text>(), unresolved = List<Int>(), has_corner = true
   for index, line in lines {
     if line is :blank | :comment { continue }
     is_unreadable = line is :unreadable | :bare_note
     if is_unreadable { has_corner = false }
     entry = if has_corner or is_unreadable { line.entry } else { "not looked up: " }
     entries.push("Line {index + 1}: {line.words}\n  {entry}")
-    if not (has_corner and line.is_resolved) { unresolved.push("line {index + 1}") }
+    if not (has_corner and line.is_resolved) { unresolved.push(index + 1) }
   }
 
-  calls = if entries.size == 1 { "1 call" } else { "{entries.size} calls" }
-  closing = if unresolved.is_empty() {
-    "{calls}, none unresolved\n"
-  } else {
-    "{calls}, {unresolved.size} unresolved: {unresolved.join(", ")}\n"
-  }
-
+  closing = closing_line(entries.size, unresolved)
   mark = if has_mark { "\u{feff}" } else { "" }
   ending = if is_last_line_ended { "\n" } else { "" }
   input = "{mark}{lines.map(line => line.words).join("\n")}{ending}"
@@ -191,91 +194,6 @@ fn expect_report(lot: Str, calls: Str, exit_code: u8, stdout: Str, more_options:
       input: "{calls}\n",
     ) == CommandResult { exit_code, stdout }
   })
-}
-
-test "a witness to a point isn't taken for the corner" with scenarios {
-  calls = """
-    thence north 20 chains to a point 15 feet west of an iron pipe
-    thence east 10 chains to a cedar post
-    """
-  expect_report("pipe_witness", calls, 1, """
-    Beginning at A (granite bound)
-      corner: E 1000.00 N 1000.00
-
-    Line 1: thence north 20 chains to a point 15 feet west of an iron pipe
-      no match: no monument nearby fits the phrase
-      corner: E 1000.00 N 2320.00 (computed from the call)
-
-    Line 2: thence east 10 chains to a cedar post
-      accepted: C (cedar post), score 100, misfit +0.00 ft and +0°00'00"
-      corner: E 1660.00 N 2320.00
-
-    2 calls, 1 unresolved: line 1
-
-    """)
-}
-
-test "a witness is no rival to the monument that it witnesses" with scenarios {
-  calls = """
-    thence north 20 chains to a stone 20 links west of a white oak
-    """
-  expect_report("oak_witness", calls, 0, """
-    Beginning at A (granite bound)
-      corner: E 1000.00 N 1000.00
-
-    Line 1: thence north 20 chains to a stone 20 links west of a white oak
-      accepted: S (stone), score 29, misfit +0.00 ft and +0°00'00"
-      corner: E 1000.00 N 2320.00
-
-    1 call, none unresolved
-
-    """)
-}
-
-test "a witness in the catalog doesn't make its monument a candidate" with scenarios {
-  calls = """
-    thence north 20 chains to a white oak
-    thence east 10 chains to an iron pin
-    """
-  expect_report("witnessed_pins", calls, 1, """
-    Beginning at A (granite bound)
-      corner: E 1000.00 N 1000.00
-
-    Line 1: thence north 20 chains to a white oak
-      no match: no monument nearby fits the phrase
-      corner: E 1000.00 N 2320.00 (computed from the call)
-
-    Line 2: thence east 10 chains to an iron pin
-      accepted: Q (iron pin 2 rods south of a red oak), score 50, misfit +0.00 ft and +0°00'00"
-      corner: E 1660.00 N 2320.00
-
-    2 calls, 1 unresolved: line 1
-
-    """)
-}
-
-test "a distance before a name ends nothing, and one after it still scores" with scenarios {
-  calls = """
-    thence north 10 chains to a 2 foot iron pipe
-    thence east 5 chains to an iron pipe
-    """
-  expect_report("sized_pipes", calls, 1, """
-    Beginning at A (granite bound)
-      corner: E 1000.00 N 1000.00
-
-    Line 1: thence north 10 chains to a 2 foot iron pipe
-      accepted: P (iron pipe), score 67, misfit +0.00 ft and +0°00'00"
-      corner: E 1000.00 N 1660.00
-
-    Line 2: thence east 5 chains to an iron pipe
-      ambiguous: 2 candidates agree with the distance
-        R (iron pipe 4 feet north of a beech), score 50, misfit +0.00 ft and -90°00'00"
-        Q (iron pipe 3 feet long), score 58, misfit +0.00 ft and +0°00'00"
-      corner: E 1330.00 N 1660.00 (computed from the call)
-
-    2 calls, 1 unresolved: line 2
-
-    """)
 }
 
 test "the closing call is accepted when the acreage follows" with scenarios {
@@ -485,33 +403,6 @@ test "a second call with no \"thence\" makes its line unreadable" with scenarios
       not looked up: there's no previous corner to measure from
 
     4 calls, 2 unresolved: line 3, line 4
-
-    """)
-}
-
-test "a distance with a foot mark ends a name, unless it comes first" with scenarios {
-  calls = """
-    thence north 10 chains to a stake 15' west of a white oak
-    thence east 5 chains to a beech
-    thence south 3 chains to a 2' iron pipe
-    """
-  expect_report("foot_marks", calls, 1, """
-    Beginning at A (granite bound)
-      corner: E 1000.00 N 1000.00
-
-    Line 1: thence north 10 chains to a stake 15' west of a white oak
-      accepted: S (stake), score 34, misfit +0.00 ft and +0°00'00"
-      corner: E 1000.00 N 1660.00
-
-    Line 2: thence east 5 chains to a beech
-      no match: no monument nearby fits the phrase
-      corner: E 1330.00 N 1660.00 (computed from the call)
-
-    Line 3: thence south 3 chains to a 2' iron pipe
-      accepted: Q (iron pipe), score 80, misfit +0.00 ft and +0°00'00"
-      corner: E 1330.00 N 1462.00
-
-    3 calls, 1 unresolved: line 2
 
     """)
 }
@@ -1162,28 +1053,6 @@ test "a noted monument that doesn't agree is shown with its misfit, and isn't ac
   )
 }
 
-test "a witness after \"whence\" isn't taken for the corner" with scenarios {
-  calls = """
-    thence north 10 chains to a stake whence a white oak bears east 20 links
-    thence east 5 chains to a beech
-    """
-  expect_report("whence", calls, 0, """
-    Beginning at A (granite bound)
-      corner: E 1000.00 N 1000.00
-
-    Line 1: thence north 10 chains to a stake whence a white oak bears east 20 links
-      accepted: B (cedar stake), score 23, misfit +0.00 ft and +0°00'00"
-      corner: E 1000.00 N 1660.00
-
-    Line 2: thence east 5 chains to a beech
-      accepted: E (beech), score 100, misfit +0.07 ft and -1°08'45"
-      corner: E 1330.00 N 1666.60
-
-    2 calls, none unresolved
-
-    """)
-}
-
 test "a tab may follow \"[use\", and a colon makes the line unreadable" with scenarios {
   calls = """
     thence north 10 chains to a pipe [use\tC]
@@ -1335,33 +1204,6 @@ test "a size in \"in.\" at the end of a call hides no rival" with scenarios {
       corner: E 1330.00 N 1660.00 (computed from the call)
 
     2 calls, 1 unresolved: line 2
-
-    """)
-}
-
-test "a fraction of a chain after a size keeps the witness out" with scenarios {
-  calls = """
-    thence north 10 chains to a 4x4 1/2 chain west of an oak
-    thence east 5 chains to a 2 x 4 1/2 foot stone
-    thence south 10 chains to a beech
-    """
-  expect_report("fraction_after_size", calls, 1, """
-    Beginning at A (granite bound)
-      corner: E 1000.00 N 1000.00
-
-    Line 1: thence north 10 chains to a 4x4 1/2 chain west of an oak
-      accepted: B (4x4 post), score 25, misfit +0.00 ft and +0°00'00"
-      corner: E 1000.00 N 1660.00
-
-    Line 2: thence east 5 chains to a 2 x 4 1/2 foot stone
-      accepted: D (stone), score 29, misfit +0.00 ft and +0°00'00"
-      corner: E 1330.00 N 1660.00
-
-    Line 3: thence south 10 chains to a beech
-      no match: no monument nearby fits the phrase
-      corner: E 1330.00 N 1000.00 (computed from the call)
-
-    3 calls, 1 unresolved: line 3
 
     """)
 }
