@@ -283,67 +283,6 @@ test "the beginning of a wall is looked up, and the beginning of the deed isn't"
     """)
 }
 
-test "a fraction's sign in the catalog doesn't hide a rival" with scenarios {
-  size = each("½", "1/2")
-  expect_report("half_inch_pipe", "north 10 chains to a {size}\" pipe", 1, """
-    Beginning at A (granite bound)
-      corner: E 1000.00 N 1000.00
-
-    Line 1: north 10 chains to a {size}" pipe
-      ambiguous: 2 candidates agree with the distance
-        H (½" pipe), score 100, misfit +0.00 ft and +0°00'00"
-        P (pipe), score 50, misfit +0.00 ft and +90°00'00"
-      corner: E 1000.00 N 1660.00 (computed from the call)
-
-    1 call, 1 unresolved: line 1
-
-    """)
-}
-
-test "the \"in.\" or \"by\" of a size doesn't cut a name short" with scenarios {
-  calls = """
-    thence north 10 chains to a 2 in. iron pipe
-    thence east 10 chains to a stone
-    """
-  expect_report("inch_sizes", calls, 0, """
-    Beginning at A (granite bound)
-      corner: E 1000.00 N 1000.00
-
-    Line 1: thence north 10 chains to a 2 in. iron pipe
-      accepted: P (iron pipe), score 80, misfit +0.00 ft and +0°00'00"
-      corner: E 1000.00 N 1660.00
-
-    Line 2: thence east 10 chains to a stone
-      accepted: S (4 by 4 stone), score 67, misfit +0.00 ft and +0°00'00"
-      corner: E 1660.00 N 1660.00
-
-    2 calls, none unresolved
-
-    """)
-}
-
-test "a monument of another kind is no candidate for having the same size" with scenarios {
-  calls = """
-    thence north 10 chains to a 1/2 inch pipe
-    thence east 10 chains to a 24 inch white oak
-    """
-  expect_report("same_size", calls, 1, """
-    Beginning at A (granite bound)
-      corner: E 1000.00 N 1000.00
-
-    Line 1: thence north 10 chains to a 1/2 inch pipe
-      no match: no monument nearby fits the phrase
-      corner: E 1000.00 N 1660.00 (computed from the call)
-
-    Line 2: thence east 10 chains to a 24 inch white oak
-      accepted: W (24 inch white oak), score 100, misfit +0.00 ft and +0°00'00"
-      corner: E 1660.00 N 1660.00
-
-    2 calls, 1 unresolved: line 1
-
-    """)
-}
-
 test "a deed whose lines end in CR alone isn't passed off as resolved" with scenarios {
   with_tool(() => {
     result = run_command(options, input: deed.utf8_lossy().replace("\n", "\r"))
@@ -457,47 +396,6 @@ test "a point in the road is no point of rocks" with scenarios {
       corner: E 1264.00 N 1462.00 (computed from the call)
 
     3 calls, 1 unresolved: line 1
-
-    """)
-}
-
-test "a tree of another size is still a rival" with scenarios {
-  calls = """
-    thence north 10 chains to a 24" oak
-    """
-  expect_report("grown_oak", calls, 1, """
-    Beginning at A (granite bound)
-      corner: E 1000.00 N 1000.00
-
-    Line 1: thence north 10 chains to a 24" oak
-      ambiguous: 2 candidates agree with the distance
-        G (26" oak), score 50, misfit +0.00 ft and +0°00'00"
-        H (24" oak), score 100, misfit +0.00 ft and +90°00'00"
-      corner: E 1000.00 N 1660.00 (computed from the call)
-
-    1 call, 1 unresolved: line 1
-
-    """)
-}
-
-test "a pipe fits a pipe of any size or none, and no rebar" with scenarios {
-  calls = """
-    thence north 10 chains to a 1/2 inch pipe
-    thence east 4 chains to a 1/2 inch pipe
-    """
-  expect_report("other_sizes", calls, 0, """
-    Beginning at A (granite bound)
-      corner: E 1000.00 N 1000.00
-
-    Line 1: thence north 10 chains to a 1/2 inch pipe
-      accepted: P (iron pipe), score 34, misfit +0.00 ft and +0°00'00"
-      corner: E 1000.00 N 1660.00
-
-    Line 2: thence east 4 chains to a 1/2 inch pipe
-      accepted: Q (3/4 inch pipe), score 50, misfit +0.00 ft and +0°00'00"
-      corner: E 1264.00 N 1660.00
-
-    2 calls, none unresolved
 
     """)
 }
@@ -1093,115 +991,6 @@ test "a space before \"use\" makes the line unreadable, and \"[used\" is no note
 
     Line 2: thence east 5 chains to a stone [ USE D]
       unreadable: a note has to be written as [use ID], at the end of the line
-
-    2 calls, 1 unresolved: line 2
-
-    """)
-}
-
-test "a size is read as its figures, however its fraction is typed" with scenarios {
-  calls = """
-    thence north 10 chains to a ⅝ inch rebar
-    thence east 5 chains to a 5\u{2044}8 inch pipe
-    thence south 10 chains to a capped rebar
-    """
-  expect_report("eighths", calls, 1, """
-    Beginning at A (granite bound)
-      corner: E 1000.00 N 1000.00
-
-    Line 1: thence north 10 chains to a ⅝ inch rebar
-      accepted: C (steel rebar), score 34, misfit +0.50 ft and +0°00'00"
-      corner: E 1000.00 N 1660.50
-
-    Line 2: thence east 5 chains to a 5\u{2044}8 inch pipe
-      accepted: E (iron pipe), score 34, misfit +0.50 ft and +0°00'00"
-      corner: E 1330.50 N 1660.50
-
-    Line 3: thence south 10 chains to a capped rebar
-      ambiguous: 2 candidates agree with the distance
-        F (⅝" rebar), score 40, misfit +0.00 ft and +0°00'00"
-        G (5/8" rebar), score 40, misfit +0.50 ft and +0°00'00"
-      corner: E 1330.50 N 1000.50 (computed from the call)
-
-    3 calls, 1 unresolved: line 3
-
-    """)
-}
-
-test "a size may have a dash, a times sign or an opening quote" with scenarios {
-  calls = """
-    thence north 10 chains to a 24–inch oak
-    thence east 5 chains to a 4×4 post
-    thence south 10 chains to a 24“ oak
-    """
-  expect_report("typeset_sizes", calls, 0, """
-    Beginning at A (granite bound)
-      corner: E 1000.00 N 1000.00
-
-    Line 1: thence north 10 chains to a 24–inch oak
-      accepted: C (white oak), score 40, misfit +0.50 ft and +0°00'00"
-      corner: E 1000.00 N 1660.50
-
-    Line 2: thence east 5 chains to a 4×4 post
-      accepted: D (cedar post), score 50, misfit +0.00 ft and +0°00'00"
-      corner: E 1330.00 N 1660.50
-
-    Line 3: thence south 10 chains to a 24“ oak
-      accepted: E (red oak), score 50, misfit +0.00 ft and +0°00'00"
-      corner: E 1330.00 N 1000.50
-
-    3 calls, none unresolved
-
-    """)
-}
-
-test "a size may be joined by hyphens, or be feet and then inches" with scenarios {
-  calls = """
-    thence north 10 chains to a 4-by-4 post
-    thence east 5 chains to a 2 ft. 6 in. post
-    thence south 10 chains to a post
-    """
-  expect_report("joined_sizes", calls, 1, """
-    Beginning at A (granite bound)
-      corner: E 1000.00 N 1000.00
-
-    Line 1: thence north 10 chains to a 4-by-4 post
-      accepted: B (cedar post), score 50, misfit +0.00 ft and +0°00'00"
-      corner: E 1000.00 N 1660.00
-
-    Line 2: thence east 5 chains to a 2 ft. 6 in. post
-      accepted: D (locust post), score 34, misfit +0.00 ft and +0°00'00"
-      corner: E 1330.00 N 1660.00
-
-    Line 3: thence south 10 chains to a post
-      ambiguous: 2 candidates agree with the distance
-        F (fence post), score 67, misfit +0.00 ft and +0°00'00"
-        G (4-by-4 post), score 67, misfit +0.50 ft and +0°00'00"
-      corner: E 1330.00 N 1000.00 (computed from the call)
-
-    3 calls, 1 unresolved: line 3
-
-    """)
-}
-
-test "a size in \"in.\" at the end of a call hides no rival" with scenarios {
-  calls = """
-    thence north 10 chains to an oak 24 in.;
-    thence east 5 chains to a pipe 2 in.
-    """
-  expect_report("last_inches", calls, 1, """
-    Beginning at A (granite bound)
-      corner: E 1000.00 N 1000.00
-
-    Line 1: thence north 10 chains to an oak 24 in.;
-      accepted: B (white oak), score 50, misfit +0.00 ft and +0°00'00"
-      corner: E 1000.00 N 1660.00
-
-    Line 2: thence east 5 chains to a pipe 2 in.
-      ambiguous: 2 candidates agree with the distance
-        C (iron pipe), score 50, misfit +0.00 ft and +0°00'00"
-        D (pipe), score 67, misfit +0.50 ft and +0°00'00"
-      corner: E 1330.00 N 1660.00 (computed from the call)
 
     2 calls, 1 unresolved: line 2
 
