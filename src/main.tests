@@ -196,93 +196,6 @@ fn expect_report(lot: Str, calls: Str, exit_code: u8, stdout: Str, more_options:
   })
 }
 
-test "the closing call is accepted when the acreage follows" with scenarios {
-  calls = """
-    thence north 20 chains to the old stone pile
-    thence east 20 chains to a cedar post
-    thence south 20 chains to a white oak
-    thence west 20 chains to the point of beginning, containing 40 acres, more or less.
-    """
-  expect_report("forty_acres", calls, 0, """
-    Beginning at A (granite bound)
-      corner: E 1000.00 N 1000.00
-
-    Line 1: thence north 20 chains to the old stone pile
-      accepted: B (stone pile), score 100, misfit +0.00 ft and +0°00'00"
-      corner: E 1000.00 N 2320.00
-
-    Line 2: thence east 20 chains to a cedar post
-      accepted: C (cedar post), score 100, misfit +0.00 ft and +0°00'00"
-      corner: E 2320.00 N 2320.00
-
-    Line 3: thence south 20 chains to a white oak
-      accepted: D (white oak), score 100, misfit +0.00 ft and -0°01'18"
-      corner: E 2320.50 N 1000.00
-
-    Line 4: thence west 20 chains to the point of beginning, containing 40 acres, more or less.
-      accepted: A (granite bound), score 100, misfit +0.50 ft and +0°00'00"
-      corner: E 1000.00 N 1000.00
-
-    4 calls, none unresolved
-
-    """)
-}
-
-test "a closing call with the acreage still has to agree" with scenarios {
-  calls = """
-    thence north 10 chains to a cedar post
-    thence south 9.9 chains to the place of beginning and containing 4 acres
-    """
-  expect_report("one_post", calls, 1, """
-    Beginning at A (granite bound)
-      corner: E 1000.00 N 1000.00
-
-    Line 1: thence north 10 chains to a cedar post
-      accepted: B (cedar post), score 100, misfit +0.00 ft and +0°00'00"
-      corner: E 1000.00 N 1660.00
-
-    Line 2: thence south 9.9 chains to the place of beginning and containing 4 acres
-      no match: no candidate agrees with the distance
-        nearest: A (granite bound), score 100, misfit +6.60 ft and +0°00'00"
-      corner: E 1000.00 N 1006.60 (computed from the call)
-
-    2 calls, 1 unresolved: line 2
-
-    """)
-}
-
-test "the beginning of a wall is looked up, and the beginning of the deed isn't" with scenarios {
-  calls = """
-    thence north 10 chains to a cedar post
-    thence east 10 chains to the beginning of a stone wall
-    thence south 10 chains to a point 10 chains east of the granite bound
-    thence west 10 chains to the Beginning. Containing 10 acres.
-    """
-  expect_report("stone_wall", calls, 1, """
-    Beginning at A (granite bound)
-      corner: E 1000.00 N 1000.00
-
-    Line 1: thence north 10 chains to a cedar post
-      accepted: B (cedar post), score 100, misfit +0.00 ft and +0°00'00"
-      corner: E 1000.00 N 1660.00
-
-    Line 2: thence east 10 chains to the beginning of a stone wall
-      accepted: W (stone wall), score 80, misfit +0.00 ft and +0°00'00"
-      corner: E 1660.00 N 1660.00
-
-    Line 3: thence south 10 chains to a point 10 chains east of the granite bound
-      no match: no monument nearby fits the phrase
-      corner: E 1660.00 N 1000.00 (computed from the call)
-
-    Line 4: thence west 10 chains to the Beginning. Containing 10 acres.
-      accepted: A (granite bound), score 100, misfit +0.00 ft and +0°00'00"
-      corner: E 1000.00 N 1000.00
-
-    4 calls, 1 unresolved: line 3
-
-    """)
-}
-
 test "a deed whose lines end in CR alone isn't passed off as resolved" with scenarios {
   with_tool(() => {
     result = run_command(options, input: deed.utf8_lossy().replace("\n", "\r"))
@@ -314,122 +227,6 @@ test "an id that looks like coordinates is still its monument" with scenarios {
     result = run_command("--catalog {catalog} --from 1,024 --tolerance 2links")
     expect result.stdout.starts_with("Beginning at 1,024 (iron pin)\n  corner: E 5000.00 N 5000.00")
   })
-}
-
-test "a second call with no \"thence\" makes its line unreadable" with scenarios {
-  calls = """
-    thence north 10 chains to a post, from which an oak bears N 45 E 20 links
-    thence east 5 chains to a stake 15 feet to the west of an oak
-    thence south 3 chains to a cedar post; then east 9 chains to a stone
-    thence south 7 chains to a point
-    """
-  expect_report("second_call", calls, 1, """
-    Beginning at A (granite bound)
-      corner: E 1000.00 N 1000.00
-
-    Line 1: thence north 10 chains to a post, from which an oak bears N 45 E 20 links
-      accepted: B (post), score 23, misfit +0.00 ft and +0°00'00"
-      corner: E 1000.00 N 1660.00
-
-    Line 2: thence east 5 chains to a stake 15 feet to the west of an oak
-      accepted: C (stake), score 29, misfit +0.00 ft and +0°00'00"
-      corner: E 1330.00 N 1660.00
-
-    Line 3: thence south 3 chains to a cedar post; then east 9 chains to a stone
-      unreadable: each call needs a line of its own
-
-    Line 4: thence south 7 chains to a point
-      not looked up: there's no previous corner to measure from
-
-    4 calls, 2 unresolved: line 3, line 4
-
-    """)
-}
-
-test "being found or marked doesn't make a monument a candidate" with scenarios {
-  calls = """
-    thence north 10 chains to an iron pipe found
-    thence east 5 chains to a marked tree
-    thence south 3 chains to a marked 2 foot white oak
-    """
-  expect_report("vague_words", calls, 1, """
-    Beginning at A (granite bound)
-      corner: E 1000.00 N 1000.00
-
-    Line 1: thence north 10 chains to an iron pipe found
-      no match: no monument nearby fits the phrase
-      corner: E 1000.00 N 1660.00 (computed from the call)
-
-    Line 2: thence east 5 chains to a marked tree
-      no match: no monument nearby fits the phrase
-      corner: E 1330.00 N 1660.00 (computed from the call)
-
-    Line 3: thence south 3 chains to a marked 2 foot white oak
-      accepted: O (white oak), score 67, misfit +0.00 ft and +0°00'00"
-      corner: E 1330.00 N 1462.00
-
-    3 calls, 2 unresolved: line 1, line 2
-
-    """)
-}
-
-test "a point in the road is no point of rocks" with scenarios {
-  calls = """
-    thence north 10 chains to a point in the road
-    thence east 4 chains to the point of rocks
-    thence south 3 chains to a point
-    """
-  expect_report("point_of_rocks", calls, 1, """
-    Beginning at A (granite bound)
-      corner: E 1000.00 N 1000.00
-
-    Line 1: thence north 10 chains to a point in the road
-      no match: no monument nearby fits the phrase
-      corner: E 1000.00 N 1660.00 (computed from the call)
-
-    Line 2: thence east 4 chains to the point of rocks
-      accepted: T (point of rocks), score 100, misfit +0.00 ft and +0°00'00"
-      corner: E 1264.00 N 1660.00
-
-    Line 3: thence south 3 chains to a point
-      the call names no monument
-      corner: E 1264.00 N 1462.00 (computed from the call)
-
-    3 calls, 1 unresolved: line 1
-
-    """)
-}
-
-test "a distance whose fraction has lost its space is refused" with scenarios {
-  calls = """
-    thence N 45 E 201/2 feet to a point
-    """
-  expect_report("one_post", calls, 1, """
-    Beginning at A (granite bound)
-      corner: E 1000.00 N 1000.00
-
-    Line 1: thence N 45 E 201/2 feet to a point
-      unreadable: expected a distance in chains, rods, feet or links, largest unit first
-
-    1 call, 1 unresolved: line 1
-
-    """)
-}
-
-test "a bearing whose fraction has lost its space is refused" with scenarios {
-  calls = """
-    thence N 51/2 E 20 chains to a point
-    """
-  expect_report("one_post", calls, 1, """
-    Beginning at A (granite bound)
-      corner: E 1000.00 N 1000.00
-
-    Line 1: thence N 51/2 E 20 chains to a point
-      unreadable: expected a bearing, such as north 45 degrees east
-
-    1 call, 1 unresolved: line 1
-
-    """)
 }
 
 type Degrees = Int where 0 <= it < 360

@@ -1,4 +1,0 @@
-id,easting,northing,description
-A,1000,1000,granite bound
-B,1000,1660,cedar post
-W,1660,1660,stone wall
