@@ -1,9 +1,9 @@
 // These tests run the real main and the real library on a simulated machine.
 import server/scenarios { CommandResult, run_command, start_command }
 
-const deed: [u8] = embed "../testdata/deed.txt"
+pub const deed: [u8] = embed "../testdata/deed.txt"
 const expected_report: [u8] = embed "../testdata/report.txt"
-const options = "--catalog testdata/county.csv --from M-101 --tolerance 2links"
+pub const options = "--catalog testdata/county.csv --from M-101 --tolerance 2links"
 
 // The library reads the real catalogs in testdata/, so here they only have to exist. So does
 // lot.csv, for the tests in deeds/.
@@ -20,6 +20,9 @@ pub fn with_tool(scene: fn()) {
     scene,
   )
 }
+
+// The mill lot's report as far as line 4 of its deed, which two iron pipes fit.
+pub fn report_before_pipes() -> Text { expected_report.cut_bytes("Line 4: ").0.utf8_lossy() }
 
 // This is worked out apart from report.closing, which it checks.
 pub fn closing_line(call_count: Int, unresolved: [Int]) -> Text {
@@ -63,32 +66,6 @@ test "a tighter tolerance turns a match into a near miss" with scenarios {
           nearest: M-102 (pile of stones), score 100, misfit +0.38 ft and +0°00'55"
         corner: E 5933.38 N 5933.38 (computed from the call)
       """)
-  })
-}
-
-test "a bearing tolerance settles an ambiguous call, and the rival is still shown" with scenarios {
-  with_tool(() => {
-    expect run_command("{options} --bearing-tolerance 30min deed").stdout.contains("""
-        accepted: M-106 (iron pipe), score 100, misfit -0.50 ft and -0°01'15"
-          off the bearing: M-107 (iron pipe in concrete), score 80, misfit +0.48 ft and -2°29'33"
-        corner: E 6505.40 N 4778.60
-      """)
-  })
-}
-
-test "the advice is measured from the bearings as written, whatever the declination"
-    with scenarios {
-  (declination, unresolved) = each(
-    ("", "1 unresolved: line 5"),
-    ("--declination 0°E", "1 unresolved: line 5"),
-    ("--declination '0.7 sec W'", "1 unresolved: line 5"),
-
-    // This moves the stump's computed corner 8 feet, so that the closing call misses.
-    ("--declination '20 min E'", "2 unresolved: line 5, line 6"),
-  )
-  with_tool(() => {
-    expect run_command("{options} --bearing-tolerance 1° {declination} deed").stdout
-      .ends_with("\n\nDeclination that fits: 0°00'55\" E (3 lines)\n\n5 calls, {unresolved}\n")
   })
 }
 
@@ -227,307 +204,6 @@ test "an id that looks like coordinates is still its monument" with scenarios {
     result = run_command("--catalog {catalog} --from 1,024 --tolerance 2links")
     expect result.stdout.starts_with("Beginning at 1,024 (iron pin)\n  corner: E 5000.00 N 5000.00")
   })
-}
-
-type Degrees = Int where 0 <= it < 360
-type Turn = Int where -90 <= it <= 90
-
-// Writes a number of degrees clockwise from north as a quadrant bearing.
-fn by_hand(azimuth: Int) -> Text {
-  match azimuth.floor_mod(360) {
-    degrees if degrees <= 90 => "N {degrees}°00'00\" E"
-    degrees if degrees <= 180 => "S {180 - degrees}°00'00\" E"
-    degrees if degrees < 270 => "S {degrees - 180}°00'00\" W"
-    degrees => "N {360 - degrees}°00'00\" W"
-  }
-}
-
-// The advice is measured from the bearings as written, so it's the one thing that turning changes.
-fn without_advice(result: CommandResult) -> CommandResult {
-  kept = result.stdout.split_text("\n\n").filter(each => not each.starts_with("Declination that"))
-  CommandResult { ..result, stdout: kept.join("\n\n") }
-}
-
-type Azimuths = List<Degrees> where it.size <= 6
-
-test "a declination does what turning the deed's bearings by hand does" (
-  azimuths: Azimuths,
-  turn: Turn,
-) with scenarios {
-  rests = ["20 ch to a stone pile", "40 rods to an oak", "5 ch", "1,400 ft to the beginning"]
-  var written = "", turned = "", headings = List<(Text, Text)>()
-  for index, azimuth in azimuths {
-    rest = rests[index % rests.size]
-    written.add("{by_hand(azimuth)} {rest}\n")
-    turned.add("{by_hand(azimuth + turn)} {rest}\n")
-    headings.push(
-      (
-        "Line {index + 1}: {by_hand(azimuth + turn)} {rest}\n",
-        "Line {index + 1}: {by_hand(azimuth)} {rest}\n  run as: {by_hand(azimuth + turn)}\n",
-      )
-    )
-  }
-
-  declination = if turn < 0 { "{-turn}°W" } else { "{turn}°E" }
-  shared_options =
-    "{options} --tolerance {each("2links", "3chains")} {each("", "--bearing-tolerance 20°")}"
-  with_tool(() => {
-    var expected = without_advice(run_command(shared_options, turned))
-    for (plain, shown) in headings { expected.stdout = expected.stdout.replace(plain, shown) }
-    expect without_advice(run_command("{shared_options} --declination {declination}", written))
-      == expected
-  })
-}
-
-test "a stone pile behind the surveyor is off the bearing" with scenarios {
-  calls = """
-    thence north 10 chains to the old stone pile
-    thence east 5 chains to a post
-    """
-  more = `--bearing-tolerance "1 degree"`
-  expect_report(
-    "pile_behind",
-    calls,
-    1,
-    """
-      Beginning at A (granite bound)
-        corner: E 1000.00 N 1000.00
-
-      Line 1: thence north 10 chains to the old stone pile
-        no match: no candidate agrees with the distance and bearing
-          nearest: B (stone pile), score 100, misfit +0.00 ft and +180°00'00"
-          off the bearing: B (stone pile), score 100, misfit +0.00 ft and +180°00'00"
-        corner: E 1000.00 N 1660.00 (computed from the call)
-
-      Line 2: thence east 5 chains to a post
-        accepted: C (cedar post), score 67, misfit +0.00 ft and +0°00'00"
-        corner: E 1330.00 N 1660.00
-
-      Declination that fits: unknown
-
-      2 calls, 1 unresolved: line 1
-
-      """,
-    more,
-  )
-}
-
-test "the mill lot's two pipes are told apart by their bearings" with scenarios {
-  calls = """
-    thence north 45 degrees east 20 chains to the old stone pile
-    thence S 60° E 40 rods to a large white oak
-    thence due south 12 chains 50 links to an iron pipe
-    thence west 1,435 feet to a chestnut stump
-    thence N 17° 35' W 3.53 chains to the place of beginning
-    """
-  stdout = """
-    Beginning at M-101 (iron pin at the fork of Mill Road)
-      corner: E 5000.00 N 5000.00
-
-    Line 1: thence north 45 degrees east 20 chains to the old stone pile
-      accepted: M-102 (pile of stones), score 100, misfit +0.38 ft and +0°00'55"
-      corner: E 5933.90 N 5933.40
-
-    Line 2: thence S 60° E 40 rods to a large white oak
-      accepted: M-104 (white oak, blazed), score 80, misfit -0.18 ft and +0°02'20"
-      corner: E 6505.10 N 5603.10
-
-    Line 3: thence due south 12 chains 50 links to an iron pipe
-      accepted: M-106 (iron pipe), score 100, misfit -0.50 ft and -0°01'15"
-        off the bearing: M-107 (iron pipe in concrete), score 80, misfit +0.48 ft and -2°29'33"
-      corner: E 6505.40 N 4778.60
-
-    Line 4: thence west 1,435 feet to a chestnut stump
-      no match: no monument nearby fits the phrase
-      corner: E 5070.40 N 4778.60 (computed from the call)
-
-    Line 5: thence N 17° 35' W 3.53 chains to the place of beginning
-      accepted: M-101 (iron pin at the fork of Mill Road), score 100, misfit -0.66 ft and -0°03'22"
-      corner: E 5000.00 N 5000.00
-
-    Declination that fits: 0°00'55" E (3 lines)
-
-    5 calls, 1 unresolved: line 4
-
-    """
-  with_tool(() => {
-    expect run_command("{options} --bearing-tolerance '30 minutes'", calls)
-      == CommandResult { exit_code: 1, stdout }
-  })
-}
-
-test "each call that's run shows its turned bearing" with scenarios {
-  calls = """
-    thence N 89 E 10 chains to an iron pipe
-    thence S 3 E 100 feet to a point
-    thence S 87 W 100 feet
-    thence N 1°30' W 2 chains to a point
-    thence N 91 W 1 chain to a post
-    thence north 1 chain to a post
-    """
-  more = `--declination "3 degrees east"`
-  expect_report(
-    "turned_pipe",
-    calls,
-    1,
-    """
-      Beginning at A (granite bound)
-        corner: E 1000.00 N 1000.00
-
-      Line 1: thence N 89 E 10 chains to an iron pipe
-        run as: S 88°00'00" E
-        accepted: B (iron pipe), score 100, misfit +0.00 ft and -0°00'01"
-        corner: E 1659.60 N 976.97
-
-      Line 2: thence S 3 E 100 feet to a point
-        run as: S 0°00'00" E
-        the call names no monument
-        corner: E 1659.60 N 876.97 (computed from the call)
-
-      Line 3: thence S 87 W 100 feet
-        run as: N 90°00'00" W
-        the call names no monument
-        corner: E 1559.60 N 876.97 (computed from the call)
-
-      Line 4: thence N 1°30' W 2 chains to a point
-        run as: N 1°30'00" E
-        the call names no monument
-        corner: E 1563.06 N 1008.92 (computed from the call)
-
-      Line 5: thence N 91 W 1 chain to a post
-        unreadable: the angle has to be from 0 to 90 degrees, with minutes and seconds under 60
-
-      Line 6: thence north 1 chain to a post
-        not looked up: there's no previous corner to measure from
-
-      Declination that fits: 2°59'59" E (1 line)
-
-      6 calls, 2 unresolved: line 5, line 6
-
-      """,
-    more,
-  )
-}
-
-test "rivals on the turned bearing come before those that are off it" with scenarios {
-  calls = """
-    thence north 10 chains to an iron pin
-    thence east 5 chains to a white oak
-    """
-  more = `--declination "2°15' W" --bearing-tolerance "30'"`
-  expect_report(
-    "four_pins",
-    calls,
-    1,
-    """
-      Beginning at A (granite bound)
-        corner: E 1000.00 N 1000.00
-
-      Line 1: thence north 10 chains to an iron pin
-        run as: N 2°15'00" W
-        ambiguous: 2 candidates agree with the distance and bearing
-          B (iron pin), score 100, misfit +0.50 ft and -0°10'00"
-          C (iron pin), score 100, misfit -0.40 ft and +0°15'00"
-          off the bearing: F (iron pin), score 100, misfit +0.00 ft and -157°45'01"
-          off the bearing: D (iron pin), score 100, misfit +0.00 ft and +2°15'00"
-        corner: E 974.09 N 1659.49 (computed from the call)
-
-      Line 2: thence east 5 chains to a white oak
-        run as: N 87°45'00" E
-        accepted: G (white oak), score 100, misfit +0.20 ft and +0°00'03"
-        corner: E 1304.03 N 1672.45
-
-      Declination that fits: unknown
-
-      2 calls, 1 unresolved: line 1
-
-      """,
-    more,
-  )
-}
-
-test "a bearing agrees to the nearest second, or by being near the call's end" with scenarios {
-  calls = """
-    thence north 100 chains to a stone
-    thence east 10 feet to a post
-    thence south 10 chains to an iron pipe
-    """
-  more = `--bearing-tolerance "0°30'00\""`
-  expect_report(
-    "narrow_misses",
-    calls,
-    1,
-    """
-      Beginning at A (granite bound)
-        corner: E 1000.00 N 1000.00
-
-      Line 1: thence north 100 chains to a stone
-        accepted: B (stone), score 100, misfit +0.00 ft and +0°30'00"
-          off the bearing: X (stone), score 100, misfit +0.00 ft and -0°30'01"
-        corner: E 1057.60 N 7599.75
-
-      Line 2: thence east 10 feet to a post
-        accepted: C (post), score 100, misfit +0.07 ft and -6°50'34"
-          off the bearing: Y (post), score 100, misfit +0.10 ft and +7°58'11"
-        corner: E 1067.60 N 7600.95
-
-      Line 3: thence south 10 chains to an iron pipe
-        no match: no candidate agrees with the distance and bearing
-          nearest: D (iron pipe), score 100, misfit +2.00 ft and +0°00'00"
-        corner: E 1067.60 N 6940.95 (computed from the call)
-
-      Declination that fits: 0°30'00" E (1 line)
-
-      3 calls, 1 unresolved: line 3
-
-      """,
-    more,
-  )
-}
-
-test "the declination that fits is the more westerly of two middle turns" with scenarios {
-  calls = """
-    thence north 10 chains to a stone pile
-    thence east 10 chains to a white oak
-    thence south 10 chains to an iron pipe
-    thence west 10 chains to the point of beginning, containing 10 acres
-    """
-  more = `--declination "1° w" --bearing-tolerance "2 1/2 degrees"`
-  expect_report(
-    "ten_acres",
-    calls,
-    0,
-    """
-      Beginning at A (granite bound)
-        corner: E 1000.00 N 1000.00
-
-      Line 1: thence north 10 chains to a stone pile
-        run as: N 1°00'00" W
-        accepted: B (stone pile), score 100, misfit +0.00 ft and -2°05'59"
-        corner: E 964.31 N 1659.03
-
-      Line 2: thence east 10 chains to a white oak
-        run as: N 89°00'00" E
-        accepted: C (white oak), score 100, misfit +0.00 ft and -1°54'00"
-        corner: E 1623.46 N 1692.42
-
-      Line 3: thence south 10 chains to an iron pipe
-        run as: S 1°00'00" E
-        accepted: D (iron pipe), score 100, misfit +0.00 ft and -1°59'59"
-        corner: E 1658.00 N 1033.32
-
-      Line 4: thence west 10 chains to the point of beginning, containing 10 acres
-        run as: S 89°00'00" W
-        accepted: A (granite bound), score 100, misfit -1.16 ft and -1°53'56"
-        corner: E 1000.00 N 1000.00
-
-      Declination that fits: 2°59'59" W (4 lines)
-
-      4 calls, none unresolved
-
-      """,
-    more,
-  )
 }
 
 test "notes settle the mill lot's two pipes and its chestnut stump" with scenarios {
