@@ -1,5 +1,7 @@
-// These tests run the real main and the real library on a simulated machine.
+// These tests run the real main and the real library on a simulated machine. They're about the
+// command as a whole, and those in deeds/ are about each kind of call.
 import server/scenarios { CommandResult, run_command, start_command }
+import ./deeds/lots { run_on_lot }
 
 pub const deed: [u8] = embed "../testdata/deed.txt"
 const expected_report: [u8] = embed "../testdata/report.txt"
@@ -162,17 +164,6 @@ test "a report that nobody can read exits with 3" with scenarios {
   })
 }
 
-// Retraces calls from monument A of a small catalog in testdata/lots/.
-fn expect_report(lot: Str, calls: Str, exit_code: u8, stdout: Str, more_options: Str = "") {
-  catalog = "testdata/lots/{lot}.csv"
-  scenarios.run(main, autostart: false, files: [(catalog, "")], () => {
-    expect run_command(
-      "--catalog {catalog} --from A --tolerance 2links {more_options}",
-      input: "{calls}\n",
-    ) == CommandResult { exit_code, stdout }
-  })
-}
-
 test "a deed whose lines end in CR alone isn't passed off as resolved" with scenarios {
   with_tool(() => {
     result = run_command(options, input: deed.utf8_lossy().replace("\n", "\r"))
@@ -199,273 +190,7 @@ test "no call is lost, whatever breaks its line from a comment or another call" 
 }
 
 test "an id that looks like coordinates is still its monument" with scenarios {
-  catalog = "testdata/lots/numbered.csv"
-  scenarios.run(main, autostart: false, files: [(catalog, "")], () => {
-    result = run_command("--catalog {catalog} --from 1,024 --tolerance 2links")
-    expect result.stdout.starts_with("Beginning at 1,024 (iron pin)\n  corner: E 5000.00 N 5000.00")
-  })
-}
-
-test "notes settle the mill lot's two pipes and its chestnut stump" with scenarios {
-  calls = """
-    thence north 45 degrees east 20 chains to the old stone pile
-    thence S 60° E 40 rods to a large white oak
-    thence due south 12 chains 50 links to an iron pipe [use M-106]
-    thence west 1,435 feet to a chestnut stump [use M-108]
-    thence N 17° 35' W 3.53 chains to the place of beginning
-    """
-  stdout = """
-    Beginning at M-101 (iron pin at the fork of Mill Road)
-      corner: E 5000.00 N 5000.00
-
-    Line 1: thence north 45 degrees east 20 chains to the old stone pile
-      accepted: M-102 (pile of stones), score 100, misfit +0.38 ft and +0°00'55"
-      corner: E 5933.90 N 5933.40
-
-    Line 2: thence S 60° E 40 rods to a large white oak
-      accepted: M-104 (white oak, blazed), score 80, misfit -0.18 ft and +0°02'20"
-      corner: E 6505.10 N 5603.10
-
-    Line 3: thence due south 12 chains 50 links to an iron pipe [use M-106]
-      accepted: M-106 (iron pipe), by id, misfit -0.50 ft and -0°01'15"
-      corner: E 6505.40 N 4778.60
-
-    Line 4: thence west 1,435 feet to a chestnut stump [use M-108]
-      accepted: M-108 (cedar post), by id, misfit -0.60 ft and -0°01'26"
-      corner: E 5071.00 N 4778.00
-
-    Line 5: thence N 17° 35' W 3.53 chains to the place of beginning
-      accepted: M-101 (iron pin at the fork of Mill Road), score 100, misfit +0.10 ft and -0°09'07"
-      corner: E 5000.00 N 5000.00
-
-    5 calls, none unresolved
-
-    """
-  with_tool(() => {
-    expect run_command(options, calls) == CommandResult { stdout }
-  })
-}
-
-test "the next call starts from the surveyor's monument" with scenarios {
-  calls = """
-    thence north 10 chains to an iron pipe [use C];
-    thence east 5 chains to a post
-    """
-  expect_report("two_pipes", calls, 0, """
-    Beginning at A (granite bound)
-      corner: E 1000.00 N 1000.00
-
-    Line 1: thence north 10 chains to an iron pipe [use C];
-      accepted: C (iron pipe in concrete), by id, misfit -0.27 ft and +0°31'16"
-      corner: E 1006.00 N 1659.70
-
-    Line 2: thence east 5 chains to a post
-      accepted: D (cedar post), score 67, misfit +0.00 ft and +0°00'00"
-      corner: E 1336.00 N 1659.70
-
-    2 calls, none unresolved
-
-    """)
-}
-
-test "an id that the catalog lacks leaves its call unresolved, and case counts" with scenarios {
-  calls = """
-    thence north 10 chains to an iron pipe [use M-999]
-    thence east 5 chains to a post [use c]
-    thence south 10 chains to a stake [use D]
-    """
-  expect_report("pipe_post_pin", calls, 1, """
-    Beginning at A (granite bound)
-      corner: E 1000.00 N 1000.00
-
-    Line 1: thence north 10 chains to an iron pipe [use M-999]
-      no match: the catalog has no monument M-999
-      corner: E 1000.00 N 1660.00 (computed from the call)
-
-    Line 2: thence east 5 chains to a post [use c]
-      no match: the catalog has no monument c
-      corner: E 1330.00 N 1660.00 (computed from the call)
-
-    Line 3: thence south 10 chains to a stake [use D]
-      accepted: D (iron pin), by id, misfit -0.40 ft and +0°00'00"
-      corner: E 1330.00 N 1000.40
-
-    3 calls, 2 unresolved: line 1, line 2
-
-    """)
-}
-
-test "any call may have a note, and an id may have a space or a comma" with scenarios {
-  calls = """
-    thence north 10 chains [USE  T4 R2 ]
-    thence east 20 rods to a point [use 17,2],
-    thence south 660 feet to a stake, 20 links west of an oak; [Use D]
-    thence west 5 chains to the point of beginning, containing 5 acres [use A].
-    """
-  expect_report("odd_ids", calls, 0, """
-    Beginning at A (granite bound)
-      corner: E 1000.00 N 1000.00
-
-    Line 1: thence north 10 chains [USE  T4 R2 ]
-      accepted: T4 R2 (brass cap), by id, misfit +0.50 ft and +0°00'00"
-      corner: E 1000.00 N 1660.50
-
-    Line 2: thence east 20 rods to a point [use 17,2],
-      accepted: 17,2 (railroad spike), by id, misfit +0.00 ft and +0°05'13"
-      corner: E 1330.00 N 1660.00
-
-    Line 3: thence south 660 feet to a stake, 20 links west of an oak; [Use D]
-      accepted: D (iron pin), by id, misfit -0.40 ft and +0°00'00"
-      corner: E 1330.00 N 1000.40
-
-    Line 4: thence west 5 chains to the point of beginning, containing 5 acres [use A].
-      accepted: A (granite bound), by id, misfit +0.00 ft and -0°04'10"
-      corner: E 1000.00 N 1000.00
-
-    4 calls, none unresolved
-
-    """)
-}
-
-test "a call with a note is turned, and counts toward the declination that fits" with scenarios {
-  calls = """
-    thence north 10 chains to the old stone pile [use B]
-    thence east 5 chains to a post
-    """
-  more = `--bearing-tolerance "30 minutes" --declination "2° W"`
-  expect_report(
-    "pin_by_piles",
-    calls,
-    0,
-    """
-      Beginning at A (granite bound)
-        corner: E 1000.00 N 1000.00
-
-      Line 1: thence north 10 chains to the old stone pile [use B]
-        run as: N 2°00'00" W
-        accepted: B (iron pin), by id, misfit +0.30 ft and -0°00'17"
-        corner: E 976.90 N 1659.90
-
-      Line 2: thence east 5 chains to a post
-        run as: N 88°00'00" E
-        accepted: C (cedar post), score 67, misfit +0.01 ft and -0°02'57"
-        corner: E 1306.70 N 1671.70
-
-      Declination that fits: 2°02'57" W (2 lines)
-
-      2 calls, none unresolved
-
-      """,
-    more,
-  )
-}
-
-test "other words in brackets are no note, and a note mends no unreadable call" with scenarios {
-  calls = """
-    thence north 10 chains to an iron pipe [sic]
-    thence east 5 chains to a cedar post [used as a gate]
-    thence S 95° E 10 chains to an iron pin [use D]
-    """
-  expect_report("pipe_post_pin", calls, 1, """
-    Beginning at A (granite bound)
-      corner: E 1000.00 N 1000.00
-
-    Line 1: thence north 10 chains to an iron pipe [sic]
-      accepted: B (iron pipe), score 80, misfit +0.50 ft and +0°00'00"
-      corner: E 1000.00 N 1660.50
-
-    Line 2: thence east 5 chains to a cedar post [used as a gate]
-      accepted: C (cedar post), score 58, misfit +0.00 ft and +0°05'13"
-      corner: E 1330.00 N 1660.00
-
-    Line 3: thence S 95° E 10 chains to an iron pin [use D]
-      unreadable: the angle has to be from 0 to 90 degrees, with minutes and seconds under 60
-
-    3 calls, 1 unresolved: line 3
-
-    """)
-}
-
-test "a noted monument that doesn't agree is shown with its misfit, and isn't accepted"
-    with scenarios {
-  calls = """
-    thence north 10 chains to an iron pipe [use C]
-    thence east 10 chains to a post [use A]
-    thence south 1 chain to a post [use D] by the road
-    """
-  expect_report(
-    "pipe_post_pin",
-    calls,
-    1,
-    """
-      Beginning at A (granite bound)
-        corner: E 1000.00 N 1000.00
-
-      Line 1: thence north 10 chains to an iron pipe [use C]
-        no match: no candidate agrees with the distance and bearing
-          nearest: C (cedar post), by id, misfit +77.90 ft and +26°33'54"
-        corner: E 1000.00 N 1660.00 (computed from the call)
-
-      Line 2: thence east 10 chains to a post [use A]
-        no match: no candidate agrees with the distance and bearing
-          nearest: A (granite bound), by id, misfit +0.00 ft and +90°00'00"
-          off the bearing: A (granite bound), by id, misfit +0.00 ft and +90°00'00"
-        corner: E 1660.00 N 1660.00 (computed from the call)
-
-      Line 3: thence south 1 chain to a post [use D] by the road
-        unreadable: a note has to be written as [use ID], at the end of the line
-
-      Declination that fits: unknown
-
-      3 calls, 3 unresolved: line 1, line 2, line 3
-
-      """,
-    "--bearing-tolerance 1°",
-  )
-}
-
-test "a tab may follow \"[use\", and a colon makes the line unreadable" with scenarios {
-  calls = """
-    thence north 10 chains to a pipe [use\tC]
-    thence east 5 chains to a stone [use: E]
-    thence south 10 chains to a post
-    """
-  expect_report("mistyped_note", calls, 1, """
-    Beginning at A (granite bound)
-      corner: E 1000.00 N 1000.00
-
-    Line 1: thence north 10 chains to a pipe [use C]
-      accepted: C (cedar post), by id, misfit +0.50 ft and +0°00'00"
-      corner: E 1000.00 N 1660.50
-
-    Line 2: thence east 5 chains to a stone [use: E]
-      unreadable: a note has to be written as [use ID], at the end of the line
-
-    Line 3: thence south 10 chains to a post
-      not looked up: there's no previous corner to measure from
-
-    3 calls, 2 unresolved: line 2, line 3
-
-    """)
-}
-
-test "a space before \"use\" makes the line unreadable, and \"[used\" is no note" with scenarios {
-  calls = """
-    thence north 10 chains to a cedar post [used as a gate]
-    thence east 5 chains to a stone [ USE D]
-    """
-  expect_report("gate_post", calls, 1, """
-    Beginning at A (granite bound)
-      corner: E 1000.00 N 1000.00
-
-    Line 1: thence north 10 chains to a cedar post [used as a gate]
-      accepted: B (cedar post), score 58, misfit +0.00 ft and +0°00'00"
-      corner: E 1000.00 N 1660.00
-
-    Line 2: thence east 5 chains to a stone [ USE D]
-      unreadable: a note has to be written as [use ID], at the end of the line
-
-    2 calls, 1 unresolved: line 2
-
-    """)
+  monuments = "N,1000,1000,monument no. 12\n\"1,024\",5000,5000,iron pin"
+  expect run_on_lot(monuments, "--from 1,024 --tolerance 2links").stdout
+    .starts_with("Beginning at 1,024 (iron pin)\n  corner: E 5000.00 N 5000.00")
 }

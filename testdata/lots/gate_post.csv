@@ -1,5 +1,0 @@
-id,easting,northing,description
-A,1000,1000,granite bound
-B,1000,1660,cedar post
-C,1330,1660,stone
-D,1330.5,1660,iron pin
