@@ -60,6 +60,35 @@ test "a deed that's all resolved exits with 0, and may start from coordinates" w
   })
 }
 
+test "a deed may have comments and blank lines, and close on the coordinates that it began at"
+    with scenarios {
+  monuments = "A,1000,1000,granite bound\nB,1000,2000.5,cedar post"
+  lines = [
+    "# The north lot",
+    "",
+    "thence north 40 perches to a cedar post",
+    "  # The way back",
+    "thence south 660 feet to the place of beginning",
+  ]
+  stdout = """
+    Beginning at 1000,1340 (the known corner)
+      corner: E 1000.00 N 1340.00
+
+    Line 3: thence north 40 perches to a cedar post
+      accepted: B (cedar post), score 100, misfit +0.50 ft and +0°00'00"
+      corner: E 1000.00 N 2000.50
+
+    Line 5: thence south 660 feet to the place of beginning
+      accepted: 1000,1340 (the known corner), score 100, misfit +0.50 ft and +0°00'00"
+      corner: E 1000.00 N 1340.00
+
+    2 calls, none unresolved
+
+    """
+  expect run_on_lot(monuments, "--from 1000,1340 --tolerance 1.5ft", "{lines.join("\r\n")}\r\n")
+    == CommandResult { stdout }
+}
+
 test "a tighter tolerance turns a match into a near miss" with scenarios {
   with_tool(() => {
     result = run_command("{options} --tolerance 0.38ft deed")
@@ -154,6 +183,19 @@ test "a run that can't start says why, and exits with 2" with scenarios {
     expect run_command("{options} {arguments}")
       == CommandResult { exit_code: 2, stderr: "monuments: {message}\n" }
   })
+}
+
+test "a catalog with a repeated id is refused before any call is read" with scenarios {
+  monuments = "A,1000,1000,granite bound\nB,1000,1660,cedar post\nA,1330,1660,white oak"
+  expect run_on_lot(
+    monuments,
+    "--from A --tolerance 2links",
+    "thence north 10 chains to a cedar post\n",
+  )
+    == CommandResult {
+      exit_code: 2,
+      stderr: "monuments: lot.csv: line 4: an earlier line has the same id\n",
+    }
 }
 
 test "a report that nobody can read exits with 3" with scenarios {

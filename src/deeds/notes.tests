@@ -207,3 +207,35 @@ test "a space before \"use\" makes the line unreadable, and \"[used\" is no note
     """
   expect_report(monuments, entries, unresolved: [2])
 }
+
+test "a note excuses neither a distance nor a bearing, but the phrase needn't fit" with scenarios {
+  monuments = """
+    B,1000,1663,iron pipe
+    C,1000,1660.4,iron pipe
+    D,1000,1990,cedar post
+    E,1330,1000,stake
+    """
+  entries = """
+    thence north 10 chains to an iron pipe [use B]
+      no match: no candidate agrees with the distance and bearing
+        nearest: B (iron pipe), by id, misfit +3.00 ft and +0°00'00"
+      corner: E 1000.00 N 1660.00 (computed from the call)
+
+    thence east 5 chains to a post [use D]
+      no match: no candidate agrees with the distance and bearing
+        nearest: D (cedar post), by id, misfit +0.00 ft and -90°00'00"
+        off the bearing: D (cedar post), by id, misfit +0.00 ft and -90°00'00"
+      corner: E 1330.00 N 1660.00 (computed from the call)
+
+    thence south 10 chains to a stone [use E]
+      accepted: E (stake), by id, misfit +0.00 ft and +0°00'00"
+      corner: E 1330.00 N 1000.00
+    """
+  expect_report(
+    monuments,
+    entries,
+    unresolved: [1, 2],
+    more_options: `--bearing-tolerance "1 degree"`,
+    advice: "unknown",
+  )
+}

@@ -183,3 +183,26 @@ test "a size may be joined by hyphens, or be feet and then inches" with scenario
     """
   expect_report(monuments, entries, unresolved: [3])
 }
+
+test "a fraction's sign is read in a course, a size, a witness's distance and a second call"
+    with scenarios {
+  monuments = """
+    B,1000,1206.25,"1 1/2"" pipe"
+    C,1000,1206.75,"1½"" rebar"
+    D,1148.5,1206.25,cedar stake
+    E,1149,1206.25,white oak
+    """
+  entries = """
+    thence north 12½ rods to a 1½" pipe
+      accepted: B (1 1/2" pipe), score 100, misfit +0.00 ft and +0°00'00"
+      corner: E 1000.00 N 1206.25
+
+    thence east 2¼ chains to a stake 7½' west of a white oak
+      accepted: D (cedar stake), score 23, misfit +0.00 ft and +0°00'00"
+      corner: E 1148.50 N 1206.25
+
+    thence south 3 chains to a post; then WEST 2¼ chains to a stone
+      unreadable: each call needs a line of its own
+    """
+  expect_report(monuments, entries, unresolved: [3])
+}
