@@ -123,8 +123,8 @@ These rules hold whatever the C library answers.
 - The library is asked for a phrase's candidates on every bearing, as far out as one could agree. If
   it answers, one is accepted exactly when it alone agrees, and the call is ambiguous exactly when
   several do. Each one that agrees in distance alone is kept as off the bearing.
-- A call with `[use` and no letter next is either refused or run by its note. It never ends on any
-  monument but the one that the library gives for that id.
+- A call with `[use` and no letter next is either refused or read as having a note. A call with a
+  note never ends on any monument but the one that the library gives for its id.
 - Each well-formed number in a bearing, a distance, a tolerance or the declination counts once, in the
   unit that's written after it. Each part of a length converts to within a millionth of a foot, and
   an angle is from 0 to 90 degrees.
@@ -139,7 +139,8 @@ These rules hold whatever the C library answers.
 ## What's only tested
 - **Finding the candidates is only tested,** and a rival that the library leaves out is never seen.
   The library is compared with a model of the word rules, and tried on damaged input, under ASan and
-  UBSan. Its ids, the ranges of its numbers and its catalog's checksum are checked on every lookup.
+  UBSan. Each lookup also checks that the library's numbers are in range, that its catalog hasn't
+  changed, and that a monument that was asked for by id has that id.
 - **So is most of reading the text:** splitting it into numbers and words, what each word means, which
   numbers and notes are well formed, what a call runs to, and that a good call isn't refused.
 - **So are the trigonometry and the printing.** That covers computed corners, misfits, whether a
